@@ -1,0 +1,106 @@
+// The fields that rules are written over, and a numbering of the private fields' combinations.
+
+// How many combinations of private values a schema may have, unless its author asks for more. Each
+// subject keeps a list of them, and each answer visits that list.
+pub const default_max_combinations = 1_000_000
+
+// A private field says how many of its values have to remain plausible.
+pub type Privacy = public | private(Int)
+
+pub data Field { name: Text, values: List<Text>, privacy: Privacy }
+
+// A field whose value the recipient knows, and which may differ from one request to the next.
+pub fn Field.public(name: Str, take values: List<Text>) -> Field {
+  Field { name, values, privacy: :public }
+}
+
+// A field that the recipient isn't told, and which stays the same for one subject. With a
+// `keep_plausible` of 1, it's tracked but may be given away.
+pub fn Field.private(name: Str, take values: List<Text>, keep_plausible: Int) -> Field {
+  Field { name, values, privacy: :private(keep_plausible) }
+}
+
+// A value for each private field, as one number that has a digit for each.
+internal type Combination = Size
+
+// A private field, with the place value of its digit in a Combination.
+internal data Secret { name: Text, values: List<Text>, keep_plausible: Int, stride: Size }
+  where stride >= 1 and 1 <= keep_plausible <= values.size
+
+internal fn Secret.position_in(self, combination: Combination) -> Size {
+  claim result < @values.size
+
+  combination / @stride % @values.size
+}
+
+internal fn Secret.value_in(self, combination: Combination) -> Str {
+  @values[@position_in(combination)]
+}
+
+pub type SchemaError =
+  | repeated_field(Text)
+  | no_values(Text)
+  | repeated_value(Text)
+  | keep_plausible_out_of_range(Text)
+  | too_many_combinations(Size)
+
+pub SchemaError is Shown {
+  fn text(self) -> Text {
+    match self {
+      :repeated_field(name) => "there's more than one field called {name}"
+      :no_values(name) => "the field {name} has no values"
+      :repeated_value(name) => "the field {name} lists a value twice"
+      :keep_plausible_out_of_range(name) =>
+        "keep_plausible for {name} has to be from 1 to the number of its values"
+      :too_many_combinations(limit) =>
+        "the private fields have more than {limit} combinations, which is max_combinations"
+    }
+  }
+}
+
+// A checked list of fields. Its combinations are the numbers below `combination_count`.
+pub type Schema {
+  pub readonly fields: List<Field>,
+  internal readonly secrets: List<Secret>,
+  pub readonly combination_count: Size,
+}
+
+pub fn Schema.new(fields: [Field], max_combinations: Size = default_max_combinations) -> Schema
+    fails SchemaError {
+  // No private field is lost or changed, and nor is what it asks for.
+  claim if succeeds {
+    every field in fields {
+      if field.privacy is :private(wanted) {
+        any secret in result.secrets {
+          secret.name == field.name
+            and secret.values == field.values
+            and secret.keep_plausible == wanted
+        }
+      }
+    }
+  }
+
+  var names = Set<Text>(), secrets = List<Secret>(), count: Size = 1
+  for field in fields {
+    (name, values) = (field.name, field.values)
+    if not names.add(name) { fail :repeated_field(name) }
+    if values.is_empty() { fail :no_values(name) }
+    if Set.of(values).size < values.size { fail :repeated_value(name) }
+
+    :private(keep_plausible) = field.privacy else continue
+    if not 1 <= keep_plausible <= values.size { fail :keep_plausible_out_of_range(name) }
+    if count > max_combinations / values.size { fail :too_many_combinations(max_combinations) }
+    secrets.push(Secret { name, values, keep_plausible, stride: count })
+    count *= values.size
+  }
+
+  Schema { fields, secrets, combination_count: count }
+}
+
+internal fn Schema.field(self, name: Str) -> read Field? {
+  @fields.first_where(field => field.name == name)
+}
+
+internal fn Schema.secret(self, name: Str) -> read Secret? {
+  @secrets.first_where(secret => secret.name == name)
+}
