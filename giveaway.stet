@@ -4,8 +4,11 @@
 pub module
 
 import ./core/fields
+import ./core/inputs
 
 pub type Field = fields.Field
 pub type Privacy = fields.Privacy
 pub type Schema = fields.Schema
 pub type SchemaError = fields.SchemaError
+pub type Input = inputs.Input
+pub type InputError = inputs.InputError

@@ -64,6 +64,19 @@ pub type Schema {
   internal readonly secrets: List<Secret>,
   pub readonly combination_count: Size,
 }
+  claim is_numbered(@secrets, @combination_count)
+
+// Each digit's place value is the number of combinations of the fields before it.
+internal spec fn is_numbered(secrets: [Secret], count: Int) -> Bool {
+  count == combinations_of_first(secrets, secrets.size)
+    and every at, secret in secrets { secret.stride == combinations_of_first(secrets, at) }
+}
+
+internal spec fn combinations_of_first(secrets: [Secret], count: Int) -> Int {
+  require 0 <= count <= secrets.size
+
+  if count == 0 { 1 } else { secrets[count - 1].stride * secrets[count - 1].values.size }
+}
 
 pub fn Schema.new(fields: [Field], max_combinations: Size = default_max_combinations) -> Schema
     fails SchemaError {

@@ -1,0 +1,122 @@
+// Reads the values that a caller gives for a request's public fields or a subject's private ones.
+
+import ./fields { Combination, Schema, Secret, combinations_of_first, is_numbered }
+
+// A field's name, and its value.
+pub type Input = (Text, Text)
+
+// Each case holds a field's name. None holds a value, which may be private and could reach a log.
+pub type InputError =
+  | not_a_public_field(Text)
+  | not_a_private_field(Text)
+  | unknown_value(Text)
+  | given_twice(Text)
+  | missing(Text)
+
+pub InputError is Shown {
+  fn text(self) -> Text {
+    match self {
+      :not_a_public_field(name) => "{name} isn't a public field"
+      :not_a_private_field(name) => "{name} isn't a private field"
+      :unknown_value(name) => "the value for {name} isn't one that the field lists"
+      :given_twice(name) => "{name} is given twice"
+      :missing(name) => "{name} has no value"
+    }
+  }
+}
+
+// Fails unless a request gives one listed value for each public field, and nothing else.
+internal fn check_request(schema: Schema, request: [Input]) fails InputError {
+  check_inputs(schema, request, are_public: true)
+}
+
+// Returns the number of the combination that has these private values.
+internal fn combination_of(schema: Schema, values: [Input]) -> Combination fails InputError {
+  claim if succeeds {
+    result < schema.combination_count and stands_for(result, schema.secrets, values)
+  }
+
+  check_inputs(schema, values, are_public: false)
+
+  var combination: Combination = 0
+  for at, secret in schema.secrets {
+    invariant combination < combinations_of_first(schema.secrets, at)
+    invariant stands_for(combination, schema.secrets[..at], values)
+
+    position = secret.values.find_where(value => values.has((secret.name, value)))
+      else panic("each private field was checked to have a listed value")
+
+    prove every earlier in 0..at {
+      digit(combination + position * secret.stride, schema.secrets[earlier])
+        == digit(combination, schema.secrets[earlier])
+    } by {
+      higher_digits_are_ignored(
+        schema.secrets, schema.combination_count, earlier, at, combination, position,
+      )
+    }
+
+    prove digit(combination + position * secret.stride, secret) == position
+    combination += position * secret.stride
+  }
+
+  combination
+}
+
+fn check_inputs(schema: Schema, inputs: [Input], are_public: Bool) fails InputError {
+  var given = Set<Text>()
+  for (name, value) in inputs {
+    misplaced: InputError = if are_public {
+      :not_a_public_field(name)
+    } else {
+      :not_a_private_field(name)
+    }
+
+    field = schema.field(name) else fail misplaced
+    if (field.privacy is :public) != are_public { fail misplaced }
+    if not field.values.has(value) { fail :unknown_value(name) }
+    if not given.add(name) { fail :given_twice(name) }
+  }
+
+  for field in schema.fields {
+    if (field.privacy is :public) == are_public and not given.has(field.name) {
+      fail :missing(field.name)
+    }
+  }
+}
+
+// Whether a combination has, for each private field, the value that was given for it.
+internal spec fn stands_for(combination: Combination, secrets: [Secret], values: [Input]) -> Bool {
+  every secret in secrets {
+    values.has((secret.name, secret.values[secret.position_in(combination)]))
+  }
+}
+
+spec fn digit(number: Int, secret: Secret) -> Int { number / secret.stride % secret.values.size }
+
+proof fn higher_digits_are_ignored(
+  secrets: [Secret],
+  count: Int,
+  low: Int,
+  high: Int,
+  number: Int,
+  added: Int,
+) {
+  require is_numbered(secrets, count), 0 <= low < high < secrets.size, number >= 0, added >= 0
+  claim digit(number + added * secrets[high].stride, secrets[low]) == digit(number, secrets[low])
+  decreases high
+
+  below = secrets[high - 1]
+  carried = added * below.values.size
+  prove added * secrets[high].stride == carried * below.stride
+  if low < high - 1 {
+    higher_digits_are_ignored(secrets, count, low, high - 1, number, carried)
+  } else {
+    prove (number + carried * below.stride) / below.stride == number / below.stride + carried
+    multiples_leave_no_remainder(number / below.stride, added, below.values.size)
+  }
+}
+
+proof fn multiples_leave_no_remainder(number: Int, times: Int, divisor: Int) {
+  require number >= 0, times >= 0, divisor > 0
+  claim (number + times * divisor) % divisor == number % divisor
+}

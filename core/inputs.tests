@@ -1,0 +1,31 @@
+import ./fields { Field }
+
+fn schema() -> Schema {
+  Schema.new([
+    Field.private("ill", ["yes", "no"], keep_plausible: 2),
+    Field.public("amount", ["small", "large"]),
+    Field.private("income", ["low", "middle", "high"], keep_plausible: 2),
+  ])
+}
+
+test "private values are read in any order" {
+  (ill, income) = (each("yes", "no"), each("low", "middle", "high"))
+  combination = combination_of(schema(), [("income", income), ("ill", ill)])
+  expect schema().secrets.map(secret => secret.value_in(combination)) == [ill, income]
+}
+
+test "a subject has one listed value for each private field, and nothing else" {
+  expect combination_of(schema(), [("ill", "no")]) fails :missing("income")
+  expect combination_of(schema(), [("ill", "no"), ("ill", "yes")]) fails :given_twice("ill")
+  expect combination_of(schema(), [("ill", "low")]) fails :unknown_value("ill")
+  expect combination_of(schema(), [("amount", "small")]) fails :not_a_private_field("amount")
+  expect combination_of(schema(), [("age", "old")]) fails :not_a_private_field("age")
+}
+
+test "a request has one listed value for each public field, and nothing else" {
+  check_request(schema(), [("amount", "small")])
+  expect check_request(schema(), []) fails :missing("amount")
+  expect check_request(schema(), [("amount", "huge")]) fails :unknown_value("amount")
+  expect check_request(schema(), [("ill", "no")]) fails :not_a_public_field("ill")
+  expect check_request(schema(), [("age", "old")]) fails :not_a_public_field("age")
+}
