@@ -5,6 +5,7 @@ pub module
 
 import ./core/fields
 import ./core/inputs
+import ./core/rules
 
 pub type Field = fields.Field
 pub type Privacy = fields.Privacy
@@ -12,3 +13,7 @@ pub type Schema = fields.Schema
 pub type SchemaError = fields.SchemaError
 pub type Input = inputs.Input
 pub type InputError = inputs.InputError
+pub type Condition = rules.Condition
+pub type Rule = rules.Rule
+pub type Table = rules.Table
+pub type TableError = rules.TableError
