@@ -24,8 +24,14 @@ pub fn Field.private(name: Str, take values: List<Text>, keep_plausible: Int) ->
 internal type Combination = Size
 
 // A private field, with the place value of its digit in a Combination.
-internal data Secret { name: Text, values: List<Text>, keep_plausible: Int, stride: Size }
-  where stride >= 1 and 1 <= keep_plausible <= values.size
+internal type Secret {
+  internal readonly name: Text,
+  internal readonly values: List<Text>,
+  internal readonly keep_plausible: Int,
+  internal readonly stride: Size,
+} where stride >= 1 and 1 <= keep_plausible <= values.size
+  // Otherwise one value could be counted as two.
+  claim @values.all_distinct(value => value)
 
 internal fn Secret.position_in(self, combination: Combination) -> Size {
   claim result < @values.size

@@ -1,0 +1,89 @@
+// Measures how uncertain some combinations leave each private field.
+
+import ./fields { Combination, Secret }
+
+// The values that a private field has in at least one of the combinations.
+internal spec fn values_left(secret: Secret, combinations: [Combination]) -> [Text] {
+  secret.values.filter(
+    value => combinations.any(combination => secret.value_in(combination) == value)
+  )
+}
+
+// Whether each private field still has as many values as it asks for.
+internal spec fn keeps_secrets(secrets: [Secret], combinations: [Combination]) -> Bool {
+  every secret in secrets {
+    values_left(secret, combinations).size >= secret.keep_plausible
+  }
+}
+
+internal fn plausible_values(secret: Secret, combinations: [Combination]) -> List<Text> {
+  claim result == values_left(secret, combinations)
+
+  var is_seen = List.filled(secret.values.size, false)
+  for done, combination in combinations {
+    invariant is_seen.size == secret.values.size
+    invariant every at, seen in is_seen {
+      seen == combinations[..done].any(earlier => secret.position_in(earlier) == at)
+    }
+
+    is_seen[secret.position_in(combination)] = true
+  }
+
+  var values = List<Text>()
+  for at, value in secret.values {
+    invariant values == secret.values[..at].filter(
+      earlier => combinations.any(combination => secret.value_in(combination) == earlier)
+    )
+
+    prove is_seen[at] == combinations.any(combination => secret.value_in(combination) == value)
+    if is_seen[at] { values.push(value) }
+  }
+
+  values
+}
+
+// Names the private fields that are left with too few values.
+internal fn exposed_fields(secrets: [Secret], combinations: [Combination]) -> List<Text> {
+  claim result.is_empty() == keeps_secrets(secrets, combinations)
+  claim result
+    == secrets
+      .filter(secret => values_left(secret, combinations).size < secret.keep_plausible)
+      .map(secret => secret.name)
+
+  var names = List<Text>()
+  for secret in secrets {
+    if plausible_values(secret, combinations).size < secret.keep_plausible {
+      names.push(secret.name)
+    }
+  }
+
+  names
+}
+
+// More combinations never leave a field less uncertain.
+internal proof fn more_is_safer(secrets: [Secret], fewer: [Combination], more: [Combination]) {
+  require every combination in fewer { more.has(combination) }
+  claim if keeps_secrets(secrets, fewer) { keeps_secrets(secrets, more) }
+
+  prove every secret in secrets {
+    values_left(secret, fewer).size <= values_left(secret, more).size
+  } by {
+    weaker_filter_keeps_more(
+      secret.values,
+      value => fewer.any(combination => secret.value_in(combination) == value),
+      value => more.any(combination => secret.value_in(combination) == value),
+    )
+  }
+}
+
+proof fn weaker_filter_keeps_more(
+  values: [Text],
+  strong: fn(Text) -> Bool,
+  weak: fn(Text) -> Bool,
+) {
+  require every value in values {
+    if strong(value) { weak(value) }
+  }
+
+  claim values.filter(strong).size <= values.filter(weak).size
+}
