@@ -3,8 +3,10 @@
 
 pub module
 
+import ./core/choice
 import ./core/fields
 import ./core/inputs
+import ./core/knowledge
 import ./core/rules
 
 pub type Field = fields.Field
@@ -17,3 +19,8 @@ pub type Condition = rules.Condition
 pub type Rule = rules.Rule
 pub type Table = rules.Table
 pub type TableError = rules.TableError
+pub type Answer = choice.Answer
+pub type Explanation = choice.Explanation
+pub type Knowledge = knowledge.Knowledge
+pub type Disclosure = knowledge.Disclosure
+pub type DifferentPrivateFields = knowledge.DifferentPrivateFields

@@ -1,0 +1,203 @@
+// What a recipient who knows the rules can deduce, and what each answer would add to that.
+
+import ./choice { Answer, choose_answers, with_answer }
+import ./fields { Combination, Schema, Secret }
+import ./inputs { Input, InputError, check_request, combination_of }
+import ./rules { Case, Table }
+import ./uncertainty { keeps_secrets, values_left }
+
+// The combinations of private values that a recipient can't rule out.
+pub type Knowledge {
+  internal readonly schema: Schema,
+  internal readonly plausible: List<Combination>,
+}
+
+// An answer that may be given, and what the recipient would know after it.
+pub data Disclosure { answer: Answer, knowledge: Knowledge }
+
+// The table was written for other private fields than the ones that are being tracked.
+pub data DifferentPrivateFields {}
+
+pub DifferentPrivateFields is Shown {
+  fn text(self) -> Text {
+    "the table's private fields aren't the ones that are being tracked"
+  }
+}
+
+// What a recipient knows before any answer, which is nothing.
+pub fn Knowledge.new(take schema: Schema) -> Knowledge {
+  claim result.schema == schema
+  claim every combination in 0..result.schema.combination_count {
+    result.plausible.has(combination)
+  }
+
+  plausible = List.filled_by(schema.combination_count, combination => Combination(combination))
+  Knowledge { schema, plausible }
+}
+
+pub fn Knowledge.combination_count(self) -> Size { @plausible.size }
+
+// Returns the values that a private field may still have, or none if there's no such field.
+pub fn Knowledge.plausible_values(self, field: Str) -> List<Text>? {
+  claim if @schema.secret(field) is some(secret) {
+    result is some(values) and values == values_left(secret, @plausible)
+  } else {
+    result is none
+  }
+
+  uncertainty.plausible_values(try @schema.secret(field), @plausible)
+}
+
+// Whether the subject may have all of these values, which are one for each private field.
+pub fn Knowledge.is_plausible(self, values: [Input]) -> Bool fails InputError {
+  @plausible.has(combination_of(@schema, values))
+}
+
+// Lists each answer that a request may get, in the order of the table's rules. It doesn't depend on
+// the subject's values, so acting on it, as by turning the request away, gives nothing away.
+pub fn Knowledge.forecast(self, table: Table, request: [Input]) -> List<Disclosure>
+    fails InputError | DifferentPrivateFields {
+  // Each plausible combination gets exactly one answer, and no two entries look alike.
+  claim if succeeds { is_divided(@plausible, result) }
+  claim if succeeds {
+    every each in result { each.knowledge.is_within(self) }
+  }
+
+  claim if succeeds {
+    every each in result { each.is_truthful(table, request) }
+  }
+
+  claim if succeeds {
+    every each in result { each.warns_if_unsafe() }
+  }
+
+  // A warning is never down to a reason, since all who get its outcome get the same answer.
+  claim if succeeds {
+    every warned in result {
+      every other in result {
+        if warned.answer.is_warning() and other.answer.outcome == warned.answer.outcome {
+          other.answer == warned.answer
+        }
+      }
+    }
+  }
+
+  if table.schema.secrets != @schema.secrets { fail DifferentPrivateFields {} }
+  check_request(table.schema, request)
+
+  cases = table.decide(request, @plausible)
+  answers = choose_answers(@schema.secrets, table.rules, cases)
+  disclosures = divide(@schema, cases, answers)
+
+  prove every each in disclosures {
+    every combination in each.knowledge.plausible {
+      any case in cases {
+        case.combination == combination and answers[case.rule] == each.answer
+      }
+    }
+  }
+
+  prove every case in cases {
+    @plausible.has(case.combination) and table.is_first_match(case.rule, request, case.combination)
+  }
+
+  prove every at, combination in @plausible {
+    any each in disclosures { each.knowledge.plausible.has(combination) }
+  } by {
+    prove cases[at].combination == combination
+  }
+
+  prove every one in cases {
+    every other in cases {
+      if one.combination == other.combination { one.rule == other.rule }
+    }
+  }
+
+  disclosures
+}
+
+// Groups the cases by the answer that they get.
+fn divide(schema: Schema, cases: [Case], answers: [Answer]) -> List<Disclosure> {
+  proved require every case in cases { case.rule < answers.size }
+  claim result.all_distinct(each => each.answer)
+  claim every case in cases {
+    any each in result {
+      each.answer == answers[case.rule] and each.knowledge.plausible.has(case.combination)
+    }
+  }
+
+  claim every each in result {
+    each.knowledge.schema == schema
+      and each.knowledge.plausible == with_answer(cases, answers, each.answer)
+      and any case in cases { answers[case.rule] == each.answer }
+  }
+
+  var disclosures = List<Disclosure>()
+  for done, answer in answers {
+    invariant disclosures.all_distinct(each => each.answer)
+    invariant every case in cases {
+      if case.rule < done {
+        any each in disclosures {
+          each.answer == answers[case.rule] and each.knowledge.plausible.has(case.combination)
+        }
+      }
+    }
+
+    invariant every each in disclosures {
+      each.knowledge.schema == schema
+        and each.knowledge.plausible == with_answer(cases, answers, each.answer)
+        and any case in cases { answers[case.rule] == each.answer }
+    }
+
+    if disclosures.any(each => each.answer == answer) { continue }
+    plausible = leading_to(answer, answers, cases)
+    if plausible.is_empty() { continue }
+    disclosures.push(Disclosure { answer, knowledge: Knowledge { schema, plausible } })
+  }
+
+  disclosures
+}
+
+fn leading_to(answer: Answer, answers: [Answer], cases: [Case]) -> List<Combination> {
+  proved require every case in cases { case.rule < answers.size }
+  claim result == with_answer(cases, answers, answer)
+
+  // There are far fewer rules than cases, so answers are compared once for each rule.
+  gives_it = answers.map(each => each == answer)
+  cases.filter(case => gives_it[case.rule]).map(case => case.combination)
+}
+
+// The claims above are written in terms of these definitions.
+
+internal spec fn Knowledge.is_within(self, earlier: Knowledge) -> Bool {
+  @schema == earlier.schema
+    and @plausible.size <= earlier.plausible.size
+    and every combination in @plausible { earlier.plausible.has(combination) }
+}
+
+internal spec fn is_divided(plausible: [Combination], disclosures: [Disclosure]) -> Bool {
+  disclosures.all_distinct(each => each.answer)
+    and (every combination in plausible {
+      any each in disclosures { each.knowledge.plausible.has(combination) }
+    })
+    and every one in disclosures {
+      every other in disclosures {
+        every combination in one.knowledge.plausible {
+          if other.knowledge.plausible.has(combination) { one.answer == other.answer }
+        }
+      }
+    }
+}
+
+// The answer is that of the first matching rule, for everyone who would get it.
+internal spec fn Disclosure.is_truthful(self, table: Table, request: [Input]) -> Bool {
+  every combination in @knowledge.plausible {
+    any at, rule in table.rules {
+      table.is_first_match(at, request, combination) and @answer.is_true_of(rule)
+    }
+  }
+}
+
+internal spec fn Disclosure.warns_if_unsafe(self) -> Bool {
+  @answer.is_warning() == not keeps_secrets(@knowledge.schema.secrets, @knowledge.plausible)
+}
