@@ -7,6 +7,7 @@ import ./core/choice
 import ./core/fields
 import ./core/inputs
 import ./core/knowledge
+import ./core/ledger
 import ./core/rules
 
 pub type Field = fields.Field
@@ -24,3 +25,4 @@ pub type Explanation = choice.Explanation
 pub type Knowledge = knowledge.Knowledge
 pub type Disclosure = knowledge.Disclosure
 pub type DifferentPrivateFields = knowledge.DifferentPrivateFields
+pub type Ledger = ledger.Ledger

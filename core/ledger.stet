@@ -1,0 +1,58 @@
+// Answers requests about one subject, and keeps track of what the answers have given away.
+
+import ./choice { Answer }
+import ./fields { Combination, Schema }
+import ./inputs { Input, InputError, combination_of, stands_for }
+import ./knowledge { DifferentPrivateFields, Disclosure, Knowledge }
+import ./rules { Table }
+import ./uncertainty { keeps_secrets }
+
+// One subject's private values, and what one recipient knows of them. It can't be copied, since an
+// answer from a copy would go uncounted in the original.
+pub unique type Ledger { subject: Combination, pub readonly knowledge: Knowledge }
+  // The true values are always plausible.
+  claim @knowledge.plausible.has(@subject)
+
+pub fn Ledger.new(take schema: Schema, private_values: [Input]) -> Ledger fails InputError {
+  claim if succeeds { stands_for(result.subject, schema.secrets, private_values) }
+  claim if succeeds { result.knowledge == Knowledge.new(schema) }
+
+  Ledger { subject: combination_of(schema, private_values), knowledge: Knowledge.new(schema) }
+}
+
+// Decides a request, which has a value for each public field, and counts the answer as heard, even
+// if it's a warning. To find out beforehand whether it could be one, ask `knowledge.forecast`.
+pub fn Ledger.answer(edit self, table: Table, request: [Input]) -> Answer
+    fails InputError | DifferentPrivateFields {
+  claim @subject == old @subject
+  claim if fails { @knowledge == old @knowledge }
+
+  // The plausible set never grows.
+  claim @knowledge.is_within(old @knowledge)
+
+  // The subject's values only pick one entry from a forecast that was made without them.
+  claim if succeeds {
+    (old @knowledge).forecast(table, request)
+      .has(Disclosure { answer: result, knowledge: @knowledge })
+  }
+
+  // The answer is never false.
+  claim if succeeds {
+    any at, rule in table.rules {
+      table.is_first_match(at, request, @subject) and result.is_true_of(rule)
+    }
+  }
+
+  // Nothing is given away without a warning, and there's no false alarm.
+  claim if succeeds {
+    result.is_warning() == not keeps_secrets(@knowledge.schema.secrets, @knowledge.plausible)
+  }
+
+  var forecast = @knowledge.forecast(table, request)
+  at = forecast.find_where(each => each.knowledge.plausible.has(@subject))
+    else panic("a forecast covers every plausible combination")
+
+  Disclosure { answer, knowledge } = forecast.swap_remove(at)
+  @knowledge = knowledge
+  answer
+}

@@ -1,0 +1,55 @@
+import ./fields { Field }
+import ./rules { Condition, Rule }
+
+const incomes: List<Text> = ["none", "low", "middle", "high"]
+
+fn schema() -> Schema {
+  Schema.new([
+    Field.public("amount", ["small", "large"]),
+    Field.private("income", incomes, keep_plausible: 2),
+  ])
+}
+
+fn rule(take when: List<Condition>, outcome: Str) -> Rule {
+  Rule { when, outcome, reason: "full", general_reason: "general" }
+}
+
+fn loans() -> Table {
+  Table.new(schema(), [
+    rule([Condition("income", ["none"])], "refused"),
+    rule([Condition("amount", ["large"]), Condition("income", ["low"])], "refused"),
+    rule([], "approved"),
+  ])
+}
+
+test "two answers that are each harmless can tell too much together" {
+  var ledger = Ledger.new(schema(), [("income", "low")])
+  expect not ledger.answer(loans(), [("amount", "small")]).is_warning()
+  expect ledger.knowledge.plausible_values("income") == ["low", "middle", "high"]
+
+  expect ledger.answer(loans(), [("amount", "large")])
+    == Answer { outcome: "refused", explanation: :tells_too_much(["income"]) }
+
+  expect ledger.knowledge.plausible_values("income") == ["low"]
+
+  // What's out stays out.
+  expect ledger.answer(loans(), [("amount", "small")]).is_warning()
+}
+
+test "answers from different tables add up" {
+  discounts = Table.new(Schema.new([Field.private("income", incomes, keep_plausible: 2)]), [
+    rule([Condition("income", ["high"])], "full price"),
+    rule([], "discount"),
+  ])
+
+  var ledger = Ledger.new(schema(), [("income", "middle")])
+  expect ledger.answer(loans(), [("amount", "small")]).outcome == "approved"
+  expect ledger.answer(discounts, []).outcome == "discount"
+  expect ledger.knowledge.plausible_values("income") == ["low", "middle"]
+}
+
+test "a bad request tells nothing" {
+  var ledger = Ledger.new(schema(), [("income", each(incomes))])
+  expect ledger.answer(loans(), [("amount", "huge")]) fails InputError.unknown_value("amount")
+  expect ledger.knowledge.combination_count() == 4
+}
