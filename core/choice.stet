@@ -1,12 +1,19 @@
 // Chooses the answer that each rule gives. Nothing here is told the subject's values, so the
 // recipient could make the same choice, and learns only which of the answers they got.
+//
+// Every rule starts with its bare outcome, and is then moved on to its general reason and to its
+// full one, as far as that's safe both for those who get the detail and for those who are left.
+
+part choice_proofs
 
 import ./fields { Combination, Secret }
 import ./rules { Case, Rule }
 import ./uncertainty { exposed_fields, keeps_secrets, more_is_safer }
 
 pub type Explanation =
-  // No reason is given.
+  | full(Text)
+  | general(Text)
+  // The outcome is safe to tell, but not even a general reason is.
   | outcome_only
   // A warning that the outcome itself leaves these private fields with too few plausible values.
   | tells_too_much(List<Text>)
@@ -15,103 +22,186 @@ pub data Answer { outcome: Text, explanation: Explanation }
 
 pub fn Answer.is_warning(self) -> Bool { @explanation is :tells_too_much(_) }
 
-// Whether an answer says nothing but what this rule does.
-internal spec fn Answer.is_true_of(self, rule: Rule) -> Bool { @outcome == rule.outcome }
-
-// The combinations that lead to an answer, given each rule's answer.
-internal spec fn with_answer(cases: [Case], answers: [Answer], answer: Answer) -> [Combination] {
-  cases.filter(case => answers.get(case.rule) == answer).map(case => case.combination)
-}
-
 // Returns an answer for each rule.
 internal fn choose_answers(secrets: [Secret], rules: [Rule], cases: [Case]) -> List<Answer> {
   proved require every case in cases { case.rule < rules.size }
   claim result.size == rules.size
   claim every at, answer in result { answer.is_true_of(rules[at]) }
+  claim warns_where_unsafe(secrets, cases, result)
+  claim warns_of_whole_outcomes(result)
 
-  claim every case in cases {
-    answer = result[case.rule]
-    answer.is_warning() == not keeps_secrets(secrets, with_answer(cases, result, answer))
-  }
+  general =
+    rules.map(rule => Answer { outcome: rule.outcome, explanation: :general(rule.general_reason) })
+  full = rules.map(rule => Answer { outcome: rule.outcome, explanation: :full(rule.reason) })
+  bare = bare_outcomes(secrets, rules, cases)
+  refine(secrets, cases, refine(secrets, cases, bare, general), full)
+}
 
-  claim every warned in result {
-    every other in result {
-      if warned.is_warning() and other.outcome == warned.outcome { other == warned }
+// Gives each rule its outcome with no reason, and a warning if even that tells too much.
+fn bare_outcomes(secrets: [Secret], rules: [Rule], cases: [Case]) -> List<Answer> {
+  proved require every case in cases { case.rule < rules.size }
+  claim result.size == rules.size
+  claim every at, answer in result { answer.is_true_of(rules[at]) }
+  claim warns_where_unsafe(secrets, cases, result)
+  claim warns_of_whole_outcomes(result)
+
+  var warnings = Map<Text, Explanation>()
+  groups = cases.group_by(case => rules[case.rule].outcome)
+  for outcome, group in groups {
+    invariant every _, warning in warnings { warning is :tells_too_much(_) }
+    invariant every name, members in groups {
+      warnings.has(name) == (not _rest.has(name) and not are_safe(secrets, members))
     }
-  }
 
-  var policies = Map<Text, Policy>()
-  for done, rule in rules {
-    invariant every earlier in rules[..done] { policies.has(earlier.outcome) }
-    invariant every outcome, policy in policies {
-      policy.is_sound(secrets, with_outcome(cases, rules, outcome))
-    }
-
-    if policies.has(rule.outcome) { continue }
-    same_outcome = cases.filter(case => rules[case.rule].outcome == rule.outcome)
-    prove same_outcome == with_outcome(cases, rules, rule.outcome)
-    policies[rule.outcome] = Policy.choose(secrets, same_outcome)
+    exposed = exposed_fields(secrets, group.map(case => case.combination))
+    if not exposed.is_empty() { warnings[outcome] = :tells_too_much(exposed) }
   }
 
   answers = rules.map(rule => Answer {
     outcome: rule.outcome,
-    explanation: policies[rule.outcome].explain(),
+    explanation: warnings.get(rule.outcome) else :outcome_only,
   })
 
   prove every case in cases {
-    answer = answers[case.rule]
-    answer.is_warning() == not keeps_secrets(secrets, with_answer(cases, answers, answer))
+    answers[case.rule].is_warning()
+      == not are_safe(secrets, getting(cases, answers, answers[case.rule]))
   } by {
-    sound_policy_is_safe(secrets, rules, cases, answers, policies[rules[case.rule].outcome], case)
+    prove groups[rules[case.rule].outcome]
+      == cases.filter(each => rules[each.rule].outcome == rules[case.rule].outcome)
+    prove getting(cases, answers, answers[case.rule])
+      == cases.filter(each => rules[each.rule].outcome == rules[case.rule].outcome)
   }
 
   answers
 }
 
-// What may be said about one outcome.
-type Policy { exposed: List<Text> }
-
-// The cases are all those that lead to the outcome.
-fn Policy.choose(secrets: [Secret], cases: [Case]) -> Policy {
-  claim result.is_sound(secrets, cases)
-
-  Policy { exposed: exposed_fields(secrets, cases.map(case => case.combination)) }
-}
-
-fn Policy.explain(self) -> Explanation {
-  if @exposed.is_empty() { :outcome_only } else { :tells_too_much(@exposed) }
-}
-
-spec fn Policy.is_sound(self, secrets: [Secret], cases: [Case]) -> Bool {
-  @exposed.is_empty() == keeps_secrets(secrets, cases.map(case => case.combination))
-}
-
-spec fn with_outcome(cases: [Case], rules: [Rule], outcome: Text) -> [Case] {
-  cases.filter(case => rules.get(case.rule)?.outcome == outcome)
-}
-
-proof fn sound_policy_is_safe(
-  secrets: [Secret],
-  rules: [Rule],
-  cases: [Case],
-  answers: [Answer],
-  policy: Policy,
-  case: Case,
-) {
-  require answers.size == rules.size,
-    cases.has(case),
-    every each in cases { each.rule < rules.size }
-  require policy.is_sound(secrets, with_outcome(cases, rules, rules[case.rule].outcome))
-  require every at, rule in rules {
-    answers[at].outcome == rule.outcome
-      and if rule.outcome == rules[case.rule].outcome {
-        answers[at].explanation == policy.explain()
-      }
+// Replaces each rule's vague answer with its detailed one, where that's safe.
+fn refine(secrets: [Secret], cases: [Case], vague: [Answer], detailed: [Answer]) -> List<Answer> {
+  proved require vague.size == detailed.size and every case in cases { case.rule < vague.size }
+  proved require every at, answer in detailed {
+    not answer.is_warning() and answer.outcome == vague[at].outcome
   }
 
-  claim answers[case.rule].is_warning()
-    == not keeps_secrets(secrets, with_answer(cases, answers, answers[case.rule]))
+  proved require warns_where_unsafe(secrets, cases, vague) and warns_of_whole_outcomes(vague)
+  claim result.size == vague.size
+  claim every at, answer in result { answer == vague[at] or answer == detailed[at] }
+  claim warns_where_unsafe(secrets, cases, result)
+  claim warns_of_whole_outcomes(result)
 
-  prove cases.filter(each => answers.get(each.rule) == answers[case.rule])
-    == with_outcome(cases, rules, rules[case.rule].outcome)
+  var told = Map<Answer, List<Answer>>()
+  groups = cases.group_by(case => vague[case.rule])
+  prove every answer, group in groups { group == getting(cases, vague, answer) }
+  for answer, group in groups {
+    invariant every done, details in told {
+      not done.is_warning() and can_tell(secrets, getting(cases, vague, done), detailed, details)
+    }
+
+    invariant every done, _ in groups { _rest.has(done) or done.is_warning() or told.has(done) }
+
+    if not answer.is_warning() { told[answer] = tellable(secrets, group, detailed) }
+  }
+
+  refined = List.filled_by(vague.size, at => {
+    if told.get(vague[at]) is some(details) and details.has(detailed[at]) {
+      detailed[at]
+    } else {
+      vague[at]
+    }
+  })
+
+  prove every case in cases {
+    refined[case.rule].is_warning()
+      == not are_safe(secrets, getting(cases, refined, refined[case.rule]))
+  } by {
+    if vague[case.rule].is_warning() {
+      prove getting(cases, refined, refined[case.rule]) == getting(cases, vague, vague[case.rule])
+    } else {
+      refining_is_safe(secrets, cases, vague, detailed, refined, told[vague[case.rule]], case)
+    }
+  }
+
+  refined
+}
+
+// Returns the detailed answers that can be told to some cases that now share one vague answer.
+fn tellable(secrets: [Secret], cases: [Case], detailed: [Answer]) -> List<Answer> {
+  proved require every case in cases { case.rule < detailed.size }
+  claim can_tell(secrets, cases, detailed, result)
+
+  groups = cases.group_by(case => detailed[case.rule])
+  prove every answer, group in groups { group == getting(cases, detailed, answer) }
+  safe = Set.of(detailed)
+    .keys()
+    .filter(answer => groups.get(answer) is some(group) and is_safe(secrets, group))
+  prove every answer in safe { are_safe(secrets, getting(cases, detailed, answer)) }
+
+  // Whoever isn't told more can deduce that they're among the rest, so the rest must be safe too.
+  is_told = detailed.map(answer => safe.has(answer))
+  rest = cases.filter(case => not is_told[case.rule])
+  prove rest == getting_none(cases, detailed, safe)
+  if rest.is_empty() or is_safe(secrets, rest) { return safe }
+
+  // Any one safe group is enough to cover for them, so the smallest gives up its detail.
+  cover = safe.min_by(answer => groups[answer].size) else return safe
+  told = safe.filter(answer => answer != cover)
+  proof more_cases_are_safer(
+    secrets,
+    getting(cases, detailed, cover),
+    getting_none(cases, detailed, told),
+  )
+  told
+}
+
+fn is_safe(secrets: [Secret], cases: [Case]) -> Bool {
+  claim result == are_safe(secrets, cases)
+
+  exposed_fields(secrets, cases.map(case => case.combination)).is_empty()
+}
+
+// The claims above are written in terms of these definitions.
+
+// Whether an answer says nothing but what this rule does.
+internal spec fn Answer.is_true_of(self, rule: Rule) -> Bool {
+  @outcome == rule.outcome and match @explanation {
+    :full(reason) => reason == rule.reason
+    :general(reason) => reason == rule.general_reason
+    :outcome_only | :tells_too_much(_) => true
+  }
+}
+
+// The cases that get an answer, given each rule's answer.
+internal spec fn getting(cases: [Case], answers: [Answer], answer: Answer) -> [Case] {
+  cases.filter(case => answers.get(case.rule) == answer)
+}
+
+spec fn getting_none(cases: [Case], answers: [Answer], told: [Answer]) -> [Case] {
+  cases.filter(case => answers.get(case.rule) is some(answer) and not told.has(answer))
+}
+
+internal spec fn are_safe(secrets: [Secret], cases: [Case]) -> Bool {
+  opaque
+  keeps_secrets(secrets, cases.map(case => case.combination))
+}
+
+// Telling these details is safe for those who get each one, and for those who get none.
+spec fn can_tell(secrets: [Secret], cases: [Case], detailed: [Answer], told: [Answer]) -> Bool {
+  rest = getting_none(cases, detailed, told)
+  (every answer in told { are_safe(secrets, getting(cases, detailed, answer)) })
+    and if are_safe(secrets, cases) { rest.is_empty() or are_safe(secrets, rest) }
+}
+
+// An answer is a warning just if too few values are left among all those who get it.
+internal spec fn warns_where_unsafe(secrets: [Secret], cases: [Case], answers: [Answer]) -> Bool {
+  every case in cases {
+    answers.get(case.rule) is some(answer)
+      and answer.is_warning() == not are_safe(secrets, getting(cases, answers, answer))
+  }
+}
+
+internal spec fn warns_of_whole_outcomes(answers: [Answer]) -> Bool {
+  every warned in answers {
+    every other in answers {
+      if warned.is_warning() and other.outcome == warned.outcome { other == warned }
+    }
+  }
 }

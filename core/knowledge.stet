@@ -1,6 +1,6 @@
 // What a recipient who knows the rules can deduce, and what each answer would add to that.
 
-import ./choice { Answer, choose_answers, with_answer }
+import ./choice { Answer, choose_answers, getting }
 import ./fields { Combination, Schema, Secret }
 import ./inputs { Input, InputError, check_request, combination_of }
 import ./rules { Case, Table }
@@ -128,7 +128,8 @@ fn divide(schema: Schema, cases: [Case], answers: [Answer]) -> List<Disclosure> 
 
   claim every each in result {
     each.knowledge.schema == schema
-      and each.knowledge.plausible == with_answer(cases, answers, each.answer)
+      and each.knowledge.plausible
+        == getting(cases, answers, each.answer).map(case => case.combination)
       and any case in cases { answers[case.rule] == each.answer }
   }
 
@@ -145,7 +146,8 @@ fn divide(schema: Schema, cases: [Case], answers: [Answer]) -> List<Disclosure> 
 
     invariant every each in disclosures {
       each.knowledge.schema == schema
-        and each.knowledge.plausible == with_answer(cases, answers, each.answer)
+        and each.knowledge.plausible
+          == getting(cases, answers, each.answer).map(case => case.combination)
         and any case in cases { answers[case.rule] == each.answer }
     }
 
@@ -160,7 +162,7 @@ fn divide(schema: Schema, cases: [Case], answers: [Answer]) -> List<Disclosure> 
 
 fn leading_to(answer: Answer, answers: [Answer], cases: [Case]) -> List<Combination> {
   proved require every case in cases { case.rule < answers.size }
-  claim result == with_answer(cases, answers, answer)
+  claim result == getting(cases, answers, answer).map(case => case.combination)
 
   // There are far fewer rules than cases, so answers are compared once for each rule.
   gives_it = answers.map(each => each == answer)

@@ -53,3 +53,27 @@ test "a bad request tells nothing" {
   expect ledger.answer(loans(), [("amount", "huge")]) fails InputError.unknown_value("amount")
   expect ledger.knowledge.combination_count() == 4
 }
+
+test "the choice of a vaguer explanation counts as information" {
+  refusals = Table.new(schema(), [
+    Rule {
+      when: [Condition("income", ["none"])],
+      outcome: "refused",
+      reason: "no income",
+      general_reason: "policy",
+    },
+    Rule {
+      when: [Condition("income", ["high"])],
+      outcome: "refused",
+      reason: "too rich",
+      general_reason: "policy",
+    },
+    Rule { when: [], outcome: "refused", reason: "no funds left", general_reason: "policy" },
+  ])
+
+  var ledger = Ledger.new(schema(), [("income", "none")])
+  expect ledger.answer(refusals, [("amount", "small")]).explanation == :general("policy")
+
+  // The general reason is true of every income, but the others would have got the full one.
+  expect ledger.knowledge.plausible_values("income") == ["none", "high"]
+}

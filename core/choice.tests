@@ -1,0 +1,57 @@
+import ./fields { Field, Schema }
+
+// One private field has a value for each combination. A row gives a rule's general reason, its full
+// reason and how many of those values it decides, and every rule has the same outcome.
+fn explain(rows: [(Str, Str, Size)], keep_plausible: Int = 2) -> List<Explanation> {
+  var rules = List<Rule>(), cases = List<Case>()
+  for at, (general_reason, reason, size) in rows {
+    rules.push(Rule { when: [], outcome: "refused", reason, general_reason })
+    for _ in 0..size { cases.push(Case { combination: cases.size, rule: at }) }
+  }
+
+  schema =
+    Schema.new([Field.private("cause", cases.map(case => "{case.combination}"), keep_plausible)])
+  choose_answers(schema.secrets, rules, cases).map(answer => answer.explanation)
+}
+
+test "full reasons are given when each leaves enough values" {
+  expect explain([("money", "debt", 2), ("money", "income", 3)]) == [:full("debt"), :full("income")]
+}
+
+test "rules that would each tell too much hide each other" {
+  expect explain([("money", "debt", 1), ("money", "arrears", 1), ("money", "income", 2)])
+    == [:general("money"), :general("money"), :full("income")]
+}
+
+test "a safe reason is held back if the vaguer one would otherwise point to one rule" {
+  expect explain([("money", "debt", 3), ("money", "arrears", 1), ("money", "income", 2)])
+    == [:full("debt"), :general("money"), :general("money")]
+}
+
+test "of two safe reasons that are equally common, the earlier is held back" {
+  expect explain([("money", "debt", 2), ("money", "arrears", 1), ("money", "income", 2)])
+    == [:general("money"), :general("money"), :full("income")]
+}
+
+test "cover is found under the same general reason, though a smaller one is elsewhere" {
+  expect explain([("money", "arrears", 1), ("money", "income", 3), ("health", "age", 2)])
+    == [:general("money"), :general("money"), :full("age")]
+}
+
+test "rules that share a full reason count as one" {
+  expect explain([("money", "debt", 1), ("money", "debt", 1)]) == [:full("debt"), :full("debt")]
+}
+
+test "a rule that decides nothing needs no cover" {
+  expect explain([("money", "arrears", 0), ("money", "income", 2)])[1] == :full("income")
+}
+
+test "a general reason that tells too much is dropped, with no more cover than it needs" {
+  expect explain([("health", "illness", 1), ("money", "debt", 3), ("money", "income", 2)])
+    == [:outcome_only, :full("debt"), :outcome_only]
+}
+
+test "a field that may be given away gets every full reason" {
+  expect explain([("money", "debt", 1), ("health", "illness", 1)], keep_plausible: 1)
+    == [:full("debt"), :full("illness")]
+}
