@@ -1,11 +1,13 @@
 // Answers requests about one subject, and keeps track of what the answers have given away.
 
+part ledger_laws
+
 import ./choice { Answer }
 import ./fields { Combination, Schema }
 import ./inputs { Input, InputError, combination_of, stands_for }
 import ./knowledge { DifferentPrivateFields, Disclosure, Knowledge }
 import ./rules { Table }
-import ./uncertainty { keeps_secrets }
+import ./uncertainty { keeps_secrets, values_left }
 
 // One subject's private values, and what one recipient knows of them. It can't be copied, since an
 // answer from a copy would go uncounted in the original.
