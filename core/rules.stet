@@ -73,7 +73,8 @@ internal fn Table.decide(self, request: [Input], combinations: [Combination]) ->
 // A condition with its names looked up once, since it's then tried on every combination.
 type Test = settled(Bool) | on_secret(SecretTest)
 
-type SecretTest { secret: Secret, allowed: List<Bool> } where allowed.size == secret.values.size
+type SecretTest { secret: read Secret, allowed: List<Bool> }
+  where allowed.size == secret.values.size
 
 fn Condition.test(self, schema: Schema, request: [Input]) -> Test {
   claim every combination: Combination {

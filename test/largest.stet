@@ -1,0 +1,40 @@
+// Answers requests at the default limit of a million combinations, with a table of 101 rules.
+
+import giveaway { Condition, Field, Ledger, Rule, Schema, Table }
+
+fn main() -> u8 {
+  digits = List.filled_by(10, digit => "{digit}")
+  schema =
+    Schema.new(List.filled_by(6, at => Field.private("digit {at}", digits, keep_plausible: 2)))
+
+  // Each rule pins down two digits, so that only its general reason is safe.
+  var rules = List.filled_by(100, at => Rule {
+    when: [
+      Condition("digit 4", [digits[at / 10]]),
+      Condition("digit 5", [digits[at % 10]]),
+      Condition("digit 0", digits[..5]),
+    ],
+    outcome: "refused",
+    reason: "rule {at}",
+    general_reason: "diagonal {(at / 10 + at % 10) % 10}",
+  })
+
+  rules.push(Rule {
+    when: [],
+    outcome: "approved",
+    reason: "no rule objects",
+    general_reason: "fine",
+  })
+
+  var ledger = Ledger.new(schema, List.filled_by(6, at => ("digit {at}", "{at}")))
+  before = ledger.knowledge.combination_count()
+  answer = ledger.answer(Table.new(schema, rules), [])
+  after = ledger.knowledge.combination_count()
+
+  Console.print("{answer} leaves {after} of {before} combinations")
+  if answer.explanation == :general("diagonal 9") and (before, after) == (1_000_000, 50_000) {
+    0
+  } else {
+    1
+  }
+}
