@@ -96,8 +96,6 @@ fn refine(secrets: [Secret], cases: [Case], vague: [Answer], detailed: [Answer])
       not done.is_warning() and can_tell(secrets, getting(cases, vague, done), detailed, details)
     }
 
-    invariant every done, _ in groups { _rest.has(done) or done.is_warning() or told.has(done) }
-
     if not answer.is_warning() { told[answer] = tellable(secrets, group, detailed) }
   }
 

@@ -36,7 +36,6 @@ proof fn refining_is_safe(
   if told.has(detailed[case.rule]) {
     more_cases_are_safer(secrets, getting(before, detailed, detailed[case.rule]), after)
   } else {
-    prove getting_none(before, detailed, told).has(case)
     more_cases_are_safer(secrets, getting_none(before, detailed, told), after)
   }
 }

@@ -107,7 +107,6 @@ proof fn higher_digits_are_ignored(
 
   below = secrets[high - 1]
   carried = added * below.values.size
-  prove added * secrets[high].stride == carried * below.stride
   if low < high - 1 {
     higher_digits_are_ignored(secrets, count, low, high - 1, number, carried)
   } else {

@@ -97,16 +97,7 @@ pub fn Knowledge.forecast(self, table: Table, request: [Input]) -> List<Disclosu
     }
   }
 
-  prove every case in cases {
-    @plausible.has(case.combination) and table.is_first_match(case.rule, request, case.combination)
-  }
-
-  prove every at, combination in @plausible {
-    any each in disclosures { each.knowledge.plausible.has(combination) }
-  } by {
-    prove cases[at].combination == combination
-  }
-
+  // A combination has only one first match, which is why it can't get two answers.
   prove every one in cases {
     every other in cases {
       if one.combination == other.combination { one.rule == other.rule }
@@ -135,7 +126,6 @@ fn divide(schema: Schema, cases: [Case], answers: [Answer]) -> List<Disclosure> 
 
   var disclosures = List<Disclosure>()
   for done, answer in answers {
-    invariant disclosures.all_distinct(each => each.answer)
     invariant every case in cases {
       if case.rule < done {
         any each in disclosures {

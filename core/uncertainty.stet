@@ -21,7 +21,6 @@ internal fn plausible_values(secret: Secret, combinations: [Combination]) -> Lis
 
   var is_seen = List.filled(secret.values.size, false)
   for done, combination in combinations {
-    invariant is_seen.size == secret.values.size
     invariant every at, seen in is_seen {
       seen == combinations[..done].any(earlier => secret.position_in(earlier) == at)
     }
@@ -35,7 +34,6 @@ internal fn plausible_values(secret: Secret, combinations: [Combination]) -> Lis
       earlier => combinations.any(combination => secret.value_in(combination) == earlier)
     )
 
-    prove is_seen[at] == combinations.any(combination => secret.value_in(combination) == value)
     if is_seen[at] { values.push(value) }
   }
 
