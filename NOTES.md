@@ -20,3 +20,17 @@
 5. Unless there's a warning, each of my private fields keeps as many plausible values as was asked
    for. There's a warning only if the bare outcome would leave too few.
 6. An explanation is no vaguer than rule 5 needs it to be.
+
+## Other rules
+- General reasons are settled first, and then full ones. So everyone gets a reason if each general
+  reason is safe.
+- At each of those steps, the reasons that are safe by themselves are told. If that would leave the
+  rest too easy to identify, one is held back as cover: the one that the fewest plausible
+  combinations lead to, or the earliest in the table if there's a tie.
+- A reason is told or held back as a whole, and not for just some of the subjects that it fits.
+- Rules with the same outcome and the same words count as one reason. If they share a full reason
+  but not a general one, each general reason's part is weighed by itself.
+- A ledger takes any table whose private fields are its own, in the same order and with the same
+  values and `keep_plausible`. Public fields may differ.
+- A request gives each public field exactly once, even if no rule tests it.
+- Whether a request is refused never depends on the subject, and no error holds a subject's value.

@@ -1,3 +1,86 @@
 # giveaway
-A Stet package that works out what a rule table's outcomes and explanations reveal about private
-inputs, and picks the most detailed explanation that still keeps them uncertain enough.
+Telling someone why a request was refused can reveal a fact that was meant to stay private. This Stet package tracks what a recipient who knows your rules could deduce from a series of answers, and picks the most detailed explanation that still keeps each private field uncertain enough.
+
+Add it with `stet add PATH/TO/THIS/FOLDER local/giveaway`, and then:
+
+```stet
+import local/giveaway { Condition, Field, Ledger, Rule, Schema, Table }
+
+fn main() {
+  schema = Schema.new([
+    Field.public("loan", ["small", "large"]),
+    Field.private("credit", ["bankrupt", "poor", "fair", "good", "excellent"], keep_plausible: 2),
+  ])
+
+  // The first rule that matches decides, and the last one has to match everything.
+  loans = Table.new(schema, [
+    Rule {
+      when: [Condition("credit", ["bankrupt"])],
+      outcome: "refused",
+      reason: "a bankruptcy is on file",
+      general_reason: "the credit check failed",
+    },
+    Rule {
+      when: [Condition("loan", ["large"]), Condition("credit", ["poor", "fair"])],
+      outcome: "refused",
+      reason: "a large loan needs good credit",
+      general_reason: "the credit check failed",
+    },
+    Rule { when: [], outcome: "approved", reason: "every check passed", general_reason: "no objection" },
+  ])
+
+  var ledger = Ledger.new(schema, [("credit", "bankrupt")])
+  for loan in ["large", "small"] {
+    answer = ledger.answer(loans, [("loan", loan)])
+    match answer.explanation {
+      :full(reason) | :general(reason) => Console.print("{answer.outcome}: {reason}")
+      :outcome_only => Console.print(answer.outcome)
+      :tells_too_much(fields) => Console.print("warning: the outcome reveals {fields.join(", ")}")
+    }
+
+    Console.print("  still plausible: {ledger.knowledge.plausible_values("credit") else []}")
+  }
+}
+```
+```text
+refused: the credit check failed
+  still plausible: ["bankrupt", "poor", "fair"]
+warning: the outcome reveals credit
+  still plausible: ["bankrupt"]
+```
+Someone with poor credit would get the same general reason for the large loan, though their full reason is harmless by itself. If they got that, the general one could only mean "bankrupt".
+
+| Call | What it does |
+|-|-|
+| `Schema.new(fields)` | Checks the fields. The recipient knows the public ones, which each request gives. The private ones stay the same for a subject. |
+| `Table.new(schema, rules)` | Checks a first-match table. |
+| `Ledger.new(schema, private_values)` | Starts tracking what one recipient knows about one subject. |
+| `ledger.answer(table, request)` | Returns the outcome with an explanation or a warning, and counts it as heard. |
+| `ledger.knowledge`, `Knowledge.new(schema)` | What the recipient knows now, or before any answer. |
+| `knowledge.plausible_values(field)`, `is_plausible(values)`, `combination_count()` | Say what's still plausible. |
+| `knowledge.forecast(table, request)` | Lists each answer that a request could get, with what would be known after it. It needs no subject, so it can also audit a table. |
+
+**To avoid a leak, and not just be warned of it,** decline a request if any answer in its forecast is a warning, as demo/main.stet does. Hiding an answer only after it came with a warning tells the recipient which kind it was.
+
+- Use one ledger for all recipients who may compare notes, and for all the tables that they hear from.
+- A ledger lives in memory. To rebuild one, replay its tables and requests in order.
+- The recipient is taken to start out knowing nothing about the private fields, and "plausible" means possible, not likely.
+- The words of a reason are yours. The package gives them only for their rule, but can't check that they describe it.
+- Every combination of private values is visited. With a million of them and 100 rules, an answer takes about half a second and 60 MB (test/largest.stet). `Schema.new` refuses more than a million unless you raise its `max_combinations`.
+
+## What's proved
+For every table and every series of requests, of the calls that return an answer:
+- The subject's true private values are always among those counted as plausible.
+- The outcome, and any reason, are those of the first rule that matches.
+- Other values count as plausible exactly if a subject who had them would have got all the same answers. That takes in earlier rules not matching, and the choice of a vaguer explanation.
+- An answer never enlarges the plausible set, and a refused request leaves it as it was.
+- After an answer with no warning, each private field has at least `keep_plausible` plausible values. After a warning some field has fewer, and everyone plausible with that outcome would have got the same warning.
+
+The claims are in core/ledger.stet, core/ledger_laws.stet and core/knowledge.stet.
+
+## What's only tested
+- That explanations are as detailed as they can be: no other safe choice of reasons tells someone more without telling someone else less. NOTES.md says how the choice is made.
+- That a warning names the right fields, and that `combination_count` counts each combination once.
+- That valid fields, tables and inputs are accepted, and that others are refused.
+
+giveaway.tests compares the package with a slow recipient who tries every subject and every choice of reasons.
