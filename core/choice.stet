@@ -13,7 +13,7 @@ import ./uncertainty { exposed_fields, keeps_secrets, more_is_safer }
 pub type Explanation =
   | full(Text)
   | general(Text)
-  // The outcome is safe to tell, but not even a general reason is.
+  // The outcome is safe to tell, but even a general reason would expose this subject or another.
   | outcome_only
   // A warning that the outcome itself leaves these private fields with too few plausible values.
   | tells_too_much(List<Text>)
@@ -126,12 +126,26 @@ fn tellable(secrets: [Secret], cases: [Case], detailed: [Answer]) -> List<Answer
   proved require every case in cases { case.rule < detailed.size }
   claim can_tell(secrets, cases, detailed, result)
 
+  // A detail that's safe by itself is held back only if the rest would be exposed without it.
+  claim every case in cases {
+    answer = detailed[case.rule]
+    if not result.has(answer) and are_safe(secrets, getting(cases, detailed, answer)) {
+      others = getting_none(cases, detailed, result + [answer])
+      not others.is_empty() and not are_safe(secrets, others)
+    }
+  }
+
   groups = cases.group_by(case => detailed[case.rule])
   prove every answer, group in groups { group == getting(cases, detailed, answer) }
   safe = Set.of(detailed)
     .keys()
     .filter(answer => groups.get(answer) is some(group) and is_safe(secrets, group))
   prove every answer in safe { are_safe(secrets, getting(cases, detailed, answer)) }
+  prove every case in cases {
+    if are_safe(secrets, getting(cases, detailed, detailed[case.rule])) {
+      safe.has(detailed[case.rule])
+    }
+  }
 
   // Whoever isn't told more can deduce that they're among the rest, so the rest must be safe too.
   is_told = detailed.map(answer => safe.has(answer))
@@ -142,6 +156,7 @@ fn tellable(secrets: [Secret], cases: [Case], detailed: [Answer]) -> List<Answer
   // Any one safe group is enough to cover for them, so the smallest gives up its detail.
   cover = safe.min_by(answer => groups[answer].size) else return safe
   told = safe.filter(answer => answer != cover)
+  proof same_details_leave_same_rest(cases, detailed, told + [cover], safe)
   proof more_cases_are_safer(
     secrets,
     getting(cases, detailed, cover),

@@ -39,3 +39,13 @@ proof fn refining_is_safe(
     more_cases_are_safer(secrets, getting_none(before, detailed, told), after)
   }
 }
+
+proof fn same_details_leave_same_rest(
+  cases: [Case],
+  detailed: [Answer],
+  one: [Answer],
+  other: [Answer],
+) {
+  require every answer in one { other.has(answer) }, every answer in other { one.has(answer) }
+  claim getting_none(cases, detailed, one) == getting_none(cases, detailed, other)
+}

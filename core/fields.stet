@@ -99,6 +99,17 @@ pub fn Schema.new(fields: [Field], max_combinations: Size = default_max_combinat
     }
   }
 
+  // Nothing else is treated as private.
+  claim if succeeds {
+    every secret in result.secrets {
+      any field in fields {
+        field.name == secret.name
+          and field.values == secret.values
+          and field.privacy == :private(secret.keep_plausible)
+      }
+    }
+  }
+
   var names = Set<Text>(), secrets = List<Secret>(), count: Size = 1
   for field in fields {
     (name, values) = (field.name, field.values)
@@ -121,5 +132,8 @@ internal fn Schema.field(self, name: Str) -> read Field? {
 }
 
 internal fn Schema.secret(self, name: Str) -> read Secret? {
+  claim (result is not none) == @secrets.any(secret => secret.name == name)
+  claim if result is some(secret) { secret.name == name and @secrets.has(secret) }
+
   @secrets.first_where(secret => secret.name == name)
 }

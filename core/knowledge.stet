@@ -57,6 +57,8 @@ pub fn Knowledge.is_plausible(self, values: [Input]) -> Bool fails InputError {
 // the subject's values, so acting on it, as by turning the request away, gives nothing away.
 pub fn Knowledge.forecast(self, table: Table, request: [Input]) -> List<Disclosure>
     fails InputError | DifferentPrivateFields {
+  claim if succeeds { table.schema.secrets == @schema.secrets }
+
   // Each plausible combination gets exactly one answer, and no two entries look alike.
   claim if succeeds { is_divided(@plausible, result) }
   claim if succeeds {

@@ -38,7 +38,8 @@ pub fn Ledger.answer(edit self, table: Table, request: [Input]) -> Answer
       .has(Disclosure { answer: result, knowledge: @knowledge })
   }
 
-  // The answer is never false.
+  // The answer is never false, and the table reads the subject's values as they were given.
+  claim if succeeds { table.schema.secrets == @knowledge.schema.secrets }
   claim if succeeds {
     any at, rule in table.rules {
       table.is_first_match(at, request, @subject) and result.is_true_of(rule)
