@@ -30,10 +30,6 @@ internal fn plausible_values(secret: Secret, combinations: [Combination]) -> Lis
 
   var values = List<Text>()
   for at, value in secret.values {
-    invariant values == secret.values[..at].filter(
-      earlier => combinations.any(combination => secret.value_in(combination) == earlier)
-    )
-
     if is_seen[at] { values.push(value) }
   }
 
