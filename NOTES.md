@@ -33,4 +33,4 @@
 - A ledger takes any table whose private fields are its own, in the same order and with the same
   values and `keep_plausible`. Public fields may differ.
 - A request gives each public field exactly once, even if no rule tests it.
-- Whether a request is refused never depends on the subject, and no error holds a subject's value.
+- Whether `answer` fails never depends on the subject, and no error holds a subject's value.

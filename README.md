@@ -38,7 +38,8 @@ fn main() {
       :tells_too_much(fields) => Console.print("warning: the outcome reveals {fields.join(", ")}")
     }
 
-    Console.print("  still plausible: {ledger.knowledge.plausible_values("credit") else []}")
+    credit = ledger.knowledge.plausible_values("credit") else panic("credit is a private field")
+    Console.print("  still plausible: {credit}")
   }
 }
 ```
@@ -69,11 +70,11 @@ Someone with poor credit would get the same general reason for the large loan, t
 - Every combination of private values is visited. With a million of them and 100 rules, an answer takes about half a second and 60 MB (test/largest.stet). `Schema.new` refuses more than a million unless you raise its `max_combinations`.
 
 ## What's proved
-For every table and every series of requests, of the calls that return an answer:
+For every table and every series of requests:
 - The subject's true private values are always among those counted as plausible.
 - The outcome, and any reason, are those of the first rule that matches.
 - Other values count as plausible exactly if a subject who had them would have got all the same answers. That takes in earlier rules not matching, and the choice of a vaguer explanation.
-- An answer never enlarges the plausible set, and a refused request leaves it as it was.
+- An answer never enlarges the plausible set, and a call that fails leaves it as it was.
 - After an answer with no warning, each private field has at least `keep_plausible` plausible values. After a warning some field has fewer, and everyone plausible with that outcome would have got the same warning.
 
 The claims are in core/ledger.stet, core/ledger_laws.stet and core/knowledge.stet.
@@ -81,6 +82,6 @@ The claims are in core/ledger.stet, core/ledger_laws.stet and core/knowledge.ste
 ## What's only tested
 - That explanations are as detailed as they can be: no other safe choice of reasons tells someone more without telling someone else less. NOTES.md says how the choice is made.
 - That a warning names the right fields, and that `combination_count` counts each combination once.
-- That valid fields, tables and inputs are accepted, and that others are refused.
+- That valid fields, tables and inputs are accepted without a panic, and that others fail.
 
 giveaway.tests compares the package with a slow recipient who tries every subject and every choice of reasons.
