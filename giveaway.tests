@@ -9,8 +9,77 @@ const amounts: List<Text> = ["small", "large"]
 
 data Scenario { fields: List<Field>, tables: List<List<Rule>> }
 
+// Small tables have a few broad rules over one schema. Large ones have many narrow rules over any
+// schema, and huge ones also have too many reasons to try every choice of them.
+type Scale = small | large | huge
+
 // If reasons are `nested`, each full reason belongs to one general reason.
-fn draw_scenario(edit rng: random.Rng, are_nested: Bool) -> Scenario {
+fn draw_scenario(edit rng: random.Rng, scale: Scale, are_nested: Bool) -> Scenario {
+  if scale is :small { return draw_small_scenario(edit rng, are_nested) }
+
+  fields = draw_fields(edit rng)
+  (rule_limit, reasons, generals) = if scale is :large { (24, 6, 3) } else { (60, 30, 6) }
+  var tables = List<List<Rule>>()
+  for _ in 0..2 {
+    var drawn = List<Rule>()
+    for left in reverse 0..1 + rng.below(rule_limit) {
+      reason = rng.below(reasons)
+      general = if are_nested { reason % generals } else { rng.below(generals) }
+      drawn.push(Rule {
+        when: if left == 0 { [] } else { draw_narrow_conditions(edit rng, fields) },
+        outcome: if rng.below(5) > 0 { "refused" } else { ["approved", "referred"][rng.below(2)] },
+        reason: "full {reason}",
+        general_reason: "general {general}",
+      })
+    }
+
+    tables.push(drawn)
+  }
+
+  Scenario { fields, tables }
+}
+
+// Up to four private fields with at most 48 combinations, and up to two public fields.
+fn draw_fields(edit rng: random.Rng) -> List<Field> {
+  var drawn = List<Field>(), room = 48
+  private_count = [0, 1, 1, 1, 1, 2, 2, 2, 3, 4][rng.below(10)]
+  for at in 0..private_count {
+    size = 1 + rng.below(if at == private_count - 1 { room } else { min(room, 4) })
+    room /= size
+    values = List.filled_by(size, value => "value {value}")
+    drawn.push(Field.private("private {at}", values, min(size, [1, 2, 2, 3, 4][rng.below(5)])))
+  }
+
+  for at in 0..rng.below(3) { drawn.push(Field.public("public {at}", amounts)) }
+  rng.shuffle(edit drawn)
+  drawn
+}
+
+// Each rule takes few subjects, so that there are some left for the later ones.
+fn draw_narrow_conditions(edit rng: random.Rng, all_fields: [Field]) -> List<Condition> {
+  var when = List<Condition>()
+  for field in all_fields {
+    if field.values.size <= 4 and rng.below(2) == 0 { continue }
+    var values = List<Text>()
+    for _ in 0..1 + rng.below(2) { values.push(field.values[rng.below(field.values.size)]) }
+    when.push(Condition(field.name, values))
+  }
+
+  when
+}
+
+fn draw_request(edit rng: random.Rng, all_fields: [Field]) -> List<Input> {
+  var request = List<Input>()
+  for field in all_fields {
+    if field.privacy is :public {
+      request.push((field.name, field.values[rng.below(field.values.size)]))
+    }
+  }
+
+  request
+}
+
+fn draw_small_scenario(edit rng: random.Rng, are_nested: Bool) -> Scenario {
   fields: List<Field> = [
     Field.private("income", ["none", "low", "middle", "high"], 1 + rng.below(3)),
     Field.public("amount", amounts),
@@ -73,15 +142,18 @@ fn exposed_among(people: [Person], all_fields: [Field]) -> List<Text> {
     .map(field => field.name)
 }
 
+// The fields, and the table that the latest request was put to.
+data Scene { fields: List<Field>, rows: List<Rule> }
+
 // Someone whom the recipient can't yet rule out, and what they get for the latest request.
 data Suspect { person: Person, rule: Rule, answer: Answer }
 
 // Asks the same questions about every possible subject, and calls `check` for each question and
 // each set of subjects whose earlier answers were all the same. It also checks that their ledgers
 // count just that set as plausible.
-fn interrogate<E>(seed: u64, are_nested: Bool, check: fn([Field], [Suspect]) fails E) {
+fn interrogate<E>(seed: u64, scale: Scale, are_nested: Bool, check: fn(Scene, [Suspect]) fails E) {
   var rng = random.new(seed)
-  scenario = draw_scenario(edit rng, are_nested)
+  scenario = draw_scenario(edit rng, scale, are_nested)
   schema = Schema.new(scenario.fields)
   people = everyone(scenario.fields)
   var ledgers = people.map(person => Ledger.new(schema, person))
@@ -89,7 +161,7 @@ fn interrogate<E>(seed: u64, are_nested: Bool, check: fn([Field], [Suspect]) fai
 
   for _ in 0..3 {
     rows = scenario.tables[rng.below(2)]
-    request: List<Input> = [("amount", amounts[rng.below(2)])]
+    request = draw_request(edit rng, scenario.fields)
     rule_table = Table.new(schema, rows)
     var suspects = List<Suspect>()
     for at, person in people {
@@ -97,7 +169,10 @@ fn interrogate<E>(seed: u64, are_nested: Bool, check: fn([Field], [Suspect]) fai
       suspects.push(Suspect { person, rule: first_match(rows, person + request), answer })
     }
 
-    for group in look_alikes { check(scenario.fields, group.map(at => suspects[at])) }
+    for group in look_alikes {
+      check(Scene { fields: scenario.fields, rows }, group.map(at => suspects[at]))
+    }
+
     look_alikes = look_alikes.flat_map(group => group.group_by(at => suspects[at].answer).values())
     for group in look_alikes {
       for at in group {
@@ -118,13 +193,13 @@ fn expect_plausible(known: Knowledge, all_fields: [Field], people: [Person]) {
 }
 
 test "each answer is true, and is safe unless it warns of an outcome that isn't" (seed: u64) {
-  interrogate(seed, are_nested: false, (all_fields, suspects) => {
+  interrogate(seed, each(Scale.all), are_nested: false, (scene, suspects) => {
     for suspect in suspects {
       rule = suspect.rule
       expect suspect.answer.outcome == rule.outcome
 
       same_outcome = suspects.filter(other => other.rule.outcome == rule.outcome)
-      exposed = exposed_among(same_outcome.map(other => other.person), all_fields)
+      exposed = exposed_among(same_outcome.map(other => other.person), scene.fields)
       if not exposed.is_empty() {
         expect suspect.answer.explanation == :tells_too_much(exposed)
         continue
@@ -136,7 +211,7 @@ test "each answer is true, and is safe unless it warns of an outcome that isn't"
         :outcome_only,
       ]
       expect allowed.has(suspect.answer.explanation)
-      expect is_harmless(suspects.filter(other => other.answer == suspect.answer), all_fields)
+      expect is_harmless(suspects.filter(other => other.answer == suspect.answer), scene.fields)
     }
   })
 }
@@ -165,7 +240,7 @@ fn explained(rule: Rule, told: [Text]) -> Explanation {
 }
 
 test "no safe choice of reasons tells someone more and nobody less" (seed: u64) {
-  interrogate(seed, are_nested: true, (all_fields, suspects) => {
+  interrogate(seed, each(Scale.small, Scale.large), are_nested: true, (scene, suspects) => {
     for _, peers in suspects.group_by(suspect => suspect.rule.outcome) {
       for told in subsets(
         peers.map(peer => peer.rule.reason) + peers.map(peer => peer.rule.general_reason)
@@ -175,17 +250,66 @@ test "no safe choice of reasons tells someone more and nobody less" (seed: u64) 
         if gains.any(gain => gain < 0) or gains.all(gain => gain == 0) { continue }
 
         groups = peers.group_by(peer => explained(peer.rule, told))
-        expect groups.any((_, group) => not is_harmless(group, all_fields))
+        expect groups.any((_, group) => not is_harmless(group, scene.fields))
       }
     }
   })
 }
 
+// The reasons that NOTES.md says are told at one step, to those who so far get the same answer.
+fn told_at_step(
+  peers: [Suspect],
+  all_fields: [Field],
+  rows: [Rule],
+  reason_of: fn(Rule) -> Text,
+) -> List<Text> {
+  groups = peers.group_by(peer => reason_of(peer.rule))
+  safe = Set.of(rows.filter(rule => rule.outcome == peers[0].rule.outcome).map(reason_of))
+    .keys()
+    .filter(reason => groups.get(reason) is some(group) and is_harmless(group, all_fields))
+  rest = peers.filter(peer => not safe.has(reason_of(peer.rule)))
+  if rest.is_empty() or is_harmless(rest, all_fields) { return safe }
+
+  cover = safe.sorted_by(reason => groups[reason].size).first() else return []
+  safe.filter(reason => reason != cover)
+}
+
+// Pairs each answer with the explanation that settling general reasons and then full ones gives.
+fn settle(suspects: [Suspect], scene: Scene) -> List<(Answer, Explanation)> {
+  var pairs = List<(Answer, Explanation)>()
+  for _, peers in suspects.group_by(suspect => suspect.rule.outcome) {
+    if not is_harmless(peers, scene.fields) { continue }
+    generals = told_at_step(peers, scene.fields, scene.rows, rule => rule.general_reason)
+    for _, group in peers.group_by(peer => explained(peer.rule, generals)) {
+      fulls = told_at_step(group, scene.fields, scene.rows, rule => rule.reason)
+      for peer in group {
+        pairs.push((peer.answer, explained(peer.rule, generals + fulls)))
+      }
+    }
+  }
+
+  pairs
+}
+
+test "general reasons are settled and then full ones, with the smallest cover" (seed: u64) {
+  interrogate(seed, each(Scale.all), are_nested: true, (scene, suspects) => {
+    for (answer, settled) in settle(suspects, scene) { expect answer.explanation == settled }
+  })
+}
+
+test "a full reason under several general ones is told wherever its part can be" (seed: u64) {
+  interrogate(seed, each(Scale.all), are_nested: false, (scene, suspects) => {
+    for (answer, settled) in settle(suspects, scene) {
+      expect detail(answer.explanation) >= detail(settled)
+    }
+  })
+}
+
 test "everyone gets a reason if each general reason is safe" (seed: u64) {
-  interrogate(seed, are_nested: false, (all_fields, suspects) => {
+  interrogate(seed, each(Scale.all), are_nested: false, (scene, suspects) => {
     for _, peers in suspects.group_by(suspect => suspect.rule.outcome) {
       groups = peers.group_by(peer => peer.rule.general_reason)
-      if groups.all((_, group) => is_harmless(group, all_fields)) {
+      if groups.all((_, group) => is_harmless(group, scene.fields)) {
         expect peers.all(peer => detail(peer.answer.explanation) > 0)
       }
     }
@@ -193,13 +317,29 @@ test "everyone gets a reason if each general reason is safe" (seed: u64) {
 }
 
 test "the drawn scenarios reach every kind of explanation" {
+  scale = each(Scale.all)
   var counts = [0; 4]
   for seed in 0..40 {
-    interrogate(u64(seed), are_nested: true, (_, suspects) => {
+    interrogate(u64(seed), scale, are_nested: true, (_, suspects) => {
       for suspect in suspects {
         counts[
           if suspect.answer.is_warning() { 3 } else { detail(suspect.answer.explanation) }
         ] += 1
+      }
+    })
+  }
+
+  expect counts.all(count => count >= 50)
+}
+
+test "the larger tables give full and vaguer reasons from rules past the tenth" {
+  scale = each(Scale.large, Scale.huge)
+  var counts = [0; 2]
+  for seed in 0..40 {
+    interrogate(u64(seed), scale, are_nested: true, (scene, suspects) => {
+      for suspect in suspects {
+        if suspect.answer.is_warning() or scene.rows.first_items(10).has(suspect.rule) { continue }
+        counts[if suspect.answer.explanation is :full(_) { 0 } else { 1 }] += 1
       }
     })
   }
