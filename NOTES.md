@@ -27,9 +27,12 @@
 - At each of those steps, the reasons that are safe by themselves are told. If that would leave the
   rest too easy to identify, one is held back as cover: the one that the fewest plausible
   combinations lead to, or the earliest in the table if there's a tie.
-- A reason is told or held back as a whole, and not for just some of the subjects that it fits.
 - Rules with the same outcome and the same words count as one reason. If they share a full reason
-  but not a general one, each general reason's part is weighed by itself.
+  but not a general one, those steps weigh each general reason's part by itself, and may tell one
+  part and not another. Otherwise a reason is never told to just some of the subjects that it fits.
+- Last, each reason that's still held back is told to all whom it fits, if that's safe once anyone
+  whom it would expose has been told more too. General reasons are tried before full ones, each in
+  the order of the first rule that has it and decides a plausible combination.
 - A ledger takes any table whose private fields are its own, in the same order and with the same
   values and `keep_plausible`. Public fields may differ.
 - A request gives each public field exactly once, even if no rule tests it.

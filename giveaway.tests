@@ -240,20 +240,25 @@ fn explained(rule: Rule, told: [Text]) -> Explanation {
 }
 
 test "no safe choice of reasons tells someone more and nobody less" (seed: u64) {
-  interrogate(seed, each(Scale.small, Scale.large), are_nested: true, (scene, suspects) => {
-    for _, peers in suspects.group_by(suspect => suspect.rule.outcome) {
-      for told in subsets(
-        peers.map(peer => peer.rule.reason) + peers.map(peer => peer.rule.general_reason)
-      ) {
-        gains =
-          peers.map(peer => detail(explained(peer.rule, told)) - detail(peer.answer.explanation))
-        if gains.any(gain => gain < 0) or gains.all(gain => gain == 0) { continue }
+  interrogate(
+    seed,
+    each(Scale.small, Scale.large),
+    are_nested: each(true, false),
+    (scene, suspects) => {
+      for _, peers in suspects.group_by(suspect => suspect.rule.outcome) {
+        for told in subsets(
+          peers.map(peer => peer.rule.reason) + peers.map(peer => peer.rule.general_reason)
+        ) {
+          gains =
+            peers.map(peer => detail(explained(peer.rule, told)) - detail(peer.answer.explanation))
+          if gains.any(gain => gain < 0) or gains.all(gain => gain == 0) { continue }
 
-        groups = peers.group_by(peer => explained(peer.rule, told))
-        expect groups.any((_, group) => not is_harmless(group, scene.fields))
+          groups = peers.group_by(peer => explained(peer.rule, told))
+          expect groups.any((_, group) => not is_harmless(group, scene.fields))
+        }
       }
-    }
-  })
+    },
+  )
 }
 
 // The reasons that NOTES.md says are told at one step, to those who so far get the same answer.
@@ -345,4 +350,26 @@ test "the larger tables give full and vaguer reasons from rules past the tenth" 
   }
 
   expect counts.all(count => count >= 50)
+}
+
+test "a full reason that two general reasons share is told, and so are those that covered for it" {
+  causes: List<Text> = ["a", "b", "c", "d", "e", "f", "g", "h"]
+  schema = Schema.new([Field.private("cause", causes, keep_plausible: 2)])
+  refusals = Table.new(schema, [
+    refusal(["a"], "debt", "money"),
+    refusal(["b"], "debt", "history"),
+    refusal(["c", "d"], "income", "money"),
+    refusal(["e", "f"], "late", "history"),
+    Rule { when: [], outcome: "approved", reason: "passed", general_reason: "fine" },
+  ])
+
+  at = each(0..8)
+  var ledger = Ledger.new(schema, [("cause", causes[at])])
+  expect ledger.answer(refusals, []).explanation
+    == :full(["debt", "income", "late", "passed"][at / 2])
+  expect ledger.knowledge.combination_count() == 2
+}
+
+fn refusal(take causes: List<Text>, reason: Str, general_reason: Str) -> Rule {
+  Rule { when: [Condition("cause", causes)], outcome: "refused", reason, general_reason }
 }

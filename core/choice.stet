@@ -3,11 +3,13 @@
 //
 // Every rule starts with its bare outcome, and is then moved on to its general reason and to its
 // full one, as far as that's safe both for those who get the detail and for those who are left.
+// Those steps weigh each vague answer by itself, so a search then adds the reasons that they miss.
 
-part choice_proofs
+part choice_search, choice_proofs
 
 import ./fields { Combination, Secret }
 import ./rules { Case, Rule }
+import ./sample { sample_of }
 import ./uncertainty { exposed_fields, keeps_secrets, more_is_safer }
 
 pub type Explanation =
@@ -30,11 +32,20 @@ internal fn choose_answers(secrets: [Secret], rules: [Rule], cases: [Case]) -> L
   claim warns_where_unsafe(secrets, cases, result)
   claim warns_of_whole_outcomes(result)
 
-  general =
-    rules.map(rule => Answer { outcome: rule.outcome, explanation: :general(rule.general_reason) })
-  full = rules.map(rule => Answer { outcome: rule.outcome, explanation: :full(rule.reason) })
+  (general, full) = (rules.map(general_answer), rules.map(full_answer))
   bare = bare_outcomes(secrets, rules, cases)
-  refine(secrets, cases, refine(secrets, cases, bare, general), full)
+  settled = refine(secrets, cases, refine(secrets, cases, bare, general), full)
+
+  sample = sample_of(secrets, cases)
+  tell_more(secrets, rules, sample, tell_more(secrets, rules, sample, settled, general), full)
+}
+
+fn general_answer(rule: Rule) -> Answer {
+  Answer { outcome: rule.outcome, explanation: :general(rule.general_reason) }
+}
+
+fn full_answer(rule: Rule) -> Answer {
+  Answer { outcome: rule.outcome, explanation: :full(rule.reason) }
 }
 
 // Gives each rule its outcome with no reason, and a warning if even that tells too much.

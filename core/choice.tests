@@ -55,3 +55,84 @@ test "a field that may be given away gets every full reason" {
   expect explain([("money", "debt", 1), ("health", "illness", 1)], keep_plausible: 1)
     == [:full("debt"), :full("illness")]
 }
+
+test "a full reason is told if it's safe only across general reasons" {
+  expect explain([
+    ("money", "debt", 1),
+    ("history", "debt", 1),
+    ("money", "income", 2),
+    ("history", "late", 2),
+  ]) == [:full("debt"), :full("debt"), :full("income"), :full("late")]
+}
+
+test "reasons that are only safe if they're all told are all told" {
+  expect explain([
+    ("money", "debt", 1),
+    ("history", "debt", 1),
+    ("history", "late", 1),
+    ("tenancy", "late", 1),
+    ("tenancy", "arrears", 1),
+    ("money", "arrears", 1),
+  ]).all(explanation => explanation is :full(_))
+}
+
+test "a shared reason is held back if it would expose someone, however indirectly" {
+  expect explain([
+    ("money", "debt", 1),
+    ("history", "debt", 1),
+    ("history", "late", 1),
+    ("tenancy", "late", 1),
+    ("tenancy", "eviction", 1),
+    ("money", "income", 2),
+  ]).all(explanation => explanation is :general(_))
+}
+
+test "a rule that decides nothing doesn't hold a shared reason back" {
+  expect explain([
+    ("money", "debt", 1),
+    ("history", "debt", 1),
+    ("money", "income", 2),
+    ("history", "late", 2),
+    ("money", "arrears", 0),
+  ])[..4].all(explanation => explanation is :full(_))
+}
+
+test "a general reason that's no longer needed as cover is told" {
+  expect explain([
+    ("health", "absent", 1),
+    ("money", "absent", 1),
+    ("money", "debt", 1),
+    ("money", "arrears", 1),
+  ]) == [:full("absent"), :full("absent"), :general("money"), :general("money")]
+}
+
+test "of two shared reasons that can't both be told, the earlier is" {
+  expect explain([
+    ("money", "debt", 1),
+    ("history", "late", 1),
+    ("money", "late", 1),
+    ("history", "debt", 1),
+    ("money", "income", 1),
+    ("history", "eviction", 1),
+  ]).map(explanation => explanation is :full(_)) == [true, false, false, true, false, false]
+}
+
+test "a full reason is told under one general reason, though it can't be under another" {
+  expect explain([("money", "debt", 2), ("history", "debt", 1), ("history", "late", 1)])
+    == [:full("debt"), :general("history"), :general("history")]
+}
+
+test "a general reason that isn't safe is no obstacle if its full reasons are" {
+  explanations = explain([
+    ("health", "absent", 1),
+    ("money", "debt", 1),
+    ("money", "arrears", 1),
+    ("history", "absent", 1),
+    ("history", "late", 1),
+    ("history", "eviction", 1),
+    ("history", "noise", 1),
+  ])
+
+  expect explanations[..4]
+    == [:full("absent"), :general("money"), :general("money"), :full("absent")]
+}
