@@ -1,29 +1,118 @@
 // Picks a few cases that can stand for them all, so that many choices of answers can be tried
 // without visiting every combination for each.
 
+part sample_proofs
+
 import ./fields { Secret }
 import ./rules { Case }
+import ./uncertainty {
+  keeps_secrets, more_is_safer, more_leaves_more, new_value_counts, values_left,
+}
 
 // Returns some cases of each rule that has any, in the order of the rules. Any set of rules leaves
 // enough values among these cases just if it does among them all.
 internal fn sample_of(secrets: [Secret], cases: [Case]) -> List<Case> {
+  claim is_sample(result, secrets, cases)
+
   var sample = List<Case>()
-  for _, group in cases.group_by(case => case.rule) {
-    sample.push(group[0])
-    for secret in secrets { sample.append(witnesses(secret, group)) }
+  groups = cases.group_by(case => case.rule)
+  for _, group in groups {
+    invariant every case in sample { cases.has(case) }
+    invariant every case in cases {
+      if not _rest.has(case.rule) { is_represented(case, sample, secrets) }
+    }
+
+    spec before = sample
+    sample.append(sample_of_rule(secrets, group))
+    prove every case in cases {
+      if is_represented(case, before, secrets) { is_represented(case, sample, secrets) }
+    } by {
+      more_represents_more(case, before, sample, secrets)
+    }
+
+    prove every case in group { is_represented(case, sample, secrets) } by {
+      more_represents_more(case, sample[before.size..], sample, secrets)
+    }
   }
 
-  sample.sort_by_int(case => case.rule)
+  spec unsorted = sample
+  sample.sort_by(case => case.rule)
+  prove every case in cases { is_represented(case, sample, secrets) } by {
+    more_represents_more(case, unsorted, sample, secrets)
+  }
+
+  sample
+}
+
+fn sample_of_rule(secrets: [Secret], cases: [Case]) -> List<Case> {
+  proved require cases.size > 0 and every case in cases { case.rule == cases[0].rule }
+  claim is_sample(result, secrets, cases)
+
+  var sample: List<Case> = [cases[0]]
+  for done, secret in secrets {
+    invariant sample.size > 0 and every case in sample { cases.has(case) }
+    invariant every earlier in secrets[..done] {
+      every case in cases { covers(sample, case, earlier) }
+    }
+
+    spec before = sample
+    found = witnesses(secret, cases)
+    sample.extend(found)
+    prove every earlier in secrets[..done] {
+      every case in cases { covers(sample, case, earlier) }
+    } by {
+      more_covers_more(before, sample, earlier)
+    }
+
+    proof more_covers_more(found, sample, secret)
+  }
+
+  prove every case in cases { sample.filter(each => each.rule == case.rule) == sample }
   sample
 }
 
 // Returns a case for each of a field's values, and stops once there are as many as it has to keep.
 fn witnesses(secret: Secret, cases: [Case]) -> List<Case> {
+  claim every case in result { cases.has(case) }
+  claim every case in cases { covers(result, case, secret) }
+
   var found = List<Case>(), seen = Set<Size>()
-  for case in cases {
+  for done, case in cases {
+    invariant count_left(secret, found) >= found.size
+    invariant every each in found { seen.has(secret.position_in(each.combination)) }
+    invariant every position in seen {
+      any each in found { secret.position_in(each.combination) == position }
+    }
+
+    invariant every each in cases[..done] { seen.has(secret.position_in(each.combination)) }
+
+    proof new_value_counts(secret, found.map(each => each.combination), case.combination)
     if found.size >= secret.keep_plausible { break }
     if seen.add(secret.position_in(case.combination)) { found.push(case) }
   }
 
   found
+}
+
+// The claims above are written in terms of these definitions.
+
+internal spec fn is_sample(sample: [Case], secrets: [Secret], cases: [Case]) -> Bool {
+  (every case in sample { cases.has(case) })
+    and every case in cases { is_represented(case, sample, secrets) }
+}
+
+// The sample has the case's rule, and for each field, either its value or enough others.
+spec fn is_represented(case: Case, sample: [Case], secrets: [Secret]) -> Bool {
+  peers = sample.filter(each => each.rule == case.rule)
+  not peers.is_empty() and every secret in secrets { covers(peers, case, secret) }
+}
+
+spec fn count_left(secret: Secret, cases: [Case]) -> Int {
+  values_left(secret, cases.map(case => case.combination)).size
+}
+
+spec fn covers(sample: [Case], case: Case, secret: Secret) -> Bool {
+  count_left(secret, sample) >= secret.keep_plausible or any each in sample {
+    secret.position_in(each.combination) == secret.position_in(case.combination)
+  }
 }

@@ -62,12 +62,34 @@ internal proof fn more_is_safer(secrets: [Secret], fewer: [Combination], more: [
   prove every secret in secrets {
     values_left(secret, fewer).size <= values_left(secret, more).size
   } by {
-    weaker_filter_keeps_more(
-      secret.values,
-      value => fewer.any(combination => secret.value_in(combination) == value),
-      value => more.any(combination => secret.value_in(combination) == value),
-    )
+    more_leaves_more(secret, fewer, more)
   }
+}
+
+internal proof fn more_leaves_more(secret: Secret, fewer: [Combination], more: [Combination]) {
+  require every one in fewer {
+    any other in more { secret.position_in(other) == secret.position_in(one) }
+  }
+
+  claim values_left(secret, fewer).size <= values_left(secret, more).size
+
+  weaker_filter_keeps_more(
+    secret.values,
+    value => fewer.any(combination => secret.value_in(combination) == value),
+    value => more.any(combination => secret.value_in(combination) == value),
+  )
+}
+
+internal proof fn new_value_counts(secret: Secret, earlier: [Combination], added: Combination) {
+  claim if every each in earlier { secret.position_in(each) != secret.position_in(added) } {
+    values_left(secret, earlier).size < values_left(secret, earlier + [added]).size
+  }
+
+  weaker_filter_keeps_more(
+    secret.values,
+    value => earlier.any(combination => secret.value_in(combination) == value),
+    value => (earlier + [added]).any(combination => secret.value_in(combination) == value),
+  )
 }
 
 proof fn weaker_filter_keeps_more(
@@ -80,4 +102,7 @@ proof fn weaker_filter_keeps_more(
   }
 
   claim values.filter(strong).size <= values.filter(weak).size
+  claim if any value in values { weak(value) and not strong(value) } {
+    values.filter(strong).size < values.filter(weak).size
+  }
 }

@@ -1,0 +1,61 @@
+part of sample
+
+proof fn more_covers_more(fewer: [Case], more: [Case], secret: Secret) {
+  require every case in fewer { more.has(case) }
+  claim count_left(secret, fewer) <= count_left(secret, more)
+  claim every case: Case {
+    if covers(fewer, case, secret) { covers(more, case, secret) }
+  }
+
+  more_leaves_more(secret, fewer.map(case => case.combination), more.map(case => case.combination))
+}
+
+proof fn more_represents_more(case: Case, fewer: [Case], more: [Case], secrets: [Secret]) {
+  require every each in fewer { more.has(each) }
+  claim if is_represented(case, fewer, secrets) { is_represented(case, more, secrets) }
+
+  few_peers = fewer.filter(each => each.rule == case.rule)
+  more_peers = more.filter(each => each.rule == case.rule)
+  prove every each in few_peers { more_peers.has(each) }
+  prove every secret in secrets {
+    if covers(few_peers, case, secret) { covers(more_peers, case, secret) }
+  } by {
+    more_covers_more(few_peers, more_peers, secret)
+  }
+}
+
+// Some rules that leave enough values among all their cases also do among their sampled ones.
+internal proof fn sample_keeps_secrets(
+  secrets: [Secret],
+  sample: [Case],
+  cases: [Case],
+  sampled: [Case],
+  group: [Case],
+) {
+  require is_sample(sample, secrets, cases), every case in group { cases.has(case) }
+  require every case in group {
+    every each in sample {
+      if each.rule == case.rule { sampled.has(each) }
+    }
+  }
+
+  claim if keeps_secrets(secrets, group.map(case => case.combination)) {
+    keeps_secrets(secrets, sampled.map(case => case.combination))
+  }
+
+  prove every secret in secrets {
+    count_left(secret, sampled) >= min(secret.keep_plausible, count_left(secret, group))
+  } by {
+    prove every case in group { covers(sampled, case, secret) } by {
+      more_covers_more(sample.filter(each => each.rule == case.rule), sampled, secret)
+    }
+
+    if count_left(secret, sampled) < secret.keep_plausible {
+      more_leaves_more(
+        secret,
+        group.map(case => case.combination),
+        sampled.map(case => case.combination),
+      )
+    }
+  }
+}
