@@ -5,11 +5,11 @@
 // full one, as far as that's safe both for those who get the detail and for those who are left.
 // Those steps weigh each vague answer by itself, so a search then adds the reasons that they miss.
 
-part choice_search, choice_proofs
+part choice_search, choice_proofs, choice_search_proofs
 
 import ./fields { Combination, Secret }
 import ./rules { Case, Rule }
-import ./sample { sample_of }
+import ./sample { is_sample, sample_keeps_secrets, sample_of }
 import ./uncertainty { exposed_fields, keeps_secrets, more_is_safer }
 
 pub type Explanation =
@@ -31,13 +31,38 @@ internal fn choose_answers(secrets: [Secret], rules: [Rule], cases: [Case]) -> L
   claim every at, answer in result { answer.is_true_of(rules[at]) }
   claim warns_where_unsafe(secrets, cases, result)
   claim warns_of_whole_outcomes(result)
+  claim is_most_detailed(secrets, rules, cases, result)
 
   (general, full) = (rules.map(general_answer), rules.map(full_answer))
   bare = bare_outcomes(secrets, rules, cases)
-  settled = refine(secrets, cases, refine(secrets, cases, bare, general), full)
-
+  vague = refine(secrets, cases, bare, general)
+  settled = refine(secrets, cases, vague, full)
   sample = sample_of(secrets, cases)
-  tell_more(secrets, rules, sample, tell_more(secrets, rules, sample, settled, general), full)
+
+  prove every at, one in settled {
+    every other, rule in rules {
+      if one.explanation is :general(_) and one.is_true_of(rule) { settled[other].detail() >= 1 }
+    }
+  } by {
+    prove if one.explanation is :general(_) and one.is_true_of(rule) {
+      bare[at] == bare[other] and vague[at] == vague[other]
+    }
+  }
+
+  proof sample_warns_alike(secrets, sample, cases, settled)
+  prove is_sound(secrets, rules, sample, settled)
+
+  with_general = tell_more(secrets, rules, sample, settled, general)
+  answers = tell_more(secrets, rules, sample, with_general, full)
+
+  prove every reason in general { is_final(reason, secrets, rules, sample, answers) } by {
+    stays_final(reason, secrets, rules, sample, with_general, answers)
+  }
+
+  proof final_reasons_are_most_detailed(secrets, rules, sample, answers)
+  proof sample_warns_alike(secrets, sample, cases, answers)
+  proof sample_is_as_detailed(secrets, rules, sample, cases, answers)
+  answers
 }
 
 fn general_answer(rule: Rule) -> Answer {
@@ -55,6 +80,7 @@ fn bare_outcomes(secrets: [Secret], rules: [Rule], cases: [Case]) -> List<Answer
   claim every at, answer in result { answer.is_true_of(rules[at]) }
   claim warns_where_unsafe(secrets, cases, result)
   claim warns_of_whole_outcomes(result)
+  claim every answer in result { answer.detail() == 0 }
 
   var warnings = Map<Text, Explanation>()
   groups = cases.group_by(case => rules[case.rule].outcome)
@@ -98,6 +124,13 @@ fn refine(secrets: [Secret], cases: [Case], vague: [Answer], detailed: [Answer])
   claim every at, answer in result { answer == vague[at] or answer == detailed[at] }
   claim warns_where_unsafe(secrets, cases, result)
   claim warns_of_whole_outcomes(result)
+
+  // Rules that were alike, and have the same detail to give, stay alike.
+  claim every at, one in result {
+    every other, another in result {
+      if vague[at] == vague[other] and detailed[at] == detailed[other] { one == another }
+    }
+  }
 
   var told = Map<Answer, List<Answer>>()
   groups = cases.group_by(case => vague[case.rule])
@@ -227,5 +260,56 @@ internal spec fn warns_of_whole_outcomes(answers: [Answer]) -> Bool {
     every other in answers {
       if warned.is_warning() and other.outcome == warned.outcome { other == warned }
     }
+  }
+}
+
+// No further reasons could be told, alone or together, without exposing someone.
+internal spec fn is_most_detailed(
+  secrets: [Secret],
+  rules: [Rule],
+  cases: [Case],
+  answers: [Answer],
+) -> Bool {
+  answers.size == rules.size and every rival: List<Answer> {
+    if adds_reasons(rival, answers, rules, cases) and exposes_nobody(secrets, cases, rival) {
+      every case in cases { rival[case.rule] == answers[case.rule] }
+    }
+  }
+}
+
+// The rival differs only by true reasons that are more detailed, each told to all whom it fits.
+spec fn adds_reasons(rival: [Answer], answers: [Answer], rules: [Rule], cases: [Case]) -> Bool {
+  rival.size == answers.size == rules.size and every case in cases {
+    case.rule < rules.size and {
+      (before, after) = (answers[case.rule], rival[case.rule])
+      after == before
+        or (not before.is_warning()
+          and after.detail() > before.detail()
+          and after.is_true_of(rules[case.rule])
+          and reaches_all(after, rules, cases, rival))
+    }
+  }
+}
+
+// Everyone whom a reason fits gets it, or one that's more detailed.
+spec fn reaches_all(reason: Answer, rules: [Rule], cases: [Case], answers: [Answer]) -> Bool {
+  answers.size == rules.size and every case in cases {
+    case.rule < rules.size
+      and if reason.is_true_of(rules[case.rule]) { answers[case.rule].detail() >= reason.detail() }
+  }
+}
+
+spec fn exposes_nobody(secrets: [Secret], cases: [Case], answers: [Answer]) -> Bool {
+  every case in cases {
+    answers.get(case.rule) is some(answer)
+      and (answer.is_warning() or are_safe(secrets, getting(cases, answers, answer)))
+  }
+}
+
+spec fn Answer.detail(self) -> Int {
+  match @explanation {
+    :full(_) => 2
+    :general(_) => 1
+    :outcome_only | :tells_too_much(_) => 0
   }
 }

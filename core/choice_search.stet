@@ -11,18 +11,55 @@ fn tell_more(
   secrets: [Secret],
   rules: [Rule],
   cases: [Case],
-  take answers: List<Answer>,
+  settled: [Answer],
   detailed: [Answer],
 ) -> List<Answer> {
+  proved require is_sound(secrets, rules, cases, settled) and are_reasons_of(detailed, rules)
+  claim is_sound(secrets, rules, cases, result) and adds_reasons(result, settled, rules, cases)
+  claim every reason in detailed { is_final(reason, secrets, rules, cases, result) }
+
+  var answers = copy settled
   var ruled_out = Set<Answer>()
-  for reason, group in cases.group_by(case => detailed[case.rule]) {
+  groups = cases.group_by(case => detailed[case.rule])
+  prove every reason, group in groups { group == getting(cases, detailed, reason) }
+  for reason, group in groups {
+    invariant is_sound(secrets, rules, cases, answers)
+    invariant adds_reasons(answers, settled, rules, cases)
+    invariant every each in ruled_out { is_impossible(each, secrets, rules, cases, answers) }
+    invariant every done, _ in groups {
+      if not _rest.has(done) { is_final(done, secrets, rules, cases, answers) }
+    }
+
+    prove detailed.has(reason)
+    proof only_a_safe_reason_can_be_added(reason, secrets, rules, cases, answers, detailed)
     is_held_back = group.any(case => answers[case.rule].could_become(reason))
     if not is_held_back or not is_safe(secrets, group) { continue }
+
+    prove is_reason_to_add(reason, answers)
     if try_telling(secrets, rules, cases, answers, reason, ruled_out) is some(better) {
+      proof additions_add_up(better, answers, settled, rules, cases)
+      proof told_is_final(reason, secrets, rules, cases, better)
+      prove every done, _ in groups {
+        if is_final(done, secrets, rules, cases, answers) {
+          is_final(done, secrets, rules, cases, better)
+        }
+      } by {
+        stays_final(done, secrets, rules, cases, answers, better)
+      }
+
+      prove every each in ruled_out { is_impossible(each, secrets, rules, cases, better) } by {
+        stays_final(each, secrets, rules, cases, answers, better)
+      }
+
       answers = better
     } else {
+      proof told_is_final(reason, secrets, rules, cases, answers)
       _ = ruled_out.add(reason)
     }
+  }
+
+  prove every reason in detailed { is_final(reason, secrets, rules, cases, answers) } by {
+    only_a_safe_reason_can_be_added(reason, secrets, rules, cases, answers, detailed)
   }
 
   answers
@@ -38,16 +75,40 @@ fn try_telling(
   reason: Answer,
   ruled_out: Set<Answer>,
 ) -> List<Answer>? {
+  proved require is_sound(secrets, rules, cases, answers) and is_reason_to_add(reason, answers)
+  proved require every each in ruled_out { is_impossible(each, secrets, rules, cases, answers) }
+  claim if result is some(better) {
+    is_sound(secrets, rules, cases, better)
+      and adds_reasons(better, answers, rules, cases)
+      and reaches_all(reason, rules, cases, better)
+  } else {
+    is_impossible(reason, secrets, rules, cases, answers)
+  }
+
   // Only an answer that some rule has just gained or lost can be unsafe.
   var trial = copy answers, doubtful = List<Answer>()
   tell(reason, rules, edit trial, edit doubtful)
+  proof telling_is_sound(reason, secrets, rules, cases, answers, trial, [], doubtful)
+  proof first_reason_is_forced(reason, secrets, rules, cases, answers, trial)
   while not doubtful.is_empty() {
+    invariant is_sound_except(doubtful, secrets, rules, cases, trial)
+    invariant adds_reasons(trial, answers, rules, cases)
+      and reaches_all(reason, rules, cases, trial)
+    invariant every each in doubtful { not each.is_warning() }
+    invariant is_forced(trial, reason, secrets, rules, cases, answers)
+
+    spec (before, doubted) = (trial, doubtful)
     if find_exposed(secrets, cases, trial, doubtful[0]) is some(exposed) {
+      proof exposure_forces_more(exposed, reason, secrets, rules, cases, answers, trial, doubtful)
       forced = try doubtful[0].next(rules[exposed.rule])
       if ruled_out.has(forced) { return none }
       tell(forced, rules, edit trial, edit doubtful)
+      proof telling_is_sound(forced, secrets, rules, cases, before, trial, doubted, doubtful)
+      proof additions_add_up(trial, before, answers, rules, cases)
+      proof next_reason_is_forced(forced, reason, secrets, rules, cases, answers, before, trial)
     } else {
       _ = doubtful.remove(0)
+      prove every each in doubted { each == doubted[0] or doubtful.has(each) }
     }
   }
 
@@ -56,7 +117,26 @@ fn try_telling(
 
 // Gives a reason to each rule that has it, and whose answer is vaguer.
 fn tell(reason: Answer, rules: [Rule], edit answers: List<Answer>, edit doubtful: List<Answer>) {
+  proved require answers.size == rules.size and reason.detail() > 0
+  claim is_told(reason, rules, old answers, answers)
+  claim doubts_changes(reason, old answers, answers, old doubtful, doubtful)
+  claim every each in doubtful { (old doubtful).has(each) or not each.is_warning() }
+
+  spec (before, doubted) = (answers, doubtful)
   for at, rule in rules {
+    invariant answers.size == rules.size and every each in doubted { doubtful.has(each) }
+    invariant every other, answer in answers {
+      answer
+        == if other < at {
+          after_telling(reason, rules[other], before[other])
+        } else {
+          before[other]
+        }
+    }
+
+    invariant every other, answer in before { answer == answers[other] or doubtful.has(answer) }
+    invariant every each in doubtful { doubted.has(each) or not each.is_warning() }
+
     if answers[at].could_become(reason) and reason.is_reason_of(rule) {
       doubtful.push_unique(replace(edit answers[at], reason))
     }
@@ -67,8 +147,19 @@ fn tell(reason: Answer, rules: [Rule], edit answers: List<Answer>, edit doubtful
 
 // Returns one of the cases that get an answer, if there are some but they leave too few values.
 fn find_exposed(secrets: [Secret], cases: [Case], answers: [Answer], answer: Answer) -> Case? {
+  proved require every case in cases { case.rule < answers.size }
+  claim if result is some(case) {
+    cases.has(case)
+      and answers[case.rule] == answer
+      and not are_safe(secrets, getting(cases, answers, answer))
+  } else {
+    are_safe(secrets, getting(cases, answers, answer))
+      or every case in cases { answers[case.rule] != answer }
+  }
+
   gives_it = answers.map(each => each == answer)
   group = cases.filter(case => gives_it[case.rule])
+  prove group == getting(cases, answers, answer)
   if group.is_empty() or is_safe(secrets, group) { none } else { group[0] }
 }
 

@@ -1,6 +1,6 @@
 // What a recipient who knows the rules can deduce, and what each answer would add to that.
 
-import ./choice { Answer, choose_answers, getting }
+import ./choice { Answer, choose_answers, getting, is_most_detailed }
 import ./fields { Combination, Schema, Secret }
 import ./inputs { Input, InputError, check_request, combination_of }
 import ./rules { Case, Table }
@@ -84,6 +84,15 @@ pub fn Knowledge.forecast(self, table: Table, request: [Input]) -> List<Disclosu
     }
   }
 
+  // No explanation is vaguer than it needs to be.
+  claim if succeeds {
+    decided = table.decide(request, @plausible)
+    any chosen: List<Answer> {
+      is_most_detailed(@schema.secrets, table.rules, decided, chosen)
+        and gives_answers(result, decided, chosen)
+    }
+  }
+
   if table.schema.secrets != @schema.secrets { fail DifferentPrivateFields {} }
   check_request(table.schema, request)
 
@@ -98,6 +107,8 @@ pub fn Knowledge.forecast(self, table: Table, request: [Input]) -> List<Disclosu
       }
     }
   }
+
+  prove gives_answers(disclosures, cases, answers)
 
   // A combination has only one first match, which is why it can't get two answers.
   prove every one in cases {
@@ -181,6 +192,15 @@ internal spec fn is_divided(plausible: [Combination], disclosures: [Disclosure])
         }
       }
     }
+}
+
+// Each case is listed under its rule's answer.
+spec fn gives_answers(disclosures: [Disclosure], cases: [Case], answers: [Answer]) -> Bool {
+  every case in cases {
+    any each in disclosures {
+      answers.get(case.rule) == each.answer and each.knowledge.plausible.has(case.combination)
+    }
+  }
 }
 
 // The answer is that of the first matching rule, for everyone who would get it.
