@@ -71,6 +71,7 @@ pub type Schema {
   pub readonly combination_count: Size,
 }
   claim is_numbered(@secrets, @combination_count)
+  claim @fields.all_distinct(field => field.name)
 
 // Each digit's place value is the number of combinations of the fields before it.
 internal spec fn is_numbered(secrets: [Secret], count: Int) -> Bool {

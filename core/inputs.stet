@@ -1,6 +1,6 @@
 // Reads the values that a caller gives for a request's public fields or a subject's private ones.
 
-import ./fields { Combination, Schema, Secret, combinations_of_first, is_numbered }
+import ./fields { Combination, Field, Schema, Secret, combinations_of_first, is_numbered }
 
 // A field's name, and its value.
 pub type Input = (Text, Text)
@@ -27,11 +27,15 @@ pub InputError is Shown {
 
 // Fails unless a request gives one listed value for each public field, and nothing else.
 internal fn check_request(schema: Schema, request: [Input]) fails InputError {
+  claim succeeds == are_valid(request, schema.fields, are_public: true)
+
   check_inputs(schema, request, are_public: true)
 }
 
 // Returns the number of the combination that has these private values.
 internal fn combination_of(schema: Schema, values: [Input]) -> Combination fails InputError {
+  claim succeeds == are_valid(values, schema.fields, are_public: false)
+  claim if fails problem { problem.names_a_field(schema.fields, values) }
   claim if succeeds {
     result < schema.combination_count and stands_for(result, schema.secrets, values)
   }
@@ -63,6 +67,9 @@ internal fn combination_of(schema: Schema, values: [Input]) -> Combination fails
 }
 
 fn check_inputs(schema: Schema, inputs: [Input], are_public: Bool) fails InputError {
+  claim succeeds == are_valid(inputs, schema.fields, are_public)
+  claim if fails problem { problem.names_a_field(schema.fields, inputs) }
+
   var given = Set<Text>()
   for (name, value) in inputs {
     misplaced: InputError = if are_public {
@@ -80,6 +87,36 @@ fn check_inputs(schema: Schema, inputs: [Input], are_public: Bool) fails InputEr
   for field in schema.fields {
     if (field.privacy is :public) == are_public and not given.has(field.name) {
       fail :missing(field.name)
+    }
+  }
+}
+
+// Whether the inputs give one listed value for each public field, or else for each private one, and
+// nothing more.
+internal spec fn are_valid(inputs: [Input], fields: [Field], are_public: Bool) -> Bool {
+  inputs.all_distinct(input => input.0)
+    and (every input in inputs {
+      any field in fields {
+        field.name == input.0
+          and (field.privacy is :public) == are_public
+          and field.values.has(input.1)
+      }
+    })
+    and every field in fields {
+      if (field.privacy is :public) == are_public {
+        any input in inputs { input.0 == field.name }
+      }
+    }
+}
+
+// Whether all that an error holds is the name of a field, or what the caller gave as one.
+internal spec fn InputError.names_a_field(self, fields: [Field], inputs: [Input]) -> Bool {
+  match self {
+    :not_a_public_field(name) | :not_a_private_field(name) => any input in inputs {
+      input.0 == name
+    }
+    :unknown_value(name) | :given_twice(name) | :missing(name) => any field in fields {
+      field.name == name
     }
   }
 }

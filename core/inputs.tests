@@ -29,3 +29,15 @@ test "a request has one listed value for each public field, and nothing else" {
   expect check_request(schema(), [("ill", "no")]) fails :not_a_public_field("ill")
   expect check_request(schema(), [("age", "old")]) fails :not_a_public_field("age")
 }
+
+test "the message for a bad input names its field, and none of the values" {
+  expect message([("ill", "cancer")]) == "the value for ill isn't one that the field lists"
+  expect message([("ill", "yes"), ("ill", "yes")]) == "ill is given twice"
+  expect message([("ill", "yes")]) == "income has no value"
+  expect message([("illness", "yes")]) == "illness isn't a private field"
+}
+
+fn message(values: [Input]) -> Text {
+  _ = combination_of(schema(), values) catch problem { return "{problem}" }
+  "accepted"
+}

@@ -2,7 +2,7 @@
 
 import ./choice { Answer, choose_answers, getting, is_most_detailed }
 import ./fields { Combination, Schema, Secret }
-import ./inputs { Input, InputError, check_request, combination_of }
+import ./inputs { Input, InputError, are_valid, check_request, combination_of }
 import ./rules { Case, Table }
 import ./uncertainty { keeps_secrets, values_left }
 
@@ -50,6 +50,9 @@ pub fn Knowledge.plausible_values(self, field: Str) -> List<Text>? {
 
 // Whether the subject may have all of these values, which are one for each private field.
 pub fn Knowledge.is_plausible(self, values: [Input]) -> Bool fails InputError {
+  claim succeeds == are_valid(values, @schema.fields, are_public: false)
+  claim if fails problem { problem.names_a_field(@schema.fields, values) }
+
   @plausible.has(combination_of(@schema, values))
 }
 
@@ -57,7 +60,7 @@ pub fn Knowledge.is_plausible(self, values: [Input]) -> Bool fails InputError {
 // the subject's values, so acting on it, as by turning the request away, gives nothing away.
 pub fn Knowledge.forecast(self, table: Table, request: [Input]) -> List<Disclosure>
     fails InputError | DifferentPrivateFields {
-  claim if succeeds { table.schema.secrets == @schema.secrets }
+  claim succeeds == can_ask(table, request, @schema)
 
   // Each plausible combination gets exactly one answer, and no two entries look alike.
   claim if succeeds { is_divided(@plausible, result) }
@@ -173,6 +176,12 @@ fn leading_to(answer: Answer, answers: [Answer], cases: [Case]) -> List<Combinat
 }
 
 // The claims above are written in terms of these definitions.
+
+// The table has the private fields that are being tracked, and the request suits its public ones.
+internal spec fn can_ask(table: Table, request: [Input], tracked: Schema) -> Bool {
+  table.schema.secrets == tracked.secrets
+    and are_valid(request, table.schema.fields, are_public: true)
+}
 
 internal spec fn Knowledge.is_within(self, earlier: Knowledge) -> Bool {
   @schema == earlier.schema

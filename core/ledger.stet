@@ -4,8 +4,8 @@ part ledger_laws
 
 import ./choice { Answer }
 import ./fields { Combination, Schema }
-import ./inputs { Input, InputError, combination_of, stands_for }
-import ./knowledge { DifferentPrivateFields, Disclosure, Knowledge }
+import ./inputs { Input, InputError, are_valid, combination_of, stands_for }
+import ./knowledge { DifferentPrivateFields, Disclosure, Knowledge, can_ask }
 import ./rules { Table }
 import ./uncertainty { keeps_secrets, values_left }
 
@@ -16,6 +16,8 @@ pub unique type Ledger { subject: Combination, pub readonly knowledge: Knowledge
   claim @knowledge.plausible.has(@subject)
 
 pub fn Ledger.new(take schema: Schema, private_values: [Input]) -> Ledger fails InputError {
+  claim succeeds == are_valid(private_values, schema.fields, are_public: false)
+  claim if fails problem { problem.names_a_field(schema.fields, private_values) }
   claim if succeeds { stands_for(result.subject, schema.secrets, private_values) }
   claim if succeeds { result.knowledge == Knowledge.new(schema) }
 
@@ -28,6 +30,9 @@ pub fn Ledger.answer(edit self, table: Table, request: [Input]) -> Answer
     fails InputError | DifferentPrivateFields {
   claim @subject == old @subject
   claim if fails { @knowledge == old @knowledge }
+
+  // Each valid request is answered, whoever the subject is and whatever is known by now.
+  claim succeeds == can_ask(table, request, @knowledge.schema)
 
   // The plausible set never grows.
   claim @knowledge.is_within(old @knowledge)

@@ -54,6 +54,24 @@ test "a bad request tells nothing" {
   expect ledger.knowledge.combination_count() == 4
 }
 
+test "a table is refused unless its private fields are exactly the ledger's" {
+  (income, ill) = (Field.private("income", incomes, 2), Field.private("ill", ["yes", "no"], 1))
+  near_misses: List<List<Field>> = [
+    [ill, income],
+    [income],
+    [income, ill, Field.private("debt", ["yes", "no"], 1)],
+    [income, Field.private("sick", ill.values, 1)],
+    [income, Field.public("ill", ill.values)],
+    [income, Field.private("ill", ["no", "yes"], 1)],
+    [income, Field.private("ill", ill.values, 2)],
+  ]
+
+  other = Table.new(Schema.new(each(near_misses)), [rule([], "approved")])
+  var ledger = Ledger.new(Schema.new([income, ill]), [("income", each(incomes)), ("ill", "no")])
+  expect ledger.answer(other, []) fails DifferentPrivateFields {}
+  expect ledger.knowledge.combination_count() == 8
+}
+
 test "the choice of a vaguer explanation counts as information" {
   refusals = Table.new(schema(), [
     Rule {

@@ -24,28 +24,47 @@ internal fn truth_stays_plausible(
   ledger.knowledge
 }
 
-// Another subject's values count as plausible just if that subject gets all the same answers.
+// Another subject's values count as plausible just if that subject gets all the same answers. A
+// failed call tells nothing, since it fails in the same way for both, even once they've parted.
 internal fn plausible_means_same_answers(
   schema: Schema,
   mine: [Input],
   theirs: [Input],
   questions: [Question],
 ) -> Bool {
-  claim if succeeds { result }
+  claim if are_valid(mine, schema.fields, false) and are_valid(theirs, schema.fields, false) {
+    succeeds and result
+  }
 
   var my = Ledger.new(schema, mine), their = Ledger.new(schema, theirs), are_same = true
   for question in questions {
-    invariant my.knowledge.schema == schema and their.subject == combination_of(schema, theirs)
+    invariant my.knowledge.schema == schema and their.knowledge.schema == schema
+    invariant their.subject == combination_of(schema, theirs)
     invariant if are_same {
       identical(my.knowledge, their.knowledge)
     } else {
       not my.knowledge.plausible.has(their.subject)
     }
 
-    my_answer = my.answer(question.table, question.request)
-    their_answer = their.answer(question.table, question.request)
-    if my_answer != their_answer { are_same = false }
+    (my_reply, their_reply) = (my.reply_to(question), their.reply_to(question))
+    if my_reply == their_reply { continue }
+    if my_reply is not :answered(_) or their_reply is not :answered(_) { return false }
+    are_same = false
   }
 
   my.knowledge.is_plausible(theirs) == are_same
+}
+
+// All that a caller gets back from `answer`.
+type Reply = answered(Answer) | bad_request(InputError) | wrong_table
+
+fn Ledger.reply_to(edit self, question: Question) -> Reply fails nothing {
+  answer = @answer(question.table, question.request) catch problem {
+    return match problem {
+      InputError(error) => :bad_request(error)
+      DifferentPrivateFields(_) => :wrong_table
+    }
+  }
+
+  :answered(answer)
 }
