@@ -91,6 +91,7 @@ fn try_telling(
   proof telling_is_sound(reason, secrets, rules, cases, answers, trial, [], doubtful)
   proof first_reason_is_forced(reason, secrets, rules, cases, answers, trial)
   while not doubtful.is_empty() {
+    decreases (detail_left(trial), doubtful.size)
     invariant is_sound_except(doubtful, secrets, rules, cases, trial)
     invariant adds_reasons(trial, answers, rules, cases)
       and reaches_all(reason, rules, cases, trial)
@@ -104,6 +105,7 @@ fn try_telling(
       if ruled_out.has(forced) { return none }
       tell(forced, rules, edit trial, edit doubtful)
       proof telling_is_sound(forced, secrets, rules, cases, before, trial, doubted, doubtful)
+      proof telling_leaves_less(forced, rules, before, trial, exposed.rule)
       proof additions_add_up(trial, before, answers, rules, cases)
       proof next_reason_is_forced(forced, reason, secrets, rules, cases, answers, before, trial)
     } else {

@@ -126,6 +126,21 @@ spec fn doubts_changes(
     and every at, answer in before { answer == after[at] or doubtful.has(answer) }
 }
 
+spec fn detail_left(answers: [Answer]) -> Int { answers.sum(answer => 2 - answer.detail()) }
+
+proof fn telling_leaves_less(
+  reason: Answer,
+  rules: [Rule],
+  before: [Answer],
+  after: [Answer],
+  changed: Int,
+) {
+  require is_told(reason, rules, before, after),
+    0 <= changed < rules.size,
+    after[changed] != before[changed]
+  claim 0 <= detail_left(after) < detail_left(before)
+}
+
 proof fn additions_add_up(
   last: [Answer],
   middle: [Answer],

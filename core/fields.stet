@@ -72,6 +72,13 @@ pub type Schema {
 }
   claim is_numbered(@secrets, @combination_count)
   claim @fields.all_distinct(field => field.name)
+  claim every secret in @secrets { secret.is_declared_in(@fields) }
+
+internal spec fn Secret.is_declared_in(self, fields: [Field]) -> Bool {
+  any field in fields {
+    field.name == @name and field.values == @values and field.privacy == :private(@keep_plausible)
+  }
+}
 
 // Each digit's place value is the number of combinations of the fields before it.
 internal spec fn is_numbered(secrets: [Secret], count: Int) -> Bool {

@@ -60,6 +60,8 @@ pub fn Knowledge.is_plausible(self, values: [Input]) -> Bool fails InputError {
 // the subject's values, so acting on it, as by turning the request away, gives nothing away.
 pub fn Knowledge.forecast(self, table: Table, request: [Input]) -> List<Disclosure>
     fails InputError | DifferentPrivateFields {
+  claim never panics
+  claim terminates
   claim succeeds == can_ask(table, request, @schema)
 
   // Each plausible combination gets exactly one answer, and no two entries look alike.

@@ -16,6 +16,8 @@ pub unique type Ledger { subject: Combination, pub readonly knowledge: Knowledge
   claim @knowledge.plausible.has(@subject)
 
 pub fn Ledger.new(take schema: Schema, private_values: [Input]) -> Ledger fails InputError {
+  claim never panics
+  claim terminates
   claim succeeds == are_valid(private_values, schema.fields, are_public: false)
   claim if fails problem { problem.names_a_field(schema.fields, private_values) }
   claim if succeeds { stands_for(result.subject, schema.secrets, private_values) }
@@ -28,6 +30,8 @@ pub fn Ledger.new(take schema: Schema, private_values: [Input]) -> Ledger fails 
 // if it's a warning. To find out beforehand whether it could be one, ask `knowledge.forecast`.
 pub fn Ledger.answer(edit self, table: Table, request: [Input]) -> Answer
     fails InputError | DifferentPrivateFields {
+  claim never panics
+  claim terminates
   claim @subject == old @subject
   claim if fails { @knowledge == old @knowledge }
 
