@@ -94,6 +94,14 @@ internal spec fn combinations_of_first(secrets: [Secret], count: Int) -> Int {
 
 pub fn Schema.new(fields: [Field], max_combinations: Size = default_max_combinations) -> Schema
     fails SchemaError {
+  claim never panics
+  claim if are_well_formed(fields) and count_combinations(fields) <= max_combinations { succeeds }
+  claim if succeeds {
+    are_well_formed(fields)
+      and result.fields == fields
+      and result.combination_count == count_combinations(fields)
+  }
+
   // No private field is lost or changed, and nor is what it asks for.
   claim if succeeds {
     every field in fields {
@@ -119,7 +127,14 @@ pub fn Schema.new(fields: [Field], max_combinations: Size = default_max_combinat
   }
 
   var names = Set<Text>(), secrets = List<Secret>(), count: Size = 1
-  for field in fields {
+  for done, field in fields {
+    invariant count == count_combinations(fields[..done])
+    invariant every name in names {
+      any earlier in fields[..done] { earlier.name == name }
+    }
+
+    proof combinations_only_grow(fields, done + 1)
+    prove fields[..done + 1][..done] == fields[..done]
     (name, values) = (field.name, field.values)
     if not names.add(name) { fail :repeated_field(name) }
     if values.is_empty() { fail :no_values(name) }
@@ -133,6 +148,29 @@ pub fn Schema.new(fields: [Field], max_combinations: Size = default_max_combinat
   }
 
   Schema { fields, secrets, combination_count: count }
+}
+
+spec fn are_well_formed(fields: [Field]) -> Bool {
+  fields.all_distinct(field => field.name) and every field in fields {
+    field.values.size > 0
+      and field.values.all_distinct(value => value)
+      and if field.privacy is :private(wanted) { 1 <= wanted <= field.values.size }
+  }
+}
+
+spec fn count_combinations(fields: [Field]) -> Int {
+  claim result >= 0
+
+  last = fields.last() else return 1
+  count_combinations(fields[..fields.size - 1])
+    * if last.privacy is :public { 1 } else { last.values.size }
+}
+
+proof fn combinations_only_grow(fields: [Field], count: Int) {
+  require 0 <= count <= fields.size
+  claim if every field in fields { field.values.size > 0 } {
+    count_combinations(fields[..count]) <= count_combinations(fields)
+  }
 }
 
 internal fn Schema.field(self, name: Str) -> read Field? {

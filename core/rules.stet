@@ -37,6 +37,12 @@ pub type Table { pub readonly schema: Schema, pub readonly rules: List<Rule> }
 // The last rule has to match everything, since a request that failed only for some subjects would
 // give their values away without being counted.
 pub fn Table.new(take schema: Schema, take rules: List<Rule>) -> Table fails TableError {
+  claim never panics
+  claim succeeds
+    == (rules.last() is some(last) and last.when.is_empty() and every rule in rules {
+      every condition in rule.when { condition.is_about(schema) }
+    })
+
   claim if succeeds { result.schema == schema and result.rules == rules }
 
   for at, rule in rules {
@@ -104,6 +110,13 @@ internal spec fn Table.is_first_match(
   0 <= at < @rules.size
     and @rules[at].matches(@schema, request, combination)
     and every earlier in 0..at { not @rules[earlier].matches(@schema, request, combination) }
+}
+
+// The schema has the condition's field, with each of its values.
+spec fn Condition.is_about(self, schema: Schema) -> Bool {
+  any field in schema.fields {
+    field.name == @field and every value in @values { field.values.has(value) }
+  }
 }
 
 spec fn Rule.matches(self, schema: Schema, request: [Input], combination: Combination) -> Bool {
