@@ -73,11 +73,22 @@ pub type Schema {
   claim is_numbered(@secrets, @combination_count)
   claim @fields.all_distinct(field => field.name)
   claim every secret in @secrets { secret.is_declared_in(@fields) }
+  claim are_secrets_of(@secrets, private_fields(@fields))
+
+internal spec fn private_fields(fields: [Field]) -> [Field] {
+  fields.filter(field => field.privacy is :private(_))
+}
+
+spec fn are_secrets_of(secrets: [Secret], fields: [Field]) -> Bool {
+  secrets.size == fields.size and every at, secret in secrets { secret.is_declared_as(fields[at]) }
+}
+
+spec fn Secret.is_declared_as(self, field: Field) -> Bool {
+  field.name == @name and field.values == @values and field.privacy == :private(@keep_plausible)
+}
 
 internal spec fn Secret.is_declared_in(self, fields: [Field]) -> Bool {
-  any field in fields {
-    field.name == @name and field.values == @values and field.privacy == :private(@keep_plausible)
-  }
+  any field in fields { @is_declared_as(field) }
 }
 
 // Each digit's place value is the number of combinations of the fields before it.
@@ -128,6 +139,7 @@ pub fn Schema.new(fields: [Field], max_combinations: Size = default_max_combinat
 
   var names = Set<Text>(), secrets = List<Secret>(), count: Size = 1
   for done, field in fields {
+    invariant are_secrets_of(secrets, private_fields(fields[..done]))
     invariant count == count_combinations(fields[..done])
     invariant every name in names {
       any earlier in fields[..done] { earlier.name == name }
@@ -182,4 +194,14 @@ internal fn Schema.secret(self, name: Str) -> read Secret? {
   claim if result is some(secret) { secret.name == name and @secrets.has(secret) }
 
   @secrets.first_where(secret => secret.name == name)
+}
+
+// Two schemas number their combinations alike just if they have the same private fields.
+internal proof fn secrets_follow_fields(one: Schema, other: Schema) {
+  claim (one.secrets == other.secrets)
+    == (private_fields(one.fields) == private_fields(other.fields))
+
+  if private_fields(one.fields) == private_fields(other.fields) {
+    prove every at in 0..one.secrets.size { one.secrets[at].stride == other.secrets[at].stride }
+  }
 }

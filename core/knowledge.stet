@@ -1,7 +1,7 @@
 // What a recipient who knows the rules can deduce, and what each answer would add to that.
 
 import ./choice { Answer, choose_answers, getting, is_most_detailed }
-import ./fields { Combination, Schema, Secret }
+import ./fields { Combination, Schema, Secret, private_fields, secrets_follow_fields }
 import ./inputs { Input, InputError, are_valid, check_request, combination_of }
 import ./rules { Case, Table }
 import ./uncertainty { keeps_secrets, values_left }
@@ -63,6 +63,7 @@ pub fn Knowledge.forecast(self, table: Table, request: [Input]) -> List<Disclosu
   claim never panics
   claim terminates
   claim succeeds == can_ask(table, request, @schema)
+  claim if succeeds { table.schema.secrets == @schema.secrets }
 
   // Each plausible combination gets exactly one answer, and no two entries look alike.
   claim if succeeds { is_divided(@plausible, result) }
@@ -98,6 +99,7 @@ pub fn Knowledge.forecast(self, table: Table, request: [Input]) -> List<Disclosu
     }
   }
 
+  proof secrets_follow_fields(table.schema, @schema)
   if table.schema.secrets != @schema.secrets { fail DifferentPrivateFields {} }
   check_request(table.schema, request)
 
@@ -181,7 +183,7 @@ fn leading_to(answer: Answer, answers: [Answer], cases: [Case]) -> List<Combinat
 
 // The table has the private fields that are being tracked, and the request suits its public ones.
 internal spec fn can_ask(table: Table, request: [Input], tracked: Schema) -> Bool {
-  table.schema.secrets == tracked.secrets
+  private_fields(table.schema.fields) == private_fields(tracked.fields)
     and are_valid(request, table.schema.fields, are_public: true)
 }
 
