@@ -9,6 +9,10 @@
   later answer about that subject is a warning as well.
 - **Is "how many values must remain plausible" for each field, or for all of them together?** It's
   taken to be for each private field. So a recipient may learn that two values don't go together.
+- **Does "the most detailed explanation" ask for a reason to be split?** Rule 6 is taken to be about
+  whole reasons. If "debt" fits three values and is held back to cover for a fourth, two of the
+  three could safely hear it, but none does. Finding such splits is a much larger search, and would
+  give different explanations to subjects whom the same rule decided.
 
 ## Rules that must always hold
 1. My true private values are always among those counted as plausible.
@@ -19,7 +23,10 @@
 4. A further answer about me never enlarges the plausible set.
 5. Unless there's a warning, each of my private fields keeps as many plausible values as was asked
    for. There's a warning only if the bare outcome would leave too few.
-6. An explanation is no vaguer than rule 5 needs it to be.
+6. An explanation is no vaguer than rule 5 needs it to be: no further reasons could be told, alone
+   or together, to all whom they fit.
+7. A valid request is always answered. Whether `answer` fails, and how, never depends on me, and no
+   error holds one of my values.
 
 ## Other rules
 - General reasons are settled first, and then full ones. So everyone gets a reason if each general
@@ -36,4 +43,3 @@
 - A ledger takes any table whose private fields are its own, in the same order and with the same
   values and `keep_plausible`. Public fields may differ.
 - A request gives each public field exactly once, even if no rule tests it.
-- Whether `answer` fails never depends on the subject, and no error holds a subject's value.

@@ -76,12 +76,22 @@ For every table and every series of requests:
 - Other values count as plausible exactly if a subject who had them would have got all the same answers. That takes in earlier rules not matching, and the choice of a vaguer explanation.
 - An answer never enlarges the plausible set, and a call that fails leaves it as it was.
 - After an answer with no warning, each private field has at least `keep_plausible` plausible values. After a warning some field has fewer, and everyone plausible with that outcome would have got the same warning.
+- No further reasons could be told, alone or together, without exposing someone who isn't warned. Telling a reason here means telling it to everyone whom it fits, unless they get a more detailed one.
+- A request is answered exactly if it gives one listed value for each public field and nothing else, and its table has the ledger's private fields. Otherwise it fails, with the same error for every subject. `answer` and `forecast` never panic, and always end.
+- `Ledger.new` and `is_plausible` accept exactly one listed value for each private field. Their errors hold only a field's name, or what you gave as one.
+- `Schema.new` accepts well-formed fields that are within `max_combinations`, and refuses ill-formed ones. `Table.new` accepts rules exactly if they test listed values and end with a catch-all.
 
-The claims are in core/ledger.stet, core/ledger_laws.stet and core/knowledge.stet.
+The claims are in core/ledger.stet, core/ledger_laws.stet and core/knowledge.stet, and on `Schema.new` and `Table.new`. `is_most_detailed` in core/choice.stet defines the one about further reasons.
+
+### Where the proofs stop
+- Telling a reason to only some of those whom it fits could sometimes give more detail, and so could taking detail from one subject to give it to others. The package doesn't search for either (NOTES.md).
+- They say nothing of running out of memory, or of how long a call takes, which varies with the subject.
+- They cover what the package returns. What you pass on to the recipient is up to you.
 
 ## What's only tested
-- That explanations are as detailed as they can be: no other safe choice of reasons tells someone more without telling someone else less. NOTES.md says how the choice is made.
-- That a warning names the right fields, and that `combination_count` counts each combination once.
-- That valid fields, tables and inputs are accepted without a panic, and that others fail.
+- Which reasons are told where there's a choice, as NOTES.md describes, and that everyone gets a reason if each general reason is safe.
+- That a warning names the right fields, and that a Knowledge's `combination_count` counts each combination once.
+- Which error a bad input gets, and that more than `max_combinations` is refused.
+- That `Field.public`, `Field.private` and `Condition` hold what they're given, and that the message for a subject's bad input shows no value.
 
-giveaway.tests compares the package with a slow recipient who tries every subject and every choice of reasons.
+giveaway.tests compares the package with a slow recipient who tries every subject, on up to four private fields and 60 rules. On tables of up to 24 rules, that recipient also tries every choice of reasons.
