@@ -89,7 +89,6 @@ fn try_telling(
   var trial = copy answers, doubtful = List<Answer>()
   tell(reason, rules, edit trial, edit doubtful)
   proof telling_is_sound(reason, secrets, rules, cases, answers, trial, [], doubtful)
-  proof first_reason_is_forced(reason, secrets, rules, cases, answers, trial)
   while not doubtful.is_empty() {
     decreases (detail_left(trial), doubtful.size)
     invariant is_sound_except(doubtful, secrets, rules, cases, trial)
@@ -106,11 +105,9 @@ fn try_telling(
       tell(forced, rules, edit trial, edit doubtful)
       proof telling_is_sound(forced, secrets, rules, cases, before, trial, doubted, doubtful)
       proof telling_leaves_less(forced, rules, before, trial, exposed.rule)
-      proof additions_add_up(trial, before, answers, rules, cases)
       proof next_reason_is_forced(forced, reason, secrets, rules, cases, answers, before, trial)
     } else {
       _ = doubtful.remove(0)
-      prove every each in doubted { each == doubted[0] or doubtful.has(each) }
     }
   }
 
@@ -124,21 +121,7 @@ fn tell(reason: Answer, rules: [Rule], edit answers: List<Answer>, edit doubtful
   claim doubts_changes(reason, old answers, answers, old doubtful, doubtful)
   claim every each in doubtful { (old doubtful).has(each) or not each.is_warning() }
 
-  spec (before, doubted) = (answers, doubtful)
   for at, rule in rules {
-    invariant answers.size == rules.size and every each in doubted { doubtful.has(each) }
-    invariant every other, answer in answers {
-      answer
-        == if other < at {
-          after_telling(reason, rules[other], before[other])
-        } else {
-          before[other]
-        }
-    }
-
-    invariant every other, answer in before { answer == answers[other] or doubtful.has(answer) }
-    invariant every each in doubtful { doubted.has(each) or not each.is_warning() }
-
     if answers[at].could_become(reason) and reason.is_reason_of(rule) {
       doubtful.push_unique(replace(edit answers[at], reason))
     }
@@ -161,7 +144,6 @@ fn find_exposed(secrets: [Secret], cases: [Case], answers: [Answer], answer: Ans
 
   gives_it = answers.map(each => each == answer)
   group = cases.filter(case => gives_it[case.rule])
-  prove group == getting(cases, answers, answer)
   if group.is_empty() or is_safe(secrets, group) { none } else { group[0] }
 }
 

@@ -168,14 +168,6 @@ proof fn stays_final(
   claim if is_impossible(reason, secrets, rules, cases, before) {
     is_impossible(reason, secrets, rules, cases, after)
   }
-
-  prove every rival: List<Answer> {
-    if is_rival(rival, secrets, rules, cases, after) {
-      is_rival(rival, secrets, rules, cases, before)
-    }
-  } by {
-    additions_add_up(rival, after, before, rules, cases)
-  }
 }
 
 proof fn told_is_final(
@@ -214,7 +206,6 @@ proof fn only_a_safe_reason_can_be_added(
       }
     }
   } by {
-    prove every case in cases { rival[case.rule].is_true_of(rules[case.rule]) }
     more_cases_are_safer(secrets, getting(cases, rival, reason), getting(cases, detailed, reason))
   }
 }
@@ -235,13 +226,6 @@ proof fn telling_is_sound(
   claim is_sound_except(doubtful, secrets, rules, cases, after)
   claim adds_reasons(after, before, rules, cases) and reaches_all(reason, rules, cases, after)
 
-  prove are_true(after, rules)
-  prove warns_of_whole_outcomes(after)
-  prove reaches_all(reason, rules, cases, after)
-  prove every answer in before {
-    if reaches_all(answer, rules, cases, before) { reaches_all(answer, rules, cases, after) }
-  }
-
   prove every answer in before {
     if answer != reason
         and (answer.is_warning() or answer.detail() == 2 or not doubtful.has(answer)) {
@@ -256,41 +240,6 @@ proof fn same_rules_get_same_cases(answer: Answer, cases: [Case], one: [Answer],
   require one.size == other.size,
     every at, each in one { (each == answer) == (other[at] == answer) }
   claim getting(cases, one, answer) == getting(cases, other, answer)
-}
-
-proof fn rival_stays_ahead(
-  rival: [Answer],
-  reason: Answer,
-  rules: [Rule],
-  cases: [Case],
-  before: [Answer],
-  after: [Answer],
-) {
-  require is_told(reason, rules, before, after)
-  claim if adds_reasons(rival, before, rules, cases) and reaches_all(reason, rules, cases, rival) {
-    adds_reasons(rival, after, rules, cases)
-  }
-}
-
-proof fn first_reason_is_forced(
-  reason: Answer,
-  secrets: [Secret],
-  rules: [Rule],
-  cases: [Case],
-  answers: [Answer],
-  trial: [Answer],
-) {
-  require is_told(reason, rules, answers, trial)
-  claim is_forced(trial, reason, secrets, rules, cases, answers)
-
-  prove every rival: List<Answer> {
-    if is_rival(rival, secrets, rules, cases, answers)
-        and reaches_all(reason, rules, cases, rival) {
-      adds_reasons(rival, trial, rules, cases)
-    }
-  } by {
-    rival_stays_ahead(rival, reason, rules, cases, answers, trial)
-  }
 }
 
 // Every rival that tells the reason tells the next one too.
@@ -324,15 +273,6 @@ proof fn next_reason_is_forced(
   require is_forced(before, reason, secrets, rules, cases, answers)
   require forces(reason, next, secrets, rules, cases, answers), is_told(next, rules, before, after)
   claim is_forced(after, reason, secrets, rules, cases, answers)
-
-  prove every rival: List<Answer> {
-    if is_rival(rival, secrets, rules, cases, answers)
-        and reaches_all(reason, rules, cases, rival) {
-      adds_reasons(rival, after, rules, cases)
-    }
-  } by {
-    rival_stays_ahead(rival, next, rules, cases, before, after)
-  }
 }
 
 proof fn exposure_forces_more(
@@ -388,11 +328,9 @@ proof fn rival_tells_next(
     and reaches_all(next, rules, cases, rival)
 
   answer = trial[exposed.rule]
-  prove every case in cases {
-    if rival[case.rule] == answer { trial[case.rule] == answer }
-  }
-
   more_cases_are_safer(secrets, getting(cases, rival, answer), getting(cases, trial, answer))
+
+  // Nobody is left with that answer, so all whom the next reason fits have got at least as far.
   prove every case in cases { rival[case.rule] != answer }
 }
 
@@ -409,28 +347,12 @@ proof fn final_reasons_are_most_detailed(
   }
 
   claim is_most_detailed(secrets, rules, cases, answers)
-
-  prove every rival: List<Answer> {
-    if is_rival(rival, secrets, rules, cases, answers) {
-      every case in cases { rival[case.rule] == answers[case.rule] }
-    }
-  } by {
-    prove every case in cases {
-      rival[case.rule] == answers[case.rule]
-        or rival[case.rule] == general_answer(rules[case.rule])
-        or rival[case.rule] == full_answer(rules[case.rule])
-    }
-  }
 }
 
 proof fn sample_warns_alike(secrets: [Secret], sample: [Case], cases: [Case], answers: [Answer]) {
   require is_sample(sample, secrets, cases)
   claim warns_where_unsafe(secrets, sample, answers) == warns_where_unsafe(secrets, cases, answers)
   claim exposes_nobody(secrets, sample, answers) == exposes_nobody(secrets, cases, answers)
-
-  prove every case in cases {
-    any each in sample { each.rule == case.rule }
-  }
 
   prove every answer in answers {
     are_safe(secrets, getting(sample, answers, answer))
@@ -456,10 +378,6 @@ proof fn sample_is_as_detailed(
 ) {
   require is_sample(sample, secrets, cases), is_most_detailed(secrets, rules, sample, answers)
   claim is_most_detailed(secrets, rules, cases, answers)
-
-  prove every case in cases {
-    any each in sample { each.rule == case.rule }
-  }
 
   prove every rival: List<Answer> {
     if is_rival(rival, secrets, rules, cases, answers) {

@@ -139,14 +139,9 @@ pub fn Schema.new(fields: [Field], max_combinations: Size = default_max_combinat
 
   var names = Set<Text>(), secrets = List<Secret>(), count: Size = 1
   for done, field in fields {
-    invariant are_secrets_of(secrets, private_fields(fields[..done]))
     invariant count == count_combinations(fields[..done])
-    invariant every name in names {
-      any earlier in fields[..done] { earlier.name == name }
-    }
 
     proof combinations_only_grow(fields, done + 1)
-    prove fields[..done + 1][..done] == fields[..done]
     (name, values) = (field.name, field.values)
     if not names.add(name) { fail :repeated_field(name) }
     if values.is_empty() { fail :no_values(name) }

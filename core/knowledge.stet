@@ -115,8 +115,6 @@ pub fn Knowledge.forecast(self, table: Table, request: [Input]) -> List<Disclosu
     }
   }
 
-  prove gives_answers(disclosures, cases, answers)
-
   // A combination has only one first match, which is why it can't get two answers.
   prove every one in cases {
     every other in cases {

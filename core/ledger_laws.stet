@@ -39,7 +39,6 @@ internal fn plausible_means_same_answers(
   var my = Ledger.new(schema, mine), their = Ledger.new(schema, theirs), are_same = true
   for question in questions {
     invariant my.knowledge.schema == schema and their.knowledge.schema == schema
-    invariant their.subject == combination_of(schema, theirs)
     invariant if are_same {
       identical(my.knowledge, their.knowledge)
     } else {

@@ -17,7 +17,6 @@ internal fn sample_of(secrets: [Secret], cases: [Case]) -> List<Case> {
   var sample = List<Case>()
   groups = cases.group_by(case => case.rule)
   for _, group in groups {
-    invariant every case in sample { cases.has(case) }
     invariant every case in cases {
       if not _rest.has(case.rule) { is_represented(case, sample, secrets) }
     }
@@ -50,11 +49,6 @@ fn sample_of_rule(secrets: [Secret], cases: [Case]) -> List<Case> {
 
   var sample: List<Case> = [cases[0]]
   for done, secret in secrets {
-    invariant sample.size > 0 and every case in sample { cases.has(case) }
-    invariant every earlier in secrets[..done] {
-      every case in cases { covers(sample, case, earlier) }
-    }
-
     spec before = sample
     found = witnesses(secret, cases)
     sample.extend(found)
@@ -67,7 +61,6 @@ fn sample_of_rule(secrets: [Secret], cases: [Case]) -> List<Case> {
     proof more_covers_more(found, sample, secret)
   }
 
-  prove every case in cases { sample.filter(each => each.rule == case.rule) == sample }
   sample
 }
 
@@ -77,14 +70,12 @@ fn witnesses(secret: Secret, cases: [Case]) -> List<Case> {
   claim every case in cases { covers(result, case, secret) }
 
   var found = List<Case>(), seen = Set<Size>()
-  for done, case in cases {
+  for case in cases {
     invariant count_left(secret, found) >= found.size
     invariant every each in found { seen.has(secret.position_in(each.combination)) }
     invariant every position in seen {
       any each in found { secret.position_in(each.combination) == position }
     }
-
-    invariant every each in cases[..done] { seen.has(secret.position_in(each.combination)) }
 
     proof new_value_counts(secret, found.map(each => each.combination), case.combination)
     if found.size >= secret.keep_plausible { break }

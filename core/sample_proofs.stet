@@ -16,7 +16,6 @@ proof fn more_represents_more(case: Case, fewer: [Case], more: [Case], secrets: 
 
   few_peers = fewer.filter(each => each.rule == case.rule)
   more_peers = more.filter(each => each.rule == case.rule)
-  prove every each in few_peers { more_peers.has(each) }
   prove every secret in secrets {
     if covers(few_peers, case, secret) { covers(more_peers, case, secret) }
   } by {
