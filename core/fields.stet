@@ -139,6 +139,13 @@ pub fn Schema.new(fields: [Field], max_combinations: Size = default_max_combinat
 
   var names = Set<Text>(), secrets = List<Secret>(), count: Size = 1
   for done, field in fields {
+    // The fields so far have passed each test, and `names` holds just their names.
+    invariant are_well_formed(fields[..done])
+    invariant every earlier in fields[..done] { names.has(earlier.name) }
+    invariant every name in names {
+      any earlier in fields[..done] { earlier.name == name }
+    }
+
     invariant count == count_combinations(fields[..done])
 
     proof combinations_only_grow(fields, done + 1)

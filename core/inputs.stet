@@ -71,7 +71,14 @@ fn check_inputs(schema: Schema, inputs: [Input], are_public: Bool) fails InputEr
   claim if fails problem { problem.names_a_field(schema.fields, inputs) }
 
   var given = Set<Text>()
-  for (name, value) in inputs {
+  for done, (name, value) in inputs {
+    // `given` holds just the names so far, so a name that's already there has been given twice.
+    invariant every each in given {
+      any earlier in 0..done { inputs[earlier].0 == each }
+    }
+
+    invariant every earlier in 0..done { given.has(inputs[earlier].0) }
+
     misplaced: InputError = if are_public {
       :not_a_public_field(name)
     } else {
