@@ -37,6 +37,10 @@ test "the message for a bad input names its field, and none of the values" {
   expect message([("illness", "yes")]) == "illness isn't a private field"
 }
 
+test "a value that's given in place of its field's name isn't shown" {
+  expect not message([("ill", "no"), ("middle", "income")]).contains("middle")
+}
+
 fn message(values: [Input]) -> Text {
   _ = combination_of(schema(), values) catch problem { return "{problem}" }
   "accepted"
