@@ -35,7 +35,7 @@ internal fn check_request(schema: Schema, request: [Input]) fails InputError {
 // Returns the number of the combination that has these private values.
 internal fn combination_of(schema: Schema, values: [Input]) -> Combination fails InputError {
   claim succeeds == are_valid(values, schema.fields, are_public: false)
-  claim if fails problem { problem.names_a_field(schema.fields, values) }
+  claim if fails problem { problem.holds_no_input(schema.fields) }
   claim if succeeds {
     result < schema.combination_count and stands_for(result, schema.secrets, values)
   }
@@ -68,7 +68,7 @@ internal fn combination_of(schema: Schema, values: [Input]) -> Combination fails
 
 fn check_inputs(schema: Schema, inputs: [Input], are_public: Bool) fails InputError {
   claim succeeds == are_valid(inputs, schema.fields, are_public)
-  claim if fails problem { problem.names_a_field(schema.fields, inputs) }
+  claim if fails problem { problem.holds_no_input(schema.fields) }
 
   var given = Set<Text>()
   for done, (name, value) in inputs {
@@ -116,15 +116,14 @@ internal spec fn are_valid(inputs: [Input], fields: [Field], are_public: Bool) -
     }
 }
 
-// Whether all that an error holds is the name of a field, or what the caller gave as one.
-internal spec fn InputError.names_a_field(self, fields: [Field], inputs: [Input]) -> Bool {
+// Whether the only text that an error holds is the name of one of the schema's fields.
+internal spec fn InputError.holds_no_input(self, fields: [Field]) -> Bool {
   match self {
-    :not_a_public_field(name) | :not_a_private_field(name) => any input in inputs {
-      input.0 == name
-    }
-    :unknown_value(name) | :given_twice(name) | :missing(name) => any field in fields {
-      field.name == name
-    }
+    :not_a_public_field(name)
+      | :not_a_private_field(name)
+      | :unknown_value(name)
+      | :given_twice(name)
+      | :missing(name) => any field in fields { field.name == name }
   }
 }
 

@@ -51,7 +51,7 @@ pub fn Knowledge.plausible_values(self, field: Str) -> List<Text>? {
 // Whether the subject may have all of these values, which are one for each private field.
 pub fn Knowledge.is_plausible(self, values: [Input]) -> Bool fails InputError {
   claim succeeds == are_valid(values, @schema.fields, are_public: false)
-  claim if fails problem { problem.names_a_field(@schema.fields, values) }
+  claim if fails problem { problem.holds_no_input(@schema.fields) }
 
   @plausible.has(combination_of(@schema, values))
 }

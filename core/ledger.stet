@@ -19,7 +19,7 @@ pub fn Ledger.new(take schema: Schema, private_values: [Input]) -> Ledger fails 
   claim never panics
   claim terminates
   claim succeeds == are_valid(private_values, schema.fields, are_public: false)
-  claim if fails problem { problem.names_a_field(schema.fields, private_values) }
+  claim if fails problem { problem.holds_no_input(schema.fields) }
   claim if succeeds { stands_for(result.subject, schema.secrets, private_values) }
   claim if succeeds { result.knowledge == Knowledge.new(schema) }
 
