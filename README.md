@@ -78,7 +78,7 @@ For every table and every series of requests:
 - After an answer with no warning, each private field has at least `keep_plausible` plausible values. After a warning some field has fewer, and everyone plausible with that outcome would have got the same warning.
 - No further reasons could be told, alone or together, without exposing someone who isn't warned. Telling a reason here means telling it to everyone whom it fits, unless they get a more detailed one.
 - A request is answered exactly if it gives one listed value for each public field and nothing else, and its table has the ledger's private fields. Otherwise it fails, with the same error for every subject. `answer` and `forecast` never panic, and always end.
-- `Ledger.new` and `is_plausible` accept exactly one listed value for each private field. Their errors hold only a field's name, or what you gave as one.
+- `Ledger.new` and `is_plausible` accept exactly one listed value for each private field. Their errors hold only the name of one of the schema's fields, or a position in your list.
 - `Schema.new` accepts well-formed fields that are within `max_combinations`, and refuses ill-formed ones. `Table.new` accepts rules exactly if they test listed values and end with a catch-all.
 
 The claims are in core/ledger.stet, core/ledger_laws.stet and core/knowledge.stet, and on `Schema.new` and `Table.new`. `is_most_detailed` in core/choice.stet defines the one about further reasons.

@@ -5,8 +5,10 @@ import ./fields { Combination, Field, Schema, Secret, combinations_of_first, is_
 // A field's name, and its value.
 pub type Input = (Text, Text)
 
-// Each case holds a field's name. None holds a value, which may be private and could reach a log.
+// No case holds a value, which may be private and could reach a log. A name that the schema doesn't
+// have may be a misplaced value, so it's given by its position in the inputs, counted from 0.
 pub type InputError =
+  | unknown_field(position: Size)
   | not_a_public_field(Text)
   | not_a_private_field(Text)
   | unknown_value(Text)
@@ -16,6 +18,7 @@ pub type InputError =
 pub InputError is Shown {
   fn text(self) -> Text {
     match self {
+      :unknown_field(position) => "the name in inputs[{position}] isn't a field"
       :not_a_public_field(name) => "{name} isn't a public field"
       :not_a_private_field(name) => "{name} isn't a private field"
       :unknown_value(name) => "the value for {name} isn't one that the field lists"
@@ -79,14 +82,9 @@ fn check_inputs(schema: Schema, inputs: [Input], are_public: Bool) fails InputEr
 
     invariant every earlier in 0..done { given.has(inputs[earlier].0) }
 
-    misplaced: InputError = if are_public {
-      :not_a_public_field(name)
-    } else {
-      :not_a_private_field(name)
-    }
-
-    field = schema.field(name) else fail misplaced
-    if (field.privacy is :public) != are_public { fail misplaced }
+    field = schema.field(name) else fail :unknown_field(done)
+    if are_public and field.privacy is not :public { fail :not_a_public_field(name) }
+    if not are_public and field.privacy is :public { fail :not_a_private_field(name) }
     if not field.values.has(value) { fail :unknown_value(name) }
     if not given.add(name) { fail :given_twice(name) }
   }
@@ -119,6 +117,7 @@ internal spec fn are_valid(inputs: [Input], fields: [Field], are_public: Bool) -
 // Whether the only text that an error holds is the name of one of the schema's fields.
 internal spec fn InputError.holds_no_input(self, fields: [Field]) -> Bool {
   match self {
+    :unknown_field(_) => true
     :not_a_public_field(name)
       | :not_a_private_field(name)
       | :unknown_value(name)

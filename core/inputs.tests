@@ -19,7 +19,7 @@ test "a subject has one listed value for each private field, and nothing else" {
   expect combination_of(schema(), [("ill", "no"), ("ill", "yes")]) fails :given_twice("ill")
   expect combination_of(schema(), [("ill", "low")]) fails :unknown_value("ill")
   expect combination_of(schema(), [("amount", "small")]) fails :not_a_private_field("amount")
-  expect combination_of(schema(), [("age", "old")]) fails :not_a_private_field("age")
+  expect combination_of(schema(), [("age", "old")]) fails :unknown_field(0)
 }
 
 test "a request has one listed value for each public field, and nothing else" {
@@ -27,18 +27,18 @@ test "a request has one listed value for each public field, and nothing else" {
   expect check_request(schema(), []) fails :missing("amount")
   expect check_request(schema(), [("amount", "huge")]) fails :unknown_value("amount")
   expect check_request(schema(), [("ill", "no")]) fails :not_a_public_field("ill")
-  expect check_request(schema(), [("age", "old")]) fails :not_a_public_field("age")
+  expect check_request(schema(), [("amount", "small"), ("age", "old")]) fails :unknown_field(1)
 }
 
 test "the message for a bad input names its field, and none of the values" {
   expect message([("ill", "cancer")]) == "the value for ill isn't one that the field lists"
   expect message([("ill", "yes"), ("ill", "yes")]) == "ill is given twice"
   expect message([("ill", "yes")]) == "income has no value"
-  expect message([("illness", "yes")]) == "illness isn't a private field"
+  expect message([("amount", "small")]) == "amount isn't a private field"
 }
 
 test "a value that's given in place of its field's name isn't shown" {
-  expect not message([("ill", "no"), ("middle", "income")]).contains("middle")
+  expect message([("ill", "no"), ("middle", "income")]) == "the name in inputs[1] isn't a field"
 }
 
 fn message(values: [Input]) -> Text {
