@@ -1,3 +1,4 @@
+import tasks
 import ./fields { Field }
 import ./rules { Condition, Rule }
 
@@ -94,4 +95,28 @@ test "the choice of a vaguer explanation counts as information" {
 
   // The general reason is true of every income, but the others would have got the full one.
   expect ledger.knowledge.plausible_values("income") == ["none", "high"]
+}
+
+// Refuses `count` postcodes, with a rule for each region of `region_size`, and asks about the last.
+fn ask_by_postcode(count: Size, region_size: Size) -> Answer {
+  postcodes = List.filled_by(count, at => at.zero_pad(5))
+  by_postcode = Schema.new([Field.private("postcode", postcodes, keep_plausible: 2)])
+  regions = List.filled_by(count / region_size, at => Rule {
+    when: [Condition("postcode", postcodes[at * region_size..][..region_size])],
+    outcome: "refused",
+    reason: "region {at}",
+    general_reason: "not served",
+  })
+
+  var ledger = Ledger.new(by_postcode, [("postcode", postcodes[count - 1])])
+  ledger.answer(Table.new(by_postcode, regions + [rule([], "approved")]), [])
+}
+
+test "rules that list 60,000 postcodes are checked and answered in seconds" {
+  set_time_limit(120s)
+  answer = tasks.isolated(limits: tasks.Limits { cpu: :total(10s) }, () => {
+    ask_by_postcode(60_000, region_size: 30_000)
+  })
+
+  expect answer.explanation == :full("region 1")
 }
