@@ -45,11 +45,14 @@ pub fn Table.new(take schema: Schema, take rules: List<Rule>) -> Table fails Tab
 
   claim if succeeds { result.schema == schema and result.rules == rules }
 
+  listed = schema.fields.map(field => Set.of(field.values))
   for at, rule in rules {
     for condition in rule.when {
-      field = schema.field(condition.field) else fail :unknown_field(at, condition.field)
-      if condition.values.first_where(value => not field.values.has(value)) is some(value) {
-        fail :unknown_value(at, field.name, value)
+      position = schema.fields.find_where(field => field.name == condition.field)
+        else fail :unknown_field(at, condition.field)
+
+      if condition.values.first_where(value => not listed[position].has(value)) is some(value) {
+        fail :unknown_value(at, condition.field, value)
       }
     }
   }
@@ -89,7 +92,8 @@ fn Condition.test(self, schema: Schema, request: [Input]) -> Test {
 
   secret =
     schema.secret(@field) else return :settled(@values.any(value => request.has((@field, value))))
-  :on_secret(SecretTest { secret, allowed: secret.values.map(value => @values.has(value)) })
+  listed = Set.of(@values)
+  :on_secret(SecretTest { secret, allowed: secret.values.map(value => listed.has(value)) })
 }
 
 fn Test.passes(self, combination: Combination) -> Bool {
