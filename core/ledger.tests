@@ -120,3 +120,12 @@ test "rules that list 60,000 postcodes are checked and answered in seconds" {
 
   expect answer.explanation == :full("region 1")
 }
+
+test "500 rules over 5,000 postcodes are answered in a few megabytes" {
+  set_time_limit(120s)
+  answer = tasks.isolated(limits: tasks.Limits { memory: 32 << 20 }, () => {
+    ask_by_postcode(5_000, region_size: 10)
+  })
+
+  expect answer.explanation == :full("region 499")
+}
