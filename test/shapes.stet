@@ -4,8 +4,8 @@
 import giveaway { Condition, Field, Input, Ledger, Rule, Schema, Table }
 import tasks
 
-// This is over ten times what the slowest shape takes.
-const limits = tasks.Limits { cpu: :total(40s) }
+// The costliest shape takes under a tenth of this time, and under half of this memory.
+const limits = tasks.Limits { cpu: :total(40s), memory: 1 << 30 }
 
 fn main() -> u8 {
   // The sizes of a public field, and of the private ones.
