@@ -67,7 +67,7 @@ Someone with poor credit would get the same general reason for the large loan, t
 - A ledger lives in memory. To rebuild one, replay its tables and requests in order.
 - The recipient is taken to start out knowing nothing about the private fields, and "plausible" means possible, not likely.
 - The words of a reason are yours. The package gives them only for their rule, but can't check that they describe it.
-- Every combination of private values is visited. With a million of them and 100 rules, an answer takes about half a second and 60 MB (test/largest.stet). `Schema.new` refuses more than a million unless you raise its `max_combinations`.
+- Every combination of private values is visited. With a million of them and 100 rules, an answer takes under a second and about 60 MB (test/largest.stet), or up to 2 s and 400 MB if they're all values of one field (test/shapes.stet). Ten times the rules take about ten times as long. `Schema.new` refuses more than a million unless you raise its `max_combinations`.
 
 ## What's proved
 For every table and every series of requests:

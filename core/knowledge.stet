@@ -8,7 +8,8 @@ import ./uncertainty { keeps_secrets, values_left }
 
 // The combinations of private values that a recipient can't rule out.
 pub type Knowledge {
-  internal readonly schema: Schema,
+  // A forecast has a Knowledge for each answer, and they all share one schema.
+  internal readonly schema: Frozen<Schema>,
   internal readonly plausible: List<Combination>,
 }
 
@@ -26,13 +27,13 @@ pub DifferentPrivateFields is Shown {
 
 // What a recipient knows before any answer, which is nothing.
 pub fn Knowledge.new(take schema: Schema) -> Knowledge {
-  claim result.schema == schema
+  claim result.schema.value == schema
   claim every combination in 0..result.schema.combination_count {
     result.plausible.has(combination)
   }
 
   plausible = List.filled_by(schema.combination_count, combination => Combination(combination))
-  Knowledge { schema, plausible }
+  Knowledge { schema: Frozen.of(schema), plausible }
 }
 
 pub fn Knowledge.combination_count(self) -> Size { @plausible.size }
@@ -126,7 +127,7 @@ pub fn Knowledge.forecast(self, table: Table, request: [Input]) -> List<Disclosu
 }
 
 // Groups the cases by the answer that they get.
-fn divide(schema: Schema, cases: [Case], answers: [Answer]) -> List<Disclosure> {
+fn divide(schema: Frozen<Schema>, cases: [Case], answers: [Answer]) -> List<Disclosure> {
   proved require every case in cases { case.rule < answers.size }
   claim result.all_distinct(each => each.answer)
   claim every case in cases {
