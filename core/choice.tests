@@ -136,3 +136,16 @@ test "a general reason that isn't safe is no obstacle if its full reasons are" {
   expect explanations[..4]
     == [:full("absent"), :general("money"), :general("money"), :full("absent")]
 }
+
+test "a full reason stops being cover once the one that it covered for is told" {
+  // "late" covers for "debt" under "history", until "debt" is told. It can't be told to all whom it
+  // fits, since under "tenancy" it's a single value that "eviction" needs.
+  expect explain([
+    ("money", "debt", 1),
+    ("history", "debt", 1),
+    ("history", "late", 2),
+    ("tenancy", "late", 1),
+    ("tenancy", "eviction", 1),
+    ("money", "income", 2),
+  ])[..3] == [:full("debt"), :full("debt"), :full("late")]
+}
