@@ -321,6 +321,29 @@ test "everyone gets a reason if each general reason is safe" (seed: u64) {
   })
 }
 
+test "asking again gets the same answer, so no detail was held back for nothing" (seed: u64) {
+  var rng = random.new(seed)
+  for _ in 0..20 {
+    rule_table = draw_shared_reasons(edit rng)
+    for first in Knowledge.new(rule_table.schema).forecast(rule_table, []) {
+      expect first.knowledge.forecast(rule_table, []).map(again => again.answer) == [first.answer]
+    }
+  }
+}
+
+// Each rule decides one or two values, and most full reasons come under several general ones.
+fn draw_shared_reasons(edit rng: random.Rng) -> Table {
+  var causes = List<Text>(), rows = List<Rule>()
+  for at in 0..2 + rng.below(12) {
+    decided = List.filled_by(1 + rng.below(2), each => "cause {at}.{each}")
+    causes.extend(decided)
+    rows.push(refusal(decided, "full {rng.below(6)}", "general {rng.below(4)}"))
+  }
+
+  rows.push(Rule { when: [], outcome: "approved", reason: "passed", general_reason: "fine" })
+  Table.new(Schema.new([Field.private("cause", causes, keep_plausible: 2)]), rows)
+}
+
 test "the drawn scenarios reach every kind of explanation" {
   scale = each(Scale.all)
   var counts = [0; 4]

@@ -32,6 +32,7 @@ internal fn choose_answers(secrets: [Secret], rules: [Rule], cases: [Case]) -> L
   claim warns_where_unsafe(secrets, cases, result)
   claim warns_of_whole_outcomes(result)
   claim is_most_detailed(secrets, rules, cases, result)
+  claim holds_back_only_cover(secrets, cases, result, rules.map(full_answer))
 
   (general, full) = (rules.map(general_answer), rules.map(full_answer))
   bare = bare_outcomes(secrets, rules, cases)
@@ -69,7 +70,7 @@ fn general_answer(rule: Rule) -> Answer {
   Answer { outcome: rule.outcome, explanation: :general(rule.general_reason) }
 }
 
-fn full_answer(rule: Rule) -> Answer {
+internal fn full_answer(rule: Rule) -> Answer {
   Answer { outcome: rule.outcome, explanation: :full(rule.reason) }
 }
 
@@ -273,6 +274,27 @@ internal spec fn is_most_detailed(
   answers.size == rules.size and every rival: List<Answer> {
     if adds_reasons(rival, answers, rules, cases) and exposes_nobody(secrets, cases, rival) {
       every case in cases { rival[case.rule] == answers[case.rule] }
+    }
+  }
+}
+
+// Among those who get the same answer, nobody's detail is held back if it could be told to all of
+// them who have it, without exposing either them or the rest.
+internal spec fn holds_back_only_cover(
+  secrets: [Secret],
+  cases: [Case],
+  answers: [Answer],
+  detailed: [Answer],
+) -> Bool {
+  answers.size == detailed.size and every case in cases {
+    case.rule < answers.size and {
+      (answer, detail) = (answers[case.rule], detailed[case.rule])
+      peers = getting(cases, answers, answer)
+      rest = getting_none(peers, detailed, [detail])
+      answer == detail
+        or answer.is_warning()
+        or not are_safe(secrets, getting(peers, detailed, detail))
+        or (not rest.is_empty() and not are_safe(secrets, rest))
     }
   }
 }

@@ -1,6 +1,6 @@
 // What a recipient who knows the rules can deduce, and what each answer would add to that.
 
-import ./choice { Answer, choose_answers, getting, is_most_detailed }
+import ./choice { Answer, choose_answers, full_answer, getting, holds_back_only_cover, is_most_detailed }
 import ./fields { Combination, Schema, Secret, private_fields, secrets_follow_fields }
 import ./inputs { Input, InputError, are_valid, check_request, combination_of }
 import ./rules { Case, Table }
@@ -96,6 +96,7 @@ pub fn Knowledge.forecast(self, table: Table, request: [Input]) -> List<Disclosu
     decided = table.decide(request, @plausible)
     any chosen: List<Answer> {
       is_most_detailed(@schema.secrets, table.rules, decided, chosen)
+        and holds_back_only_cover(@schema.secrets, decided, chosen, table.rules.map(full_answer))
         and gives_answers(result, decided, chosen)
     }
   }
