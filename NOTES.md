@@ -24,7 +24,8 @@
 5. Unless there's a warning, each of my private fields keeps as many plausible values as was asked
    for. There's a warning only if the bare outcome would leave too few.
 6. An explanation is no vaguer than rule 5 needs it to be: no further reasons could be told, alone
-   or together, to all whom they fit.
+   or together, to all whom they fit. Nor could my full reason be told to all who share both it and
+   my answer. So if I ask the same thing twice in a row, I get the same answer.
 7. A valid request is always answered. Whether `answer` fails, and how, never depends on me, and no
    error holds one of my values.
 
@@ -37,9 +38,11 @@
 - Rules with the same outcome and the same words count as one reason. If they share a full reason
   but not a general one, those steps weigh each general reason's part by itself, and may tell one
   part and not another. Otherwise a reason is never told to just some of the subjects that it fits.
-- Last, each reason that's still held back is told to all whom it fits, if that's safe once anyone
+- Next, each reason that's still held back is told to all whom it fits, if that's safe once anyone
   whom it would expose has been told more too. General reasons are tried before full ones, each in
   the order of the first rule that has it and decides a plausible combination.
+- If that told anything, some cover may no longer be needed. So full reasons are settled again, and
+  both steps repeat until nothing changes.
 - A ledger takes any table whose private fields are its own, in the same order and with the same
   values and `keep_plausible`. Public fields may differ.
 - A request gives each public field exactly once, even if no rule tests it.

@@ -77,19 +77,21 @@ For every table and every series of requests:
 - An answer never enlarges the plausible set, and a call that fails leaves it as it was.
 - After an answer with no warning, each private field has at least `keep_plausible` plausible values. After a warning some field has fewer, and everyone plausible with that outcome would have got the same warning.
 - No further reasons could be told, alone or together, without exposing someone who isn't warned. Telling a reason here means telling it to everyone whom it fits, unless they get a more detailed one.
+- If you get less than your full reason, and no warning, then telling it to all who share both it and your answer would expose someone.
 - A request is answered exactly if it gives one listed value for each public field and nothing else, and its table has the ledger's private fields. Otherwise it fails, with the same error for every subject. `answer` and `forecast` never panic, and always end.
 - `Ledger.new` and `is_plausible` accept exactly one listed value for each private field. Their errors hold only the name of one of the schema's fields, or a position in your list.
 - `Schema.new` accepts well-formed fields that are within `max_combinations`, and refuses ill-formed ones. `Table.new` accepts rules exactly if they test listed values and end with a catch-all.
 
-The claims are in core/ledger.stet, core/ledger_laws.stet and core/knowledge.stet, and on `Schema.new` and `Table.new`. `is_most_detailed` in core/choice.stet defines the one about further reasons.
+The claims are in core/ledger.stet, core/ledger_laws.stet and core/knowledge.stet, and on `Schema.new` and `Table.new`. `is_most_detailed` and `holds_back_only_cover` in core/choice.stet define the two about detail.
 
 ### Where the proofs stop
-- Telling a reason to only some of those whom it fits could sometimes give more detail, and so could taking detail from one subject to give it to others. The package doesn't search for either (NOTES.md).
+- Other ways of telling a reason to only some of those whom it fits could sometimes give more detail, and so could taking detail from one subject to give it to others. The package doesn't search for either (NOTES.md).
 - They say nothing of running out of memory, or of how long a call takes, which varies with the subject.
 - They cover what the package returns. What you pass on to the recipient is up to you.
 
 ## What's only tested
 - Which reasons are told where there's a choice, as NOTES.md describes, and that everyone gets a reason if each general reason is safe.
+- That asking the same thing twice in a row gets the same answer.
 - That a warning names the right fields, and that a Knowledge's `combination_count` counts each combination once.
 - Which error a bad input gets, and that more than `max_combinations` is refused.
 - That `Field.public`, `Field.private` and `Condition` hold what they're given, and that the message for a subject's bad input shows no value.

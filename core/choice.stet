@@ -36,34 +36,44 @@ internal fn choose_answers(secrets: [Secret], rules: [Rule], cases: [Case]) -> L
 
   (general, full) = (rules.map(general_answer), rules.map(full_answer))
   bare = bare_outcomes(secrets, rules, cases)
-  vague = refine(secrets, cases, bare, general)
-  settled = refine(secrets, cases, vague, full)
+  var answers = refine(secrets, cases, bare, general)
   sample = sample_of(secrets, cases)
 
-  prove every at, one in settled {
+  prove every at, one in answers {
     every other, rule in rules {
-      if one.explanation is :general(_) and one.is_true_of(rule) { settled[other].detail() >= 1 }
+      if one.explanation is :general(_) and one.is_true_of(rule) { answers[other].detail() >= 1 }
     }
   } by {
-    prove if one.explanation is :general(_) and one.is_true_of(rule) {
-      bare[at] == bare[other] and vague[at] == vague[other]
-    }
+    prove if one.explanation is :general(_) and one.is_true_of(rule) { bare[at] == bare[other] }
   }
 
-  proof sample_warns_alike(secrets, sample, cases, settled)
-  prove is_sound(secrets, rules, sample, settled)
-
-  with_general = tell_more(secrets, rules, sample, settled, general)
-  answers = tell_more(secrets, rules, sample, with_general, full)
-
-  prove every reason in general { is_final(reason, secrets, rules, sample, answers) } by {
-    stays_final(reason, secrets, rules, sample, with_general, answers)
-  }
-
-  proof final_reasons_are_most_detailed(secrets, rules, sample, answers)
   proof sample_warns_alike(secrets, sample, cases, answers)
-  proof sample_is_as_detailed(secrets, rules, sample, cases, answers)
-  answers
+
+  // A reason that the search tells no longer needs cover, so full reasons are then weighed again.
+  loop {
+    invariant is_sound(secrets, rules, sample, answers)
+    decreases detail_left(answers)
+
+    spec before = answers
+    proof sample_warns_alike(secrets, sample, cases, answers)
+    settled = refine(secrets, cases, answers, full)
+    proof sample_warns_alike(secrets, sample, cases, settled)
+    proof full_reasons_stay_sound(secrets, rules, sample, before, settled)
+
+    with_general = tell_more(secrets, rules, sample, settled, general)
+    answers = tell_more(secrets, rules, sample, with_general, full)
+    proof more_detail_leaves_less(before, settled)
+    proof more_detail_leaves_less(settled, answers)
+    if answers != settled { continue }
+
+    prove every reason in general { is_final(reason, secrets, rules, sample, answers) } by {
+      stays_final(reason, secrets, rules, sample, with_general, answers)
+    }
+
+    proof final_reasons_are_most_detailed(secrets, rules, sample, answers)
+    proof sample_is_as_detailed(secrets, rules, sample, cases, answers)
+    return answers
+  }
 }
 
 fn general_answer(rule: Rule) -> Answer {
@@ -126,6 +136,9 @@ fn refine(secrets: [Secret], cases: [Case], vague: [Answer], detailed: [Answer])
   claim warns_where_unsafe(secrets, cases, result)
   claim warns_of_whole_outcomes(result)
 
+  spec are_full = every answer in detailed { answer.detail() == 2 }
+  claim if are_full { holds_back_only_cover(secrets, cases, result, detailed) }
+
   // Rules that were alike, and have the same detail to give, stay alike.
   claim every at, one in result {
     every other, another in result {
@@ -139,6 +152,10 @@ fn refine(secrets: [Secret], cases: [Case], vague: [Answer], detailed: [Answer])
   for answer, group in groups {
     invariant every done, details in told {
       not done.is_warning() and can_tell(secrets, getting(cases, vague, done), detailed, details)
+    }
+
+    invariant every done, details in told {
+      tells_all_but_cover(secrets, getting(cases, vague, done), detailed, details)
     }
 
     if not answer.is_warning() { told[answer] = tellable(secrets, group, detailed) }
@@ -163,6 +180,15 @@ fn refine(secrets: [Secret], cases: [Case], vague: [Answer], detailed: [Answer])
     }
   }
 
+  prove every case in cases {
+    if are_full and refined[case.rule].detail() < 2 and not refined[case.rule].is_warning() {
+      must_stay_vague(case, secrets, cases, refined, detailed)
+    }
+  } by {
+    prove refined[case.rule] == vague[case.rule] and told.has(vague[case.rule])
+    the_rest_are_cover(secrets, cases, vague, detailed, refined, told[vague[case.rule]], case)
+  }
+
   refined
 }
 
@@ -170,15 +196,7 @@ fn refine(secrets: [Secret], cases: [Case], vague: [Answer], detailed: [Answer])
 fn tellable(secrets: [Secret], cases: [Case], detailed: [Answer]) -> List<Answer> {
   proved require every case in cases { case.rule < detailed.size }
   claim can_tell(secrets, cases, detailed, result)
-
-  // A detail that's safe by itself is held back only if the rest would be exposed without it.
-  claim every case in cases {
-    answer = detailed[case.rule]
-    if not result.has(answer) and are_safe(secrets, getting(cases, detailed, answer)) {
-      others = getting_none(cases, detailed, result + [answer])
-      not others.is_empty() and not are_safe(secrets, others)
-    }
-  }
+  claim tells_all_but_cover(secrets, cases, detailed, result)
 
   groups = cases.group_by(case => detailed[case.rule])
   prove every answer, group in groups { group == getting(cases, detailed, answer) }
@@ -248,6 +266,22 @@ spec fn can_tell(secrets: [Secret], cases: [Case], detailed: [Answer], told: [An
     and if are_safe(secrets, cases) { rest.is_empty() or are_safe(secrets, rest) }
 }
 
+// A detail that's safe by itself is held back only if the rest would be exposed without it.
+spec fn tells_all_but_cover(
+  secrets: [Secret],
+  cases: [Case],
+  detailed: [Answer],
+  told: [Answer],
+) -> Bool {
+  every case in cases {
+    detailed.get(case.rule) is some(answer)
+      and if not told.has(answer) and are_safe(secrets, getting(cases, detailed, answer)) {
+        others = getting_none(cases, detailed, told + [answer])
+        not others.is_empty() and not are_safe(secrets, others)
+      }
+  }
+}
+
 // An answer is a warning just if too few values are left among all those who get it.
 internal spec fn warns_where_unsafe(secrets: [Secret], cases: [Case], answers: [Answer]) -> Bool {
   every case in cases {
@@ -278,24 +312,35 @@ internal spec fn is_most_detailed(
   }
 }
 
-// Among those who get the same answer, nobody's detail is held back if it could be told to all of
-// them who have it, without exposing either them or the rest.
+// Each case gets its full reason or a warning, unless that reason can't be told to its peers.
 internal spec fn holds_back_only_cover(
   secrets: [Secret],
   cases: [Case],
   answers: [Answer],
-  detailed: [Answer],
+  full: [Answer],
 ) -> Bool {
-  answers.size == detailed.size and every case in cases {
-    case.rule < answers.size and {
-      (answer, detail) = (answers[case.rule], detailed[case.rule])
-      peers = getting(cases, answers, answer)
-      rest = getting_none(peers, detailed, [detail])
-      answer == detail
+  every case in cases {
+    answers.get(case.rule) is some(answer)
+      and (answer.detail() == 2
         or answer.is_warning()
-        or not are_safe(secrets, getting(peers, detailed, detail))
-        or (not rest.is_empty() and not are_safe(secrets, rest))
-    }
+        or must_stay_vague(case, secrets, cases, answers, full))
+  }
+}
+
+// Telling a case's full reason to all who share both it and their answer would expose either them
+// or the rest of those who get that answer.
+spec fn must_stay_vague(
+  case: Case,
+  secrets: [Secret],
+  cases: [Case],
+  answers: [Answer],
+  full: [Answer],
+) -> Bool {
+  case.rule < answers.size == full.size and {
+    peers = getting(cases, answers, answers[case.rule])
+    rest = getting_none(peers, full, [full[case.rule]])
+    not are_safe(secrets, getting(peers, full, full[case.rule]))
+      or (not rest.is_empty() and not are_safe(secrets, rest))
   }
 }
 

@@ -17,6 +17,7 @@ fn tell_more(
   proved require is_sound(secrets, rules, cases, settled) and are_reasons_of(detailed, rules)
   claim is_sound(secrets, rules, cases, result) and adds_reasons(result, settled, rules, cases)
   claim every reason in detailed { is_final(reason, secrets, rules, cases, result) }
+  claim loses_no_detail(settled, result)
 
   var answers = copy settled
   var ruled_out = Set<Answer>()
@@ -24,7 +25,7 @@ fn tell_more(
   prove every reason, group in groups { group == getting(cases, detailed, reason) }
   for reason, group in groups {
     invariant is_sound(secrets, rules, cases, answers)
-    invariant adds_reasons(answers, settled, rules, cases)
+    invariant adds_reasons(answers, settled, rules, cases) and loses_no_detail(settled, answers)
     invariant every each in ruled_out { is_impossible(each, secrets, rules, cases, answers) }
     invariant every done, _ in groups {
       if not _rest.has(done) { is_final(done, secrets, rules, cases, answers) }
@@ -81,6 +82,7 @@ fn try_telling(
     is_sound(secrets, rules, cases, better)
       and adds_reasons(better, answers, rules, cases)
       and reaches_all(reason, rules, cases, better)
+      and loses_no_detail(answers, better)
   } else {
     is_impossible(reason, secrets, rules, cases, answers)
   }
@@ -94,6 +96,7 @@ fn try_telling(
     invariant is_sound_except(doubtful, secrets, rules, cases, trial)
     invariant adds_reasons(trial, answers, rules, cases)
       and reaches_all(reason, rules, cases, trial)
+    invariant loses_no_detail(answers, trial)
     invariant every each in doubtful { not each.is_warning() }
     invariant is_forced(trial, reason, secrets, rules, cases, answers)
 

@@ -128,6 +128,30 @@ spec fn doubts_changes(
 
 spec fn detail_left(answers: [Answer]) -> Int { answers.sum(answer => 2 - answer.detail()) }
 
+spec fn loses_no_detail(before: [Answer], after: [Answer]) -> Bool {
+  before.size == after.size and every at, answer in after {
+    answer == before[at] or answer.detail() > before[at].detail()
+  }
+}
+
+proof fn more_detail_leaves_less(before: [Answer], after: [Answer]) {
+  require loses_no_detail(before, after)
+  claim after == before or 0 <= detail_left(after) < detail_left(before)
+}
+
+proof fn full_reasons_stay_sound(
+  secrets: [Secret],
+  rules: [Rule],
+  cases: [Case],
+  before: [Answer],
+  after: [Answer],
+) {
+  require is_sound(secrets, rules, cases, before), after.size == before.size
+  require every at, answer in after { answer == before[at] or answer == full_answer(rules[at]) }
+  require warns_where_unsafe(secrets, cases, after), warns_of_whole_outcomes(after)
+  claim is_sound(secrets, rules, cases, after) and loses_no_detail(before, after)
+}
+
 proof fn telling_leaves_less(
   reason: Answer,
   rules: [Rule],

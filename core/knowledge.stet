@@ -1,6 +1,8 @@
 // What a recipient who knows the rules can deduce, and what each answer would add to that.
 
-import ./choice { Answer, choose_answers, full_answer, getting, holds_back_only_cover, is_most_detailed }
+import ./choice {
+  Answer, choose_answers, full_answer, getting, holds_back_only_cover, is_most_detailed,
+}
 import ./fields { Combination, Schema, Secret, private_fields, secrets_follow_fields }
 import ./inputs { Input, InputError, are_valid, check_request, combination_of }
 import ./rules { Case, Table }
