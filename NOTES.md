@@ -13,6 +13,11 @@
   whole reasons. If "debt" fits three values and is held back to cover for a fourth, two of the
   three could safely hear it, but none does. Finding such splits is a much larger search, and would
   give different explanations to subjects whom the same rule decided.
+- **Can the recipient tell a full reason from a general one with the same words?** The package
+  assumes so, though README.md's example prints them alike. If "not eligible" is one rule's full
+  reason and others' general one, a recipient who only sees words knows less than the ledger says.
+  That leaks nothing, but a reason may be held back, or a warning given, with no need. The
+  alternative is to count the same words as one answer.
 
 ## Rules that must always hold
 1. My true private values are always among those counted as plausible.
@@ -35,9 +40,10 @@
 - At each of those steps, the reasons that are safe by themselves are told. If that would leave the
   rest too easy to identify, one is held back as cover: the one that the fewest plausible
   combinations lead to, or the earliest in the table if there's a tie.
-- Rules with the same outcome and the same words count as one reason. If they share a full reason
-  but not a general one, those steps weigh each general reason's part by itself, and may tell one
-  part and not another. Otherwise a reason is never told to just some of the subjects that it fits.
+- Rules with the same outcome and the same full reason count as one for that reason, and likewise
+  for a general one. If they share a full reason but not a general one, those steps weigh each
+  general reason's part by itself, and may tell one part and not another. Otherwise a reason is
+  never told to just some of the subjects that it fits.
 - Next, each reason that's still held back is told to all whom it fits, if that's safe once anyone
   whom it would expose has been told more too. General reasons are tried before full ones, each in
   the order of the first rule that has it and decides a plausible combination.
@@ -45,4 +51,5 @@
   both steps repeat until nothing changes.
 - A ledger takes any table whose private fields are its own, in the same order and with the same
   values and `keep_plausible`. Public fields may differ.
+- An error gives a name that the schema doesn't have by its position, since it may be a value.
 - A request gives each public field exactly once, even if no rule tests it.

@@ -64,10 +64,11 @@ Someone with poor credit would get the same general reason for the large loan, t
 **To avoid a leak, and not just be warned of it,** decline a request if any answer in its forecast is a warning, as demo/main.stet does. Hiding an answer only after it came with a warning tells the recipient which kind it was.
 
 - Use one ledger for all recipients who may compare notes, and for all the tables that they hear from.
-- A ledger lives in memory. To rebuild one, replay its tables and requests in order.
+- A ledger lives in memory. To rebuild one, replay its tables and requests in order, and check that each answer is the one that was given. Another version of this package may choose other reasons, and its ledger then isn't what the recipient knows.
 - The recipient is taken to start out knowing nothing about the private fields, and "plausible" means possible, not likely.
 - The words of a reason are yours. The package gives them only for their rule, but can't check that they describe it.
-- Every combination of private values is visited. With a million of them and 100 rules, an answer takes under a second and about 60 MB (test/largest.stet), or up to 2 s and 400 MB if they're all values of one field (test/shapes.stet). Ten times the rules take about ten times as long. `Schema.new` refuses more than a million unless you raise its `max_combinations`.
+- Every combination of private values is visited. With a million of them and 100 rules, an answer takes under a second and about 60 MB (test/largest.stet), or up to 2 s and 400 MB if they're all values of one field (test/shapes.stet). `Schema.new` refuses more than a million unless you raise its `max_combinations`.
+- Ten times the rules usually take about ten times as long. The exception is hundreds of general reasons that each share a full reason with the next: such a chain can take 4 s with 1,000 rules, and 35 s with 2,000.
 
 ## What's proved
 For every table and every series of requests:
@@ -79,7 +80,7 @@ For every table and every series of requests:
 - No further reasons could be told, alone or together, without exposing someone who isn't warned. Telling a reason here means telling it to everyone whom it fits, unless they get a more detailed one.
 - If you get less than your full reason, and no warning, then telling it to all who share both it and your answer would expose someone.
 - A request is answered exactly if it gives one listed value for each public field and nothing else, and its table has the ledger's private fields. Otherwise it fails, with the same error for every subject. `answer` and `forecast` never panic, and always end.
-- `Ledger.new` and `is_plausible` accept exactly one listed value for each private field. Their errors hold only the name of one of the schema's fields, or a position in your list.
+- `Ledger.new` and `is_plausible` accept exactly one listed value for each private field. The only text that their errors hold is the name of one of the schema's fields.
 - `Schema.new` accepts well-formed fields that are within `max_combinations`, and refuses ill-formed ones. `Table.new` accepts rules exactly if they test listed values and end with a catch-all.
 
 The claims are in core/ledger.stet, core/ledger_laws.stet and core/knowledge.stet, and on `Schema.new` and `Table.new`. `is_most_detailed` and `holds_back_only_cover` in core/choice.stet define the two about detail.
