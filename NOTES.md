@@ -1,23 +1,7 @@
 # Notes
 
 ## Open questions
-- **What if a general reason tells too much, though the outcome doesn't?** SPEC.md lists three
-  answers, and none of them is both safe and true there. The package gives a fourth: the outcome
-  with no reason. It can't come up if all the rules with one outcome share one general reason.
-- **Does the recipient hear an outcome that comes with a warning?** The package assumes so, since a
-  decision is hard to hide and silence would tell something too. Nothing can be unlearned, so every
-  later answer about that subject is a warning as well.
-- **Is "how many values must remain plausible" for each field, or for all of them together?** It's
-  taken to be for each private field. So a recipient may learn that two values don't go together.
-- **Does "the most detailed explanation" ask for a reason to be split?** Rule 6 is taken to be about
-  whole reasons. If "debt" fits three values and is held back to cover for a fourth, two of the
-  three could safely hear it, but none does. Finding such splits is a much larger search, and would
-  give different explanations to subjects whom the same rule decided.
-- **Can the recipient tell a full reason from a general one with the same words?** The package
-  assumes so, though README.md's example prints them alike. If "not eligible" is one rule's full
-  reason and others' general one, a recipient who only sees words knows less than the ledger says.
-  That leaks nothing, but a reason may be held back, or a warning given, with no need. The
-  alternative is to count the same words as one answer.
+None.
 
 ## Rules that must always hold
 1. My true private values are always among those counted as plausible.
@@ -26,15 +10,32 @@
 3. What counts as plausible is exactly what would have led to the same answers. So earlier rules
    not matching counts as information, and so does the choice of a vaguer explanation.
 4. A further answer about me never enlarges the plausible set.
-5. Unless there's a warning, each of my private fields keeps as many plausible values as was asked
-   for. There's a warning only if the bare outcome would leave too few.
+5. After any series of answers with no warning, what's plausible is *safe*: each of my private
+   fields keeps as many values as was asked for, and none of my facts is exposed. A deniable fact is
+   exposed if it's true of every plausible combination, and one that's hidden both ways also if it's
+   true of none. There's a warning only if the bare outcome wouldn't be safe.
 6. An explanation is no vaguer than rule 5 needs it to be: no further reasons could be told, alone
    or together, to all whom they fit. Nor could my full reason be told to all who share both it and
    my answer. So if I ask the same thing twice in a row, I get the same answer.
 7. A valid request is always answered. Whether `answer` fails, and how, never depends on me, and no
    error holds one of my values.
+8. A fact that's reported as known true, or known false, really is so of me.
 
 ## Other rules
+### Answers
+- If the outcome is safe but even a general reason isn't, the outcome comes with no reason. That
+  can't come up if all the rules with one outcome share one general reason.
+- An outcome that comes with a warning counts as heard. Nothing can be unlearned, so every later
+  answer about that subject is a warning as well.
+- A warning has one list of names: the exposed fields, and then the exposed facts, each in the order
+  that the ledger's schema declares them.
+- The minimum is for each private field, and not for all of them together. So a recipient may learn
+  that two values don't go together, unless a fact keeps that from them.
+- A reason isn't split for more detail. If "debt" fits three values and is held back to cover for a
+  fourth, none of them hears it, though two safely could.
+- A full reason and a general one are different answers, even in the same words.
+
+### Choosing a reason
 - General reasons are settled first, and then full ones. So everyone gets a reason if each general
   reason is safe.
 - At each of those steps, the reasons that are safe by themselves are told. If that would leave the
@@ -49,7 +50,23 @@
   the order of the first rule that has it and decides a plausible combination.
 - If that told anything, some cover may no longer be needed. So full reasons are settled again, and
   both steps repeat until nothing changes.
-- A ledger takes any table whose private fields are its own, in the same order and with the same
+
+### Facts
+- A fact is true of a combination if all the conditions of one of its alternatives hold.
+- A schema is refused if a fact has the name of a field or of another fact, if it tests a public
+  field, an unknown field or an unlisted value, or if it's true of all combinations or of none.
+  The fields are checked first. The error then names the first bad fact, with its first fault in
+  the order given here, and its conditions are checked as they're written.
+- The facts that apply are the ledger's, or for a forecast the knowledge's, and never the table's.
+
+### Tables and requests
+- A ledger takes a table whose private fields are its own, in the same order and with the same
   values and `keep_plausible`. Public fields may differ.
-- An error gives a name that the schema doesn't have by its position, since it may be a value.
+- Each fact in the table's schema has to be one of the ledger's too, with the same name, kind and
+  alternatives, down to the order of the alternatives, their conditions and their values. The order
+  of the facts doesn't matter. Otherwise the call fails, and names the first that the ledger lacks.
+- Different private fields are reported first, then a fact that the ledger lacks, and then a bad
+  request.
+- An error in a request or in a subject's values gives a name that the schema doesn't have by its
+  position, since it may be a value.
 - A request gives each public field exactly once, even if no rule tests it.
