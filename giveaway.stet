@@ -4,6 +4,7 @@
 pub module
 
 import ./core/choice
+import ./core/conditions
 import ./core/fields
 import ./core/inputs
 import ./core/knowledge
@@ -16,7 +17,7 @@ pub type Schema = fields.Schema
 pub type SchemaError = fields.SchemaError
 pub type Input = inputs.Input
 pub type InputError = inputs.InputError
-pub type Condition = rules.Condition
+pub type Condition = conditions.Condition
 pub type Rule = rules.Rule
 pub type Table = rules.Table
 pub type TableError = rules.TableError

@@ -191,11 +191,11 @@ internal fn Schema.field(self, name: Str) -> read Field? {
   @fields.first_where(field => field.name == name)
 }
 
-internal fn Schema.secret(self, name: Str) -> read Secret? {
-  claim (result is not none) == @secrets.any(secret => secret.name == name)
-  claim if result is some(secret) { secret.name == name and @secrets.has(secret) }
+internal fn secret_named(secrets: [Secret], name: Str) -> read Secret? {
+  claim (result is not none) == secrets.any(secret => secret.name == name)
+  claim if result is some(secret) { secret.name == name and secrets.has(secret) }
 
-  @secrets.first_where(secret => secret.name == name)
+  secrets.first_where(secret => secret.name == name)
 }
 
 // Two schemas number their combinations alike just if they have the same private fields.

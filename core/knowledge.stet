@@ -3,7 +3,7 @@
 import ./choice {
   Answer, choose_answers, full_answer, getting, holds_back_only_cover, is_most_detailed,
 }
-import ./fields { Combination, Schema, Secret, private_fields, secrets_follow_fields }
+import ./fields { Combination, Schema, Secret, private_fields, secret_named, secrets_follow_fields }
 import ./inputs { Input, InputError, are_valid, check_request, combination_of }
 import ./rules { Case, Table }
 import ./uncertainty { keeps_secrets, values_left }
@@ -42,13 +42,13 @@ pub fn Knowledge.combination_count(self) -> Size { @plausible.size }
 
 // Returns the values that a private field may still have, or none if there's no such field.
 pub fn Knowledge.plausible_values(self, field: Str) -> List<Text>? {
-  claim if @schema.secret(field) is some(secret) {
+  claim if secret_named(@schema.secrets, field) is some(secret) {
     result is some(values) and values == values_left(secret, @plausible)
   } else {
     result is none
   }
 
-  uncertainty.plausible_values(try @schema.secret(field), @plausible)
+  uncertainty.plausible_values(try secret_named(@schema.secrets, field), @plausible)
 }
 
 // Whether the subject may have all of these values, which are one for each private field.

@@ -1,5 +1,6 @@
+import ./conditions { Condition }
 import ./fields { Field }
-import ./rules { Condition, Rule }
+import ./rules { Rule }
 
 fn schema() -> Schema {
   Schema.new([

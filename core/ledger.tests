@@ -1,6 +1,7 @@
 import tasks
+import ./conditions { Condition }
 import ./fields { Field }
-import ./rules { Condition, Rule }
+import ./rules { Rule }
 
 const incomes: List<Text> = ["none", "low", "middle", "high"]
 

@@ -1,14 +1,8 @@
 // A first-match table, and which of its rules decides each combination of private values.
 
-import ./fields { Combination, Schema, Secret }
+import ./conditions { Condition }
+import ./fields { Combination, Schema }
 import ./inputs { Input }
-
-// Holds if the field has one of these values.
-pub data Condition { field: Text, values: List<Text> }
-
-pub fn Condition.new(field: Str, take values: List<Text>) -> Condition {
-  Condition { field, values }
-}
 
 // A rule matches if all of its conditions hold. Rules that have the same outcome and share a reason
 // can't be told apart by it, so a general reason hides most when many rules share it.
@@ -40,7 +34,7 @@ pub fn Table.new(take schema: Schema, take rules: List<Rule>) -> Table fails Tab
   claim never panics
   claim succeeds
     == (rules.last() is some(last) and last.when.is_empty() and every rule in rules {
-      every condition in rule.when { condition.is_about(schema) }
+      every condition in rule.when { condition.is_about(schema.fields) }
     })
 
   claim if succeeds { result.schema == schema and result.rules == rules }
@@ -70,37 +64,13 @@ internal fn Table.decide(self, request: [Input], combinations: [Combination]) ->
     case.combination == combinations[at] and @is_first_match(case.rule, request, case.combination)
   }
 
-  tests = @rules.map(rule => rule.when.map(condition => condition.test(@schema, request)))
+  tests = @rules.map(rule => rule.when.map(condition => condition.test(@schema.secrets, request)))
   combinations.map(combination => {
     rule = tests.find_where(row => row.all(test => test.passes(combination)))
       else panic("the last rule has no conditions")
 
     Case { combination, rule }
   })
-}
-
-// A condition with its names looked up once, since it's then tried on every combination.
-type Test = settled(Bool) | on_secret(SecretTest)
-
-type SecretTest { secret: read Secret, allowed: List<Bool> }
-  where allowed.size == secret.values.size
-
-fn Condition.test(self, schema: Schema, request: [Input]) -> Test {
-  claim every combination: Combination {
-    result.passes(combination) == @holds(schema, request, combination)
-  }
-
-  secret =
-    schema.secret(@field) else return :settled(@values.any(value => request.has((@field, value))))
-  listed = Set.of(@values)
-  :on_secret(SecretTest { secret, allowed: secret.values.map(value => listed.has(value)) })
-}
-
-fn Test.passes(self, combination: Combination) -> Bool {
-  match self {
-    :settled(holds) => holds
-    :on_secret(test) => test.allowed[test.secret.position_in(combination)]
-  }
 }
 
 // What a table means, in terms of the names that its author wrote.
@@ -116,21 +86,6 @@ internal spec fn Table.is_first_match(
     and every earlier in 0..at { not @rules[earlier].matches(@schema, request, combination) }
 }
 
-// The schema has the condition's field, with each of its values.
-spec fn Condition.is_about(self, schema: Schema) -> Bool {
-  any field in schema.fields {
-    field.name == @field and every value in @values { field.values.has(value) }
-  }
-}
-
 spec fn Rule.matches(self, schema: Schema, request: [Input], combination: Combination) -> Bool {
-  every condition in @when { condition.holds(schema, request, combination) }
-}
-
-spec fn Condition.holds(self, schema: Schema, request: [Input], combination: Combination) -> Bool {
-  if schema.secret(@field) is some(secret) {
-    @values.has(secret.value_in(combination))
-  } else {
-    any value in @values { request.has((@field, value)) }
-  }
+  every condition in @when { condition.holds(schema.secrets, request, combination) }
 }

@@ -1,0 +1,57 @@
+// A condition on one field, and whether it holds of a combination of private values.
+
+import ./fields { Combination, Field, Secret, secret_named }
+import ./inputs { Input }
+
+// Holds if the field has one of these values.
+pub data Condition { field: Text, values: List<Text> }
+
+pub fn Condition.new(field: Str, take values: List<Text>) -> Condition {
+  Condition { field, values }
+}
+
+// A condition with its names looked up once, since it's then tried on every combination.
+internal type Test = settled(Bool) | on_secret(SecretTest)
+
+internal type SecretTest { secret: read Secret, allowed: List<Bool> }
+  where allowed.size == secret.values.size
+
+internal fn Condition.test(self, secrets: [Secret], request: [Input]) -> Test {
+  claim every combination: Combination {
+    result.passes(combination) == @holds(secrets, request, combination)
+  }
+
+  secret = secret_named(secrets, @field)
+    else return :settled(@values.any(value => request.has((@field, value))))
+  listed = Set.of(@values)
+  :on_secret(SecretTest { secret, allowed: secret.values.map(value => listed.has(value)) })
+}
+
+internal fn Test.passes(self, combination: Combination) -> Bool {
+  match self {
+    :settled(holds) => holds
+    :on_secret(test) => test.allowed[test.secret.position_in(combination)]
+  }
+}
+
+// What a condition means, in terms of the names that its author wrote.
+
+// The condition's field is one of these, and lists each of its values.
+internal spec fn Condition.is_about(self, fields: [Field]) -> Bool {
+  any field in fields {
+    field.name == @field and every value in @values { field.values.has(value) }
+  }
+}
+
+internal spec fn Condition.holds(
+  self,
+  secrets: [Secret],
+  request: [Input],
+  combination: Combination,
+) -> Bool {
+  if secret_named(secrets, @field) is some(secret) {
+    @values.has(secret.value_in(combination))
+  } else {
+    any value in @values { request.has((@field, value)) }
+  }
+}
