@@ -67,6 +67,6 @@ None.
   of the facts doesn't matter. Otherwise the call fails, and names the first that the ledger lacks.
 - Different private fields are reported first, then a fact that the ledger lacks, and then a bad
   request.
-- An error in a request or in a subject's values gives a name that the schema doesn't have by its
-  position, since it may be a value.
+- An error in a request, a subject's values or a fact gives a name or a value that the schema doesn't
+  have by its position or its field, since it may be one of my values.
 - A request gives each public field exactly once, even if no rule tests it.

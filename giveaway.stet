@@ -5,6 +5,7 @@ pub module
 
 import ./core/choice
 import ./core/conditions
+import ./core/facts
 import ./core/fields
 import ./core/inputs
 import ./core/knowledge
@@ -13,6 +14,9 @@ import ./core/rules
 
 pub type Field = fields.Field
 pub type Privacy = fields.Privacy
+pub type Fact = facts.Fact
+pub type FactKind = facts.FactKind
+pub type FactError = facts.FactError
 pub type Schema = fields.Schema
 pub type SchemaError = fields.SchemaError
 pub type Input = inputs.Input

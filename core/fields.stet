@@ -1,5 +1,7 @@
 // The fields that rules are written over, and a numbering of the private fields' combinations.
 
+import ./facts { Fact, FactError, SecretFact, check_facts }
+
 // How many combinations of private values a schema may have, unless its author asks for more. Each
 // subject keeps a list of them, and each answer visits that list.
 pub const default_max_combinations = 1_000_000
@@ -49,6 +51,7 @@ pub type SchemaError =
   | repeated_value(Text)
   | keep_plausible_out_of_range(Text)
   | too_many_combinations(Size)
+  | bad_fact(name: Text, problem: FactError)
 
 pub SchemaError is Shown {
   fn text(self) -> Text {
@@ -60,15 +63,19 @@ pub SchemaError is Shown {
         "keep_plausible for {name} has to be from 1 to the number of its values"
       :too_many_combinations(limit) =>
         "the private fields have more than {limit} combinations, which is max_combinations"
+      :bad_fact(name, problem) => "the fact {name} can't be used, since {problem}"
     }
   }
 }
 
-// A checked list of fields. Its combinations are the numbers below `combination_count`.
+// A checked list of fields, and of facts. Its combinations are the numbers below
+// `combination_count`.
 pub type Schema {
   pub readonly fields: List<Field>,
   internal readonly secrets: List<Secret>,
   pub readonly combination_count: Size,
+  pub readonly facts: List<Fact>,
+  internal readonly secret_facts: List<SecretFact>,
 }
   claim is_numbered(@secrets, @combination_count)
   claim @fields.all_distinct(field => field.name)
@@ -103,8 +110,11 @@ internal spec fn combinations_of_first(secrets: [Secret], count: Int) -> Int {
   if count == 0 { 1 } else { secrets[count - 1].stride * secrets[count - 1].values.size }
 }
 
-pub fn Schema.new(fields: [Field], max_combinations: Size = default_max_combinations) -> Schema
-    fails SchemaError {
+pub fn Schema.new(
+  fields: [Field],
+  max_combinations: Size = default_max_combinations,
+  facts: [Fact] = [],
+) -> Schema fails SchemaError {
   claim never panics
   claim if are_well_formed(fields) and count_combinations(fields) <= max_combinations { succeeds }
   claim if succeeds {
@@ -161,7 +171,9 @@ pub fn Schema.new(fields: [Field], max_combinations: Size = default_max_combinat
     count *= values.size
   }
 
-  Schema { fields, secrets, combination_count: count }
+  plain = Schema { fields, secrets, combination_count: count, facts: [], secret_facts: [] }
+  secret_facts = check_facts(plain, facts)
+  Schema { ..plain, facts, secret_facts }
 }
 
 spec fn are_well_formed(fields: [Field]) -> Bool {

@@ -1,0 +1,103 @@
+// Named facts about the private fields, and which combinations each one is true of.
+
+import ./conditions { Condition }
+import ./fields { Combination, Schema, SchemaError, Secret, private_fields }
+
+pub type FactKind = deniable | hidden_both_ways
+
+// A fact is true if all the conditions of one of its alternatives hold.
+pub data Fact { name: Text, kind: FactKind, alternatives: List<List<Condition>> }
+
+// A fact that the recipient mustn't be sure of, though they may learn that it's false.
+pub fn Fact.deniable(name: Str, take alternatives: List<List<Condition>>) -> Fact {
+  Fact { name, kind: :deniable, alternatives }
+}
+
+// A fact that the recipient mustn't know to be true, or to be false.
+pub fn Fact.hidden_both_ways(name: Str, take alternatives: List<List<Condition>>) -> Fact {
+  Fact { name, kind: :hidden_both_ways, alternatives }
+}
+
+// What's wrong with a fact. As in an InputError, a name or a value that the schema doesn't have may
+// be a subject's own, so it's given by its position, counted from 0.
+pub type FactError =
+  | name_of_a_field
+  | name_of_another_fact
+  | public_field(Text)
+  | unknown_field(alternative: Size, condition: Size)
+  | unknown_value(alternative: Size, condition: Size, value: Size)
+  | always_true
+  | never_true
+
+pub FactError is Shown {
+  fn text(self) -> Text {
+    match self {
+      :name_of_a_field => "a field has the same name"
+      :name_of_another_fact => "another fact has the same name"
+      :public_field(field) => "it tests {field}, which is a public field"
+      :unknown_field(alternative, condition) =>
+        "the name in alternatives[{alternative}][{condition}] isn't a field"
+      :unknown_value(alternative, condition, value) =>
+        "alternatives[{alternative}][{condition}].values[{value}] isn't one that the field lists"
+      :always_true => "it's true of every combination"
+      :never_true => "it's true of no combination"
+    }
+  }
+}
+
+// A fact that's been tried once on each combination, since an answer asks about each many times.
+internal type SecretFact {
+  internal readonly name: Text,
+  internal readonly kind: FactKind,
+  // Each table and ledger has its own copy of a schema, and they all share this.
+  truth: Frozen<List<Bool>>,
+}
+
+internal fn SecretFact.is_true_of(self, combination: Combination) -> Bool {
+  @truth.get(combination) == true
+}
+
+// Checks some facts against a schema's fields, and fails on the first that doesn't suit them.
+internal fn check_facts(schema: Schema, facts: [Fact]) -> List<SecretFact> fails SchemaError {
+  // Listing a wide field's values takes a while, so a schema with no facts is spared it.
+  if facts.is_empty() { return [] }
+  listed = schema.fields.map(field => Set.of(field.values))
+
+  var checked = List<SecretFact>(), names = Set<Text>()
+  for fact in facts {
+    if schema.field(fact.name) is not none { fail :bad_fact(fact.name, :name_of_a_field) }
+    if not names.add(fact.name) { fail :bad_fact(fact.name, :name_of_another_fact) }
+    if fact.bad_condition(schema, listed) is some(problem) { fail :bad_fact(fact.name, problem) }
+
+    truth = fact.truth_table(schema)
+    if not truth.has(false) { fail :bad_fact(fact.name, :always_true) }
+    if not truth.has(true) { fail :bad_fact(fact.name, :never_true) }
+    checked.push(SecretFact { name: fact.name, kind: fact.kind, truth: Frozen.of(truth) })
+  }
+
+  checked
+}
+
+// Says what's wrong with the first condition that isn't on listed values of a private field.
+fn Fact.bad_condition(self, schema: Schema, listed: [Set<Text>]) -> FactError? {
+  for alternative, conditions in @alternatives {
+    for at, condition in conditions {
+      position = schema.fields.find_where(field => field.name == condition.field)
+        else return :unknown_field(alternative, at)
+
+      if schema.fields[position].privacy is :public { return :public_field(condition.field) }
+      if condition.values.find_where(value => not listed[position].has(value)) is some(value) {
+        return :unknown_value(alternative, at, value)
+      }
+    }
+  }
+
+  none
+}
+
+fn Fact.truth_table(self, schema: Schema) -> List<Bool> {
+  tests = @alternatives.map(conditions => conditions.map(each => each.test(schema.secrets, [])))
+  List.filled_by(schema.combination_count, combination => {
+    tests.any(row => row.all(test => test.passes(Combination(combination))))
+  })
+}
