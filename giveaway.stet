@@ -28,6 +28,8 @@ pub type TableError = rules.TableError
 pub type Answer = choice.Answer
 pub type Explanation = choice.Explanation
 pub type Knowledge = knowledge.Knowledge
+pub type Certainty = knowledge.Certainty
+pub type FactStatus = knowledge.FactStatus
 pub type Disclosure = knowledge.Disclosure
 pub type DifferentPrivateFields = knowledge.DifferentPrivateFields
 pub type Ledger = ledger.Ledger

@@ -18,6 +18,11 @@ pub type Knowledge {
 // An answer that may be given, and what the recipient would know after it.
 pub data Disclosure { answer: Answer, knowledge: Knowledge }
 
+pub type Certainty = known_true | known_false | open
+
+// What's known of a fact, and how many of the plausible combinations it's true of.
+pub data FactStatus { certainty: Certainty, true_of: Size }
+
 // The table was written for other private fields than the ones that are being tracked.
 pub data DifferentPrivateFields {}
 
@@ -49,6 +54,21 @@ pub fn Knowledge.plausible_values(self, field: Str) -> List<Text>? {
   }
 
   uncertainty.plausible_values(try secret_named(@schema.secrets, field), @plausible)
+}
+
+// Says what the recipient knows of a fact, or returns none if there's no such fact.
+pub fn Knowledge.fact(self, name: Str) -> FactStatus? {
+  fact = try @schema.secret_facts.first_where(each => each.name == name)
+  true_of = @plausible.count(combination => fact.is_true_of(combination))
+  certainty: Certainty = if true_of == 0 {
+    :known_false
+  } else if true_of == @plausible.size {
+    :known_true
+  } else {
+    :open
+  }
+
+  FactStatus { certainty, true_of }
 }
 
 // Whether the subject may have all of these values, which are one for each private field.

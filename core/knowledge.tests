@@ -1,4 +1,5 @@
 import ./conditions { Condition }
+import ./facts { Fact }
 import ./fields { Field }
 import ./rules { Rule }
 
@@ -58,4 +59,24 @@ test "a bad request, or a table for other private fields, is refused" {
   expect Knowledge.new(schema()).forecast(loans(), []) fails InputError.missing("amount")
   expect Knowledge.new(Schema.new([]))
     .forecast(loans(), [("amount", "small")]) fails DifferentPrivateFields {}
+}
+
+fn with_fact(take incomes_in_fact: List<Text>) -> Knowledge {
+  fact = Fact.deniable("poor", [[Condition("income", incomes_in_fact)]])
+  Knowledge.new(Schema.new(schema().fields, facts: [fact]))
+}
+
+test "a fact is open until it's true of all that's plausible, or of none" {
+  knowledge = with_fact(["none", "low"])
+  expect knowledge.fact("poor") == FactStatus { certainty: :open, true_of: 2 }
+
+  [refused, approved] = knowledge.forecast(loans(), [("amount", "large")]) else panic("two entries")
+  expect refused.knowledge.fact("poor") == FactStatus { certainty: :known_true, true_of: 2 }
+  expect approved.knowledge.fact("poor") == FactStatus { certainty: :known_false, true_of: 0 }
+}
+
+test "a field isn't a fact, and a fact isn't a field" {
+  knowledge = with_fact(["none"])
+  expect knowledge.fact(each("income", "amount", "Poor", "")) is none
+  expect knowledge.plausible_values("poor") is none
 }
