@@ -7,17 +7,18 @@
 
 part choice_search, choice_proofs, choice_search_proofs
 
-import ./fields { Combination, Secret }
+import ./fields { Combination, Secrets }
 import ./rules { Case, Rule }
 import ./sample { is_sample, sample_keeps_secrets, sample_of }
-import ./uncertainty { exposed_fields, keeps_secrets, more_is_safer }
+import ./uncertainty { exposed_names, keeps_secrets, more_is_safer }
 
 pub type Explanation =
   | full(Text)
   | general(Text)
   // The outcome is safe to tell, but even a general reason would expose this subject or another.
   | outcome_only
-  // A warning that the outcome itself leaves these private fields with too few plausible values.
+  // A warning that the outcome itself tells too much. It names the private fields that are left
+  // with too few plausible values, and then the facts that are exposed.
   | tells_too_much(List<Text>)
 
 pub data Answer { outcome: Text, explanation: Explanation }
@@ -25,7 +26,7 @@ pub data Answer { outcome: Text, explanation: Explanation }
 pub fn Answer.is_warning(self) -> Bool { @explanation is :tells_too_much(_) }
 
 // Returns an answer for each rule.
-internal fn choose_answers(secrets: [Secret], rules: [Rule], cases: [Case]) -> List<Answer> {
+internal fn choose_answers(secrets: Secrets, rules: [Rule], cases: [Case]) -> List<Answer> {
   proved require every case in cases { case.rule < rules.size }
   claim result.size == rules.size
   claim every at, answer in result { answer.is_true_of(rules[at]) }
@@ -85,7 +86,7 @@ internal fn full_answer(rule: Rule) -> Answer {
 }
 
 // Gives each rule its outcome with no reason, and a warning if even that tells too much.
-fn bare_outcomes(secrets: [Secret], rules: [Rule], cases: [Case]) -> List<Answer> {
+fn bare_outcomes(secrets: Secrets, rules: [Rule], cases: [Case]) -> List<Answer> {
   proved require every case in cases { case.rule < rules.size }
   claim result.size == rules.size
   claim every at, answer in result { answer.is_true_of(rules[at]) }
@@ -101,7 +102,7 @@ fn bare_outcomes(secrets: [Secret], rules: [Rule], cases: [Case]) -> List<Answer
       warnings.has(name) == (not _rest.has(name) and not are_safe(secrets, members))
     }
 
-    exposed = exposed_fields(secrets, group.map(case => case.combination))
+    exposed = exposed_names(secrets, group.map(case => case.combination))
     if not exposed.is_empty() { warnings[outcome] = :tells_too_much(exposed) }
   }
 
@@ -124,7 +125,7 @@ fn bare_outcomes(secrets: [Secret], rules: [Rule], cases: [Case]) -> List<Answer
 }
 
 // Replaces each rule's vague answer with its detailed one, where that's safe.
-fn refine(secrets: [Secret], cases: [Case], vague: [Answer], detailed: [Answer]) -> List<Answer> {
+fn refine(secrets: Secrets, cases: [Case], vague: [Answer], detailed: [Answer]) -> List<Answer> {
   proved require vague.size == detailed.size and every case in cases { case.rule < vague.size }
   proved require every at, answer in detailed {
     not answer.is_warning() and answer.outcome == vague[at].outcome
@@ -193,7 +194,7 @@ fn refine(secrets: [Secret], cases: [Case], vague: [Answer], detailed: [Answer])
 }
 
 // Returns the detailed answers that can be told to some cases that now share one vague answer.
-fn tellable(secrets: [Secret], cases: [Case], detailed: [Answer]) -> List<Answer> {
+fn tellable(secrets: Secrets, cases: [Case], detailed: [Answer]) -> List<Answer> {
   proved require every case in cases { case.rule < detailed.size }
   claim can_tell(secrets, cases, detailed, result)
   claim tells_all_but_cover(secrets, cases, detailed, result)
@@ -228,10 +229,10 @@ fn tellable(secrets: [Secret], cases: [Case], detailed: [Answer]) -> List<Answer
   told
 }
 
-fn is_safe(secrets: [Secret], cases: [Case]) -> Bool {
+fn is_safe(secrets: Secrets, cases: [Case]) -> Bool {
   claim result == are_safe(secrets, cases)
 
-  exposed_fields(secrets, cases.map(case => case.combination)).is_empty()
+  exposed_names(secrets, cases.map(case => case.combination)).is_empty()
 }
 
 // The claims above are written in terms of these definitions.
@@ -254,13 +255,13 @@ spec fn getting_none(cases: [Case], answers: [Answer], told: [Answer]) -> [Case]
   cases.filter(case => answers.get(case.rule) is some(answer) and not told.has(answer))
 }
 
-internal spec fn are_safe(secrets: [Secret], cases: [Case]) -> Bool {
+internal spec fn are_safe(secrets: Secrets, cases: [Case]) -> Bool {
   opaque
   keeps_secrets(secrets, cases.map(case => case.combination))
 }
 
 // Telling these details is safe for those who get each one, and for those who get none.
-spec fn can_tell(secrets: [Secret], cases: [Case], detailed: [Answer], told: [Answer]) -> Bool {
+spec fn can_tell(secrets: Secrets, cases: [Case], detailed: [Answer], told: [Answer]) -> Bool {
   rest = getting_none(cases, detailed, told)
   (every answer in told { are_safe(secrets, getting(cases, detailed, answer)) })
     and if are_safe(secrets, cases) { rest.is_empty() or are_safe(secrets, rest) }
@@ -268,7 +269,7 @@ spec fn can_tell(secrets: [Secret], cases: [Case], detailed: [Answer], told: [An
 
 // A detail that's safe by itself is held back only if the rest would be exposed without it.
 spec fn tells_all_but_cover(
-  secrets: [Secret],
+  secrets: Secrets,
   cases: [Case],
   detailed: [Answer],
   told: [Answer],
@@ -282,8 +283,8 @@ spec fn tells_all_but_cover(
   }
 }
 
-// An answer is a warning just if too few values are left among all those who get it.
-internal spec fn warns_where_unsafe(secrets: [Secret], cases: [Case], answers: [Answer]) -> Bool {
+// An answer is a warning just if a field or a fact is exposed among all those who get it.
+internal spec fn warns_where_unsafe(secrets: Secrets, cases: [Case], answers: [Answer]) -> Bool {
   every case in cases {
     answers.get(case.rule) is some(answer)
       and answer.is_warning() == not are_safe(secrets, getting(cases, answers, answer))
@@ -300,7 +301,7 @@ internal spec fn warns_of_whole_outcomes(answers: [Answer]) -> Bool {
 
 // No further reasons could be told, alone or together, without exposing someone.
 internal spec fn is_most_detailed(
-  secrets: [Secret],
+  secrets: Secrets,
   rules: [Rule],
   cases: [Case],
   answers: [Answer],
@@ -314,7 +315,7 @@ internal spec fn is_most_detailed(
 
 // Each case gets its full reason or a warning, unless that reason can't be told to its peers.
 internal spec fn holds_back_only_cover(
-  secrets: [Secret],
+  secrets: Secrets,
   cases: [Case],
   answers: [Answer],
   full: [Answer],
@@ -331,7 +332,7 @@ internal spec fn holds_back_only_cover(
 // or the rest of those who get that answer.
 spec fn must_stay_vague(
   case: Case,
-  secrets: [Secret],
+  secrets: Secrets,
   cases: [Case],
   answers: [Answer],
   full: [Answer],
@@ -366,7 +367,7 @@ spec fn reaches_all(reason: Answer, rules: [Rule], cases: [Case], answers: [Answ
   }
 }
 
-spec fn exposes_nobody(secrets: [Secret], cases: [Case], answers: [Answer]) -> Bool {
+spec fn exposes_nobody(secrets: Secrets, cases: [Case], answers: [Answer]) -> Bool {
   every case in cases {
     answers.get(case.rule) is some(answer)
       and (answer.is_warning() or are_safe(secrets, getting(cases, answers, answer)))

@@ -1,6 +1,6 @@
 part of choice
 
-proof fn more_cases_are_safer(secrets: [Secret], fewer: [Case], more: [Case]) {
+proof fn more_cases_are_safer(secrets: Secrets, fewer: [Case], more: [Case]) {
   require every case in fewer { more.has(case) }
   claim if are_safe(secrets, fewer) { are_safe(secrets, more) }
 
@@ -10,7 +10,7 @@ proof fn more_cases_are_safer(secrets: [Secret], fewer: [Case], more: [Case]) {
 // A case ends up either with all those who are told its detail or with all the rest, and both of
 // those groups are safe.
 proof fn refining_is_safe(
-  secrets: [Secret],
+  secrets: Secrets,
   cases: [Case],
   vague: [Answer],
   detailed: [Answer],
@@ -42,7 +42,7 @@ proof fn refining_is_safe(
 
 // Those who keep a vague answer are just the ones whose full reasons weren't told.
 proof fn the_rest_are_cover(
-  secrets: [Secret],
+  secrets: Secrets,
   cases: [Case],
   vague: [Answer],
   full: [Answer],

@@ -8,7 +8,7 @@ part of choice
 
 // Tells each of the detailed answers, one for each rule, that can be told to all whom it fits.
 fn tell_more(
-  secrets: [Secret],
+  secrets: Secrets,
   rules: [Rule],
   cases: [Case],
   settled: [Answer],
@@ -69,7 +69,7 @@ fn tell_more(
 // Returns the answers after telling a reason and all that it forces, or none if that can't be safe.
 // It stops at a reason that's already ruled out, so a long chain isn't followed from each link.
 fn try_telling(
-  secrets: [Secret],
+  secrets: Secrets,
   rules: [Rule],
   cases: [Case],
   answers: [Answer],
@@ -133,8 +133,8 @@ fn tell(reason: Answer, rules: [Rule], edit answers: List<Answer>, edit doubtful
   doubtful.push(reason)
 }
 
-// Returns one of the cases that get an answer, if there are some but they leave too few values.
-fn find_exposed(secrets: [Secret], cases: [Case], answers: [Answer], answer: Answer) -> Case? {
+// Returns one of the cases that get an answer, if there are some but they aren't safe.
+fn find_exposed(secrets: Secrets, cases: [Case], answers: [Answer], answer: Answer) -> Case? {
   proved require every case in cases { case.rule < answers.size }
   claim if result is some(case) {
     cases.has(case)

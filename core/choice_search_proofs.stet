@@ -6,7 +6,7 @@ part of choice
 
 spec fn is_rival(
   rival: [Answer],
-  secrets: [Secret],
+  secrets: Secrets,
   rules: [Rule],
   cases: [Case],
   answers: [Answer],
@@ -17,7 +17,7 @@ spec fn is_rival(
 // No rival gives this reason to anyone who doesn't get it already.
 spec fn is_final(
   reason: Answer,
-  secrets: [Secret],
+  secrets: Secrets,
   rules: [Rule],
   cases: [Case],
   answers: [Answer],
@@ -34,7 +34,7 @@ spec fn is_final(
 
 spec fn is_impossible(
   reason: Answer,
-  secrets: [Secret],
+  secrets: Secrets,
   rules: [Rule],
   cases: [Case],
   answers: [Answer],
@@ -51,7 +51,7 @@ spec fn is_impossible(
 spec fn is_forced(
   trial: [Answer],
   reason: Answer,
-  secrets: [Secret],
+  secrets: Secrets,
   rules: [Rule],
   cases: [Case],
   answers: [Answer],
@@ -65,14 +65,14 @@ spec fn is_forced(
   }
 }
 
-spec fn is_sound(secrets: [Secret], rules: [Rule], cases: [Case], answers: [Answer]) -> Bool {
+spec fn is_sound(secrets: Secrets, rules: [Rule], cases: [Case], answers: [Answer]) -> Bool {
   is_sound_except([], secrets, rules, cases, answers)
 }
 
 // Only a full reason may be told to just some of those whom it fits, and then it's safe as it is.
 spec fn is_sound_except(
   doubtful: [Answer],
-  secrets: [Secret],
+  secrets: Secrets,
   rules: [Rule],
   cases: [Case],
   answers: [Answer],
@@ -140,7 +140,7 @@ proof fn more_detail_leaves_less(before: [Answer], after: [Answer]) {
 }
 
 proof fn full_reasons_stay_sound(
-  secrets: [Secret],
+  secrets: Secrets,
   rules: [Rule],
   cases: [Case],
   before: [Answer],
@@ -178,7 +178,7 @@ proof fn additions_add_up(
 
 proof fn stays_final(
   reason: Answer,
-  secrets: [Secret],
+  secrets: Secrets,
   rules: [Rule],
   cases: [Case],
   before: [Answer],
@@ -196,7 +196,7 @@ proof fn stays_final(
 
 proof fn told_is_final(
   reason: Answer,
-  secrets: [Secret],
+  secrets: Secrets,
   rules: [Rule],
   cases: [Case],
   answers: [Answer],
@@ -208,7 +208,7 @@ proof fn told_is_final(
 
 proof fn only_a_safe_reason_can_be_added(
   reason: Answer,
-  secrets: [Secret],
+  secrets: Secrets,
   rules: [Rule],
   cases: [Case],
   answers: [Answer],
@@ -236,7 +236,7 @@ proof fn only_a_safe_reason_can_be_added(
 
 proof fn telling_is_sound(
   reason: Answer,
-  secrets: [Secret],
+  secrets: Secrets,
   rules: [Rule],
   cases: [Case],
   before: [Answer],
@@ -270,7 +270,7 @@ proof fn same_rules_get_same_cases(answer: Answer, cases: [Case], one: [Answer],
 spec fn forces(
   reason: Answer,
   next: Answer,
-  secrets: [Secret],
+  secrets: Secrets,
   rules: [Rule],
   cases: [Case],
   answers: [Answer],
@@ -287,7 +287,7 @@ spec fn forces(
 proof fn next_reason_is_forced(
   next: Answer,
   reason: Answer,
-  secrets: [Secret],
+  secrets: Secrets,
   rules: [Rule],
   cases: [Case],
   answers: [Answer],
@@ -302,7 +302,7 @@ proof fn next_reason_is_forced(
 proof fn exposure_forces_more(
   exposed: Case,
   reason: Answer,
-  secrets: [Secret],
+  secrets: Secrets,
   rules: [Rule],
   cases: [Case],
   answers: [Answer],
@@ -338,7 +338,7 @@ proof fn exposure_forces_more(
 proof fn rival_tells_next(
   rival: [Answer],
   exposed: Case,
-  secrets: [Secret],
+  secrets: Secrets,
   rules: [Rule],
   cases: [Case],
   trial: [Answer],
@@ -359,7 +359,7 @@ proof fn rival_tells_next(
 }
 
 proof fn final_reasons_are_most_detailed(
-  secrets: [Secret],
+  secrets: Secrets,
   rules: [Rule],
   cases: [Case],
   answers: [Answer],
@@ -373,7 +373,7 @@ proof fn final_reasons_are_most_detailed(
   claim is_most_detailed(secrets, rules, cases, answers)
 }
 
-proof fn sample_warns_alike(secrets: [Secret], sample: [Case], cases: [Case], answers: [Answer]) {
+proof fn sample_warns_alike(secrets: Secrets, sample: [Case], cases: [Case], answers: [Answer]) {
   require is_sample(sample, secrets, cases)
   claim warns_where_unsafe(secrets, sample, answers) == warns_where_unsafe(secrets, cases, answers)
   claim exposes_nobody(secrets, sample, answers) == exposes_nobody(secrets, cases, answers)
@@ -394,7 +394,7 @@ proof fn sample_warns_alike(secrets: [Secret], sample: [Case], cases: [Case], an
 }
 
 proof fn sample_is_as_detailed(
-  secrets: [Secret],
+  secrets: Secrets,
   rules: [Rule],
   sample: [Case],
   cases: [Case],

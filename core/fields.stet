@@ -82,6 +82,13 @@ pub type Schema {
   claim every secret in @secrets { secret.is_declared_in(@fields) }
   claim are_secrets_of(@secrets, private_fields(@fields))
 
+// All that's being kept from a recipient.
+internal data Secrets { fields: [Secret], facts: [SecretFact] }
+
+internal fn Schema.all_secrets(self) -> Secrets {
+  Secrets { fields: @secrets, facts: @secret_facts }
+}
+
 internal spec fn private_fields(fields: [Field]) -> [Field] {
   fields.filter(field => field.privacy is :private(_))
 }

@@ -117,8 +117,13 @@ pub fn Knowledge.forecast(self, table: Table, request: [Input]) -> List<Disclosu
   claim if succeeds {
     decided = table.decide(request, @plausible)
     any chosen: List<Answer> {
-      is_most_detailed(@schema.secrets, table.rules, decided, chosen)
-        and holds_back_only_cover(@schema.secrets, decided, chosen, table.rules.map(full_answer))
+      is_most_detailed(@schema.all_secrets(), table.rules, decided, chosen)
+        and holds_back_only_cover(
+          @schema.all_secrets(),
+          decided,
+          chosen,
+          table.rules.map(full_answer),
+        )
         and gives_answers(result, decided, chosen)
     }
   }
@@ -128,7 +133,7 @@ pub fn Knowledge.forecast(self, table: Table, request: [Input]) -> List<Disclosu
   check_request(table.schema, request)
 
   cases = table.decide(request, @plausible)
-  answers = choose_answers(@schema.secrets, table.rules, cases)
+  answers = choose_answers(@schema.all_secrets(), table.rules, cases)
   disclosures = divide(@schema, cases, answers)
 
   prove every each in disclosures {
@@ -248,5 +253,5 @@ internal spec fn Disclosure.is_truthful(self, table: Table, request: [Input]) ->
 }
 
 internal spec fn Disclosure.warns_if_unsafe(self) -> Bool {
-  @answer.is_warning() == not keeps_secrets(@knowledge.schema.secrets, @knowledge.plausible)
+  @answer.is_warning() == not keeps_secrets(@knowledge.schema.all_secrets(), @knowledge.plausible)
 }

@@ -57,7 +57,7 @@ pub fn Ledger.answer(edit self, table: Table, request: [Input]) -> Answer
 
   // Nothing is given away without a warning, and there's no false alarm.
   claim if succeeds {
-    result.is_warning() == not keeps_secrets(@knowledge.schema.secrets, @knowledge.plausible)
+    result.is_warning() == not keeps_secrets(@knowledge.schema.all_secrets(), @knowledge.plausible)
   }
 
   var forecast = @knowledge.forecast(table, request)

@@ -3,15 +3,16 @@
 
 part sample_proofs
 
-import ./fields { Secret }
+import ./facts { SecretFact }
+import ./fields { Secret, Secrets }
 import ./rules { Case }
 import ./uncertainty {
   keeps_secrets, more_is_safer, more_leaves_more, new_value_counts, values_left,
 }
 
-// Returns some cases of each rule that has any, in the order of the rules. Any set of rules leaves
-// enough values among these cases just if it does among them all.
-internal fn sample_of(secrets: [Secret], cases: [Case]) -> List<Case> {
+// Returns some cases of each rule that has any, in the order of the rules. Any set of rules is safe
+// among these cases just if it is among them all.
+internal fn sample_of(secrets: Secrets, cases: [Case]) -> List<Case> {
   claim is_sample(result, secrets, cases)
 
   var sample = List<Case>()
@@ -43,22 +44,30 @@ internal fn sample_of(secrets: [Secret], cases: [Case]) -> List<Case> {
   sample
 }
 
-fn sample_of_rule(secrets: [Secret], cases: [Case]) -> List<Case> {
+fn sample_of_rule(secrets: Secrets, cases: [Case]) -> List<Case> {
   proved require cases.size > 0 and every case in cases { case.rule == cases[0].rule }
   claim is_sample(result, secrets, cases)
 
   var sample: List<Case> = [cases[0]]
-  for done, secret in secrets {
+  for done, secret in secrets.fields {
     spec before = sample
     found = witnesses(secret, cases)
     sample.extend(found)
-    prove every earlier in secrets[..done] {
+    prove every earlier in secrets.fields[..done] {
       every case in cases { covers(sample, case, earlier) }
     } by {
       more_covers_more(before, sample, earlier)
     }
 
     proof more_covers_more(found, sample, secret)
+  }
+
+  // The first case shows one side of each fact, so one more is enough to show the other.
+  for fact in secrets.facts {
+    first = fact.is_true_of(cases[0].combination)
+    if cases.first_where(case => fact.is_true_of(case.combination) != first) is some(other) {
+      sample.push(other)
+    }
   }
 
   sample
@@ -87,15 +96,24 @@ fn witnesses(secret: Secret, cases: [Case]) -> List<Case> {
 
 // The claims above are written in terms of these definitions.
 
-internal spec fn is_sample(sample: [Case], secrets: [Secret], cases: [Case]) -> Bool {
+internal spec fn is_sample(sample: [Case], secrets: Secrets, cases: [Case]) -> Bool {
   (every case in sample { cases.has(case) })
     and every case in cases { is_represented(case, sample, secrets) }
 }
 
-// The sample has the case's rule, and for each field, either its value or enough others.
-spec fn is_represented(case: Case, sample: [Case], secrets: [Secret]) -> Bool {
+// The sample has the case's rule, and for each field, either its value or enough others. For each
+// fact, it has a case on the same side.
+spec fn is_represented(case: Case, sample: [Case], secrets: Secrets) -> Bool {
   peers = sample.filter(each => each.rule == case.rule)
-  not peers.is_empty() and every secret in secrets { covers(peers, case, secret) }
+  not peers.is_empty()
+    and (every secret in secrets.fields { covers(peers, case, secret) })
+    and every fact in secrets.facts { has_same_side(peers, case, fact) }
+}
+
+spec fn has_same_side(sample: [Case], case: Case, fact: SecretFact) -> Bool {
+  any each in sample {
+    fact.is_true_of(each.combination) == fact.is_true_of(case.combination)
+  }
 }
 
 spec fn count_left(secret: Secret, cases: [Case]) -> Int {

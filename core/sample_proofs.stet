@@ -10,22 +10,22 @@ proof fn more_covers_more(fewer: [Case], more: [Case], secret: Secret) {
   more_leaves_more(secret, fewer.map(case => case.combination), more.map(case => case.combination))
 }
 
-proof fn more_represents_more(case: Case, fewer: [Case], more: [Case], secrets: [Secret]) {
+proof fn more_represents_more(case: Case, fewer: [Case], more: [Case], secrets: Secrets) {
   require every each in fewer { more.has(each) }
   claim if is_represented(case, fewer, secrets) { is_represented(case, more, secrets) }
 
   few_peers = fewer.filter(each => each.rule == case.rule)
   more_peers = more.filter(each => each.rule == case.rule)
-  prove every secret in secrets {
+  prove every secret in secrets.fields {
     if covers(few_peers, case, secret) { covers(more_peers, case, secret) }
   } by {
     more_covers_more(few_peers, more_peers, secret)
   }
 }
 
-// Some rules that leave enough values among all their cases also do among their sampled ones.
+// Some rules that are safe among all their cases are also safe among their sampled ones.
 internal proof fn sample_keeps_secrets(
-  secrets: [Secret],
+  secrets: Secrets,
   sample: [Case],
   cases: [Case],
   sampled: [Case],
@@ -42,7 +42,7 @@ internal proof fn sample_keeps_secrets(
     keeps_secrets(secrets, sampled.map(case => case.combination))
   }
 
-  prove every secret in secrets {
+  prove every secret in secrets.fields {
     count_left(secret, sampled) >= min(secret.keep_plausible, count_left(secret, group))
   } by {
     prove every case in group { covers(sampled, case, secret) } by {

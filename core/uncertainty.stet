@@ -1,6 +1,7 @@
-// Measures how uncertain some combinations leave each private field.
+// Measures how uncertain some combinations leave each private field and each fact.
 
-import ./fields { Combination, Secret }
+import ./facts { SecretFact }
+import ./fields { Combination, Secret, Secrets }
 
 // The values that a private field has in at least one of the combinations.
 internal spec fn values_left(secret: Secret, combinations: [Combination]) -> [Text] {
@@ -9,11 +10,19 @@ internal spec fn values_left(secret: Secret, combinations: [Combination]) -> [Te
   )
 }
 
-// Whether each private field still has as many values as it asks for.
-internal spec fn keeps_secrets(secrets: [Secret], combinations: [Combination]) -> Bool {
-  every secret in secrets {
+// Whether a fact may still be false, and if it's hidden both ways, may also be true.
+internal spec fn keeps_fact(fact: SecretFact, combinations: [Combination]) -> Bool {
+  (any combination in combinations { not fact.is_true_of(combination) })
+    and if fact.kind is :hidden_both_ways {
+      any combination in combinations { fact.is_true_of(combination) }
+    }
+}
+
+// Whether each private field still has as many values as it asks for, and no fact is exposed.
+internal spec fn keeps_secrets(secrets: Secrets, combinations: [Combination]) -> Bool {
+  (every secret in secrets.fields {
     values_left(secret, combinations).size >= secret.keep_plausible
-  }
+  }) and every fact in secrets.facts { keeps_fact(fact, combinations) }
 }
 
 internal fn plausible_values(secret: Secret, combinations: [Combination]) -> List<Text> {
@@ -36,30 +45,46 @@ internal fn plausible_values(secret: Secret, combinations: [Combination]) -> Lis
   values
 }
 
-// Names the private fields that are left with too few values.
-internal fn exposed_fields(secrets: [Secret], combinations: [Combination]) -> List<Text> {
+// Names the private fields that are left with too few values, and then the facts that are exposed.
+internal fn exposed_names(secrets: Secrets, combinations: [Combination]) -> List<Text> {
   claim result.is_empty() == keeps_secrets(secrets, combinations)
   claim result
-    == secrets
-      .filter(secret => values_left(secret, combinations).size < secret.keep_plausible)
-      .map(secret => secret.name)
+    == secrets.fields
+        .filter(secret => values_left(secret, combinations).size < secret.keep_plausible)
+        .map(secret => secret.name)
+      + secrets.facts.filter(fact => not keeps_fact(fact, combinations)).map(fact => fact.name)
 
   var names = List<Text>()
-  for secret in secrets {
+  for secret in secrets.fields {
     if plausible_values(secret, combinations).size < secret.keep_plausible {
       names.push(secret.name)
     }
   }
 
+  for fact in secrets.facts {
+    if is_exposed(fact, combinations) { names.push(fact.name) }
+  }
+
   names
 }
 
-// More combinations never leave a field less uncertain.
-internal proof fn more_is_safer(secrets: [Secret], fewer: [Combination], more: [Combination]) {
+fn is_exposed(fact: SecretFact, combinations: [Combination]) -> Bool {
+  claim result == not keeps_fact(fact, combinations)
+
+  is_known_true = combinations.all(combination => fact.is_true_of(combination))
+  match fact.kind {
+    :deniable => is_known_true
+    :hidden_both_ways =>
+      is_known_true or not combinations.any(combination => fact.is_true_of(combination))
+  }
+}
+
+// More combinations never leave a field or a fact less uncertain.
+internal proof fn more_is_safer(secrets: Secrets, fewer: [Combination], more: [Combination]) {
   require every combination in fewer { more.has(combination) }
   claim if keeps_secrets(secrets, fewer) { keeps_secrets(secrets, more) }
 
-  prove every secret in secrets {
+  prove every secret in secrets.fields {
     values_left(secret, fewer).size <= values_left(secret, more).size
   } by {
     more_leaves_more(secret, fewer, more)
