@@ -32,4 +32,5 @@ pub type Certainty = knowledge.Certainty
 pub type FactStatus = knowledge.FactStatus
 pub type Disclosure = knowledge.Disclosure
 pub type DifferentPrivateFields = knowledge.DifferentPrivateFields
+pub type UntrackedFact = knowledge.UntrackedFact
 pub type Ledger = ledger.Ledger

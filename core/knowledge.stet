@@ -32,6 +32,15 @@ pub DifferentPrivateFields is Shown {
   }
 }
 
+// The table's schema has this fact, but it isn't being tracked, or not as it's written there.
+pub data UntrackedFact { name: Text }
+
+pub UntrackedFact is Shown {
+  fn text(self) -> Text {
+    "the table's fact {@name} isn't one of those that are being tracked, or is written differently"
+  }
+}
+
 // What a recipient knows before any answer, which is nothing.
 pub fn Knowledge.new(take schema: Schema) -> Knowledge {
   claim result.schema.value == schema
@@ -82,7 +91,7 @@ pub fn Knowledge.is_plausible(self, values: [Input]) -> Bool fails InputError {
 // Lists each answer that a request may get, in the order of the table's rules. It doesn't depend on
 // the subject's values, so acting on it, as by turning the request away, gives nothing away.
 pub fn Knowledge.forecast(self, table: Table, request: [Input]) -> List<Disclosure>
-    fails InputError | DifferentPrivateFields {
+    fails InputError | DifferentPrivateFields | UntrackedFact {
   claim never panics
   claim terminates
   claim succeeds == can_ask(table, request, @schema)
@@ -130,6 +139,10 @@ pub fn Knowledge.forecast(self, table: Table, request: [Input]) -> List<Disclosu
 
   proof secrets_follow_fields(table.schema, @schema)
   if table.schema.secrets != @schema.secrets { fail DifferentPrivateFields {} }
+  if table.schema.facts.first_where(fact => not @schema.facts.has(fact)) is some(fact) {
+    fail UntrackedFact { name: fact.name }
+  }
+
   check_request(table.schema, request)
 
   cases = table.decide(request, @plausible)
@@ -208,9 +221,11 @@ fn leading_to(answer: Answer, answers: [Answer], cases: [Case]) -> List<Combinat
 
 // The claims above are written in terms of these definitions.
 
-// The table has the private fields that are being tracked, and the request suits its public ones.
+// The table has the private fields that are being tracked, and no facts but tracked ones, and the
+// request suits its public fields.
 internal spec fn can_ask(table: Table, request: [Input], tracked: Schema) -> Bool {
   private_fields(table.schema.fields) == private_fields(tracked.fields)
+    and (every fact in table.schema.facts { tracked.facts.has(fact) })
     and are_valid(request, table.schema.fields, are_public: true)
 }
 

@@ -5,7 +5,7 @@ part ledger_laws
 import ./choice { Answer }
 import ./fields { Combination, Schema }
 import ./inputs { Input, InputError, are_valid, combination_of, stands_for }
-import ./knowledge { DifferentPrivateFields, Disclosure, Knowledge, can_ask }
+import ./knowledge { DifferentPrivateFields, Disclosure, Knowledge, UntrackedFact, can_ask }
 import ./rules { Table }
 import ./uncertainty { keeps_secrets, values_left }
 
@@ -29,7 +29,7 @@ pub fn Ledger.new(take schema: Schema, private_values: [Input]) -> Ledger fails 
 // Decides a request, which has a value for each public field, and counts the answer as heard, even
 // if it's a warning. To find out beforehand whether it could be one, ask `knowledge.forecast`.
 pub fn Ledger.answer(edit self, table: Table, request: [Input]) -> Answer
-    fails InputError | DifferentPrivateFields {
+    fails InputError | DifferentPrivateFields | UntrackedFact {
   claim never panics
   claim terminates
   claim @subject == old @subject

@@ -55,13 +55,14 @@ internal fn plausible_means_same_answers(
 }
 
 // All that a caller gets back from `answer`.
-type Reply = answered(Answer) | bad_request(InputError) | wrong_table
+type Reply = answered(Answer) | bad_request(InputError) | wrong_table | untracked_fact(Text)
 
 fn Ledger.reply_to(edit self, question: Question) -> Reply fails nothing {
   answer = @answer(question.table, question.request) catch problem {
     return match problem {
       InputError(error) => :bad_request(error)
       DifferentPrivateFields(_) => :wrong_table
+      UntrackedFact(error) => :untracked_fact(error.name)
     }
   }
 

@@ -1,8 +1,8 @@
 // Worked cases of keeping a fact from a recipient, through the calls that a user has.
 
 import giveaway {
-  Answer, Certainty, Condition, Explanation, Fact, FactKind, FactStatus, Field, Knowledge, Ledger,
-  Rule, Schema, Table,
+  Answer, Certainty, Condition, DifferentPrivateFields, Explanation, Fact, FactKind, FactStatus,
+  Field, InputError, Knowledge, Ledger, Rule, Schema, Table, UntrackedFact,
 }
 
 const records: List<Text> = ["excellent", "clean", "thin", "late", "default", "bankrupt"]
@@ -129,3 +129,55 @@ test "a fact may span fields, and the smallest safe reason covers for it" {
   var ledger = Ledger.new(schema, [("job", "working"), ("savings", "none")])
   expect ledger.answer(means_test, []) == refused(:general("means"))
 }
+
+test "the ledger's facts apply to a table that has none" {
+  record = each(records)
+  var ledger = Ledger.new(schema_with([bad_credit()]), [("record", record)])
+  expect (ledger.answer(Table.new(schema_with([]), credit_rules()), []), ledger.knowledge)
+    == ask([bad_credit()], record)
+}
+
+test "a table is refused, whoever the subject is, unless its fact is written as the ledger's is" {
+  near_misses: List<List<Fact>> = [
+    [],
+    [bad_credit(:hidden_both_ways)],
+    [Fact { ..bad_credit(), name: "poor credit" }],
+    [Fact.deniable("bad credit", [[record_is(["bankrupt"])]])],
+    [Fact.deniable("bad credit", [[record_is(["bankrupt", "default"])]])],
+    [Fact.deniable("bad credit", [[record_is(["default"])], [record_is(["bankrupt"])]])],
+  ]
+
+  loans = Table.new(schema_with([bad_credit()]), credit_rules())
+  var ledger = Ledger.new(schema_with(each(near_misses)), [("record", each(records))])
+  expect ledger.answer(loans, []) fails UntrackedFact { name: "bad credit" }
+  expect ledger.knowledge.forecast(loans, []) fails UntrackedFact { name: "bad credit" }
+  expect ledger.knowledge.combination_count() == 6
+}
+
+fn hidden(record: Str) -> Fact {
+  Fact.hidden_both_ways("is {record}", [[record_is([record])]])
+}
+
+test "a table may list facts in any order, and a warning follows the ledger's" {
+  loans = Table.new(schema_with([hidden("late"), hidden("thin")]), credit_rules())
+  tracked = schema_with([hidden("thin"), hidden("default"), hidden("clean"), hidden("late")])
+  var ledger = Ledger.new(tracked, [("record", "clean")])
+  expect ledger.answer(loans, []) == approved(:tells_too_much(["is thin", "is default", "is late"]))
+}
+
+test "different fields are reported first, then the first untracked fact, and then a bad request" {
+  table_facts: List<Fact> = [bad_credit(), hidden("thin"), hidden("late")]
+  loans = Table.new(schema_with(table_facts), credit_rules())
+  bad_request: List<(Text, Text)> = [("loan", "large")]
+
+  other_fields = Knowledge.new(Schema.new([Field.private("record", records, keep_plausible: 1)]))
+  expect other_fields.forecast(loans, bad_request) fails DifferentPrivateFields {}
+
+  fewer_facts = Knowledge.new(schema_with([bad_credit()]))
+  expect fewer_facts.forecast(loans, bad_request) fails UntrackedFact { name: "is thin" }
+
+  same_facts = Knowledge.new(schema_with(table_facts))
+  expect same_facts.forecast(loans, bad_request) fails InputError.unknown_field(0)
+}
+
+expect "{UntrackedFact { name: "bad credit" }}".contains("the table's fact bad credit isn't")
