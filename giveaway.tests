@@ -114,6 +114,37 @@ fn draw_small_scenario(edit rng: random.Rng, are_nested: Bool) -> Scenario {
   Scenario { fields, tables }
 }
 
+// Up to three facts, without those that turn out to be true of everyone or of nobody.
+fn draw_facts(edit rng: random.Rng, all_fields: [Field]) -> List<Fact> {
+  private = all_fields.filter(field => field.privacy is :private(_))
+  if private.is_empty() { return [] }
+
+  people = everyone(all_fields)
+  var drawn = List<Fact>()
+  for at in 0..1 + rng.below(3) {
+    var alternatives = List<List<Condition>>()
+    for _ in 0..1 + rng.below(2) {
+      var when = List<Condition>()
+      for _ in 0..1 + rng.below(2) {
+        field = private[rng.below(private.size)]
+        when.push(Condition(field.name, field.values.filter(_ => rng.below(3) > 0)))
+      }
+
+      alternatives.push(when)
+    }
+
+    kind: FactKind = if rng.below(3) == 0 { :hidden_both_ways } else { :deniable }
+    fact = Fact { name: "fact {at}", kind, alternatives }
+    match status_among(people, fact).certainty {
+      :open => drawn.push(fact)
+      :known_true => expect Schema.new(all_fields, facts: [fact]) fails :bad_fact(_, :always_true)
+      :known_false => expect Schema.new(all_fields, facts: [fact]) fails :bad_fact(_, :never_true)
+    }
+  }
+
+  drawn
+}
+
 fn everyone(all_fields: [Field]) -> List<Person> {
   var people: List<Person> = [[]]
   for field in all_fields {
@@ -124,26 +155,41 @@ fn everyone(all_fields: [Field]) -> List<Person> {
   people
 }
 
-fn first_match(rows: [Rule], facts: [Input]) -> Rule {
-  rows.first_where(
-    rule => rule.when.all(test => test.values.any(value => facts.has((test.field, value))))
-  ) else panic("no rule matches")
+fn all_hold(when: [Condition], inputs: [Input]) -> Bool {
+  when.all(test => test.values.any(value => inputs.has((test.field, value))))
+}
+
+fn first_match(rows: [Rule], inputs: [Input]) -> Rule {
+  rows.first_where(rule => all_hold(rule.when, inputs)) else panic("no rule matches")
+}
+
+fn status_among(people: [Person], fact: Fact) -> FactStatus {
+  truths = people.map(person => fact.alternatives.any(when => all_hold(when, person)))
+  true_of = truths.count(truth => truth)
+  if not truths.has(false) { return FactStatus { certainty: :known_true, true_of } }
+  FactStatus { certainty: if truths.has(true) { :open } else { :known_false }, true_of }
 }
 
 fn values_among(people: [Person], field: Field) -> List<Text> {
   field.values.filter(value => people.any(person => person.has((field.name, value))))
 }
 
-fn exposed_among(people: [Person], all_fields: [Field]) -> List<Text> {
-  all_fields
-    .filter(
-      field => field.privacy is :private(wanted) and values_among(people, field).size < wanted
-    )
-    .map(field => field.name)
+fn exposed_among(people: [Person], scene: Scene) -> List<Text> {
+  exposed_fields = scene.fields.filter(
+    field => field.privacy is :private(wanted) and values_among(people, field).size < wanted
+  )
+
+  exposed_facts = scene.facts.filter(fact => match status_among(people, fact).certainty {
+    :known_true => true
+    :known_false => fact.kind is :hidden_both_ways
+    :open => false
+  })
+
+  exposed_fields.map(field => field.name) + exposed_facts.map(fact => fact.name)
 }
 
-// The fields, and the table that the latest request was put to.
-data Scene { fields: List<Field>, rows: List<Rule> }
+// The fields, the ledgers' facts, and the table that the latest request was put to.
+data Scene { fields: List<Field>, facts: List<Fact>, rows: List<Rule> }
 
 // Someone whom the recipient can't yet rule out, and what they get for the latest request.
 data Suspect { person: Person, rule: Rule, answer: Answer }
@@ -151,10 +197,21 @@ data Suspect { person: Person, rule: Rule, answer: Answer }
 // Asks the same questions about every possible subject, and calls `check` for each question and
 // each set of subjects whose earlier answers were all the same. It also checks that their ledgers
 // count just that set as plausible.
-fn interrogate<E>(seed: u64, scale: Scale, are_nested: Bool, check: fn(Scene, [Suspect]) fails E) {
+fn interrogate<E>(
+  seed: u64,
+  scale: Scale,
+  are_nested: Bool,
+  has_facts: Bool,
+  check: fn(Scene, [Suspect]) fails E,
+) {
   var rng = random.new(seed)
   scenario = draw_scenario(edit rng, scale, are_nested)
-  schema = Schema.new(scenario.fields)
+  kept: List<Fact> = if has_facts { draw_facts(edit rng, scenario.fields) } else { [] }
+  schema = Schema.new(scenario.fields, facts: kept)
+
+  // The tables list only some of the ledgers' facts, and in another order.
+  table_schema =
+    Schema.new(scenario.fields, facts: kept.reversed().filter(fact => fact.name != "fact 0"))
   people = everyone(scenario.fields)
   var ledgers = people.map(person => Ledger.new(schema, person))
   var look_alikes: List<List<Int>> = [List.filled_by(people.size, at => at)]
@@ -162,30 +219,30 @@ fn interrogate<E>(seed: u64, scale: Scale, are_nested: Bool, check: fn(Scene, [S
   for _ in 0..3 {
     rows = scenario.tables[rng.below(2)]
     request = draw_request(edit rng, scenario.fields)
-    rule_table = Table.new(schema, rows)
+    rule_table = Table.new(table_schema, rows)
     var suspects = List<Suspect>()
     for at, person in people {
       answer = ledgers[at].answer(rule_table, request)
       suspects.push(Suspect { person, rule: first_match(rows, person + request), answer })
     }
 
-    for group in look_alikes {
-      check(Scene { fields: scenario.fields, rows }, group.map(at => suspects[at]))
-    }
+    scene = Scene { fields: scenario.fields, facts: kept, rows }
+    for group in look_alikes { check(scene, group.map(at => suspects[at])) }
 
     look_alikes = look_alikes.flat_map(group => group.group_by(at => suspects[at].answer).values())
     for group in look_alikes {
       for at in group {
-        expect_plausible(ledgers[at].knowledge, scenario.fields, group.map(other => people[other]))
+        expect_plausible(ledgers[at].knowledge, scene, group.map(other => people[other]))
       }
     }
   }
 }
 
-fn expect_plausible(known: Knowledge, all_fields: [Field], people: [Person]) {
+fn expect_plausible(known: Knowledge, scene: Scene, people: [Person]) {
   expect known.combination_count() == people.size
   for person in people { expect known.is_plausible(person) }
-  for field in all_fields {
+  for fact in scene.facts { expect known.fact(fact.name) == status_among(people, fact) }
+  for field in scene.fields {
     if field.privacy is :private(_) {
       expect known.plausible_values(field.name) == values_among(people, field)
     }
@@ -193,31 +250,37 @@ fn expect_plausible(known: Knowledge, all_fields: [Field], people: [Person]) {
 }
 
 test "each answer is true, and is safe unless it warns of an outcome that isn't" (seed: u64) {
-  interrogate(seed, each(Scale.all), are_nested: false, (scene, suspects) => {
-    for suspect in suspects {
-      rule = suspect.rule
-      expect suspect.answer.outcome == rule.outcome
+  interrogate(
+    seed,
+    each(Scale.all),
+    are_nested: false,
+    has_facts: each(false, true),
+    (scene, suspects) => {
+      for suspect in suspects {
+        rule = suspect.rule
+        expect suspect.answer.outcome == rule.outcome
 
-      same_outcome = suspects.filter(other => other.rule.outcome == rule.outcome)
-      exposed = exposed_among(same_outcome.map(other => other.person), scene.fields)
-      if not exposed.is_empty() {
-        expect suspect.answer.explanation == :tells_too_much(exposed)
-        continue
+        same_outcome = suspects.filter(other => other.rule.outcome == rule.outcome)
+        exposed = exposed_among(same_outcome.map(other => other.person), scene)
+        if not exposed.is_empty() {
+          expect suspect.answer.explanation == :tells_too_much(exposed)
+          continue
+        }
+
+        allowed: List<Explanation> = [
+          :full(rule.reason),
+          :general(rule.general_reason),
+          :outcome_only,
+        ]
+        expect allowed.has(suspect.answer.explanation)
+        expect is_harmless(suspects.filter(other => other.answer == suspect.answer), scene)
       }
-
-      allowed: List<Explanation> = [
-        :full(rule.reason),
-        :general(rule.general_reason),
-        :outcome_only,
-      ]
-      expect allowed.has(suspect.answer.explanation)
-      expect is_harmless(suspects.filter(other => other.answer == suspect.answer), scene.fields)
-    }
-  })
+    },
+  )
 }
 
-fn is_harmless(suspects: [Suspect], all_fields: [Field]) -> Bool {
-  exposed_among(suspects.map(suspect => suspect.person), all_fields).is_empty()
+fn is_harmless(suspects: [Suspect], scene: Scene) -> Bool {
+  exposed_among(suspects.map(suspect => suspect.person), scene).is_empty()
 }
 
 fn detail(explanation: Explanation) -> Int {
@@ -244,6 +307,7 @@ test "no safe choice of reasons tells someone more and nobody less" (seed: u64) 
     seed,
     each(Scale.small, Scale.large),
     are_nested: each(true, false),
+    has_facts: each(false, true),
     (scene, suspects) => {
       for _, peers in suspects.group_by(suspect => suspect.rule.outcome) {
         for told in subsets(
@@ -254,7 +318,7 @@ test "no safe choice of reasons tells someone more and nobody less" (seed: u64) 
           if gains.any(gain => gain < 0) or gains.all(gain => gain == 0) { continue }
 
           groups = peers.group_by(peer => explained(peer.rule, told))
-          expect groups.any((_, group) => not is_harmless(group, scene.fields))
+          expect groups.any((_, group) => not is_harmless(group, scene))
         }
       }
     },
@@ -262,18 +326,13 @@ test "no safe choice of reasons tells someone more and nobody less" (seed: u64) 
 }
 
 // The reasons that NOTES.md says are told at one step, to those who so far get the same answer.
-fn told_at_step(
-  peers: [Suspect],
-  all_fields: [Field],
-  rows: [Rule],
-  reason_of: fn(Rule) -> Text,
-) -> List<Text> {
+fn told_at_step(peers: [Suspect], scene: Scene, reason_of: fn(Rule) -> Text) -> List<Text> {
   groups = peers.group_by(peer => reason_of(peer.rule))
-  safe = Set.of(rows.filter(rule => rule.outcome == peers[0].rule.outcome).map(reason_of))
+  safe = Set.of(scene.rows.filter(rule => rule.outcome == peers[0].rule.outcome).map(reason_of))
     .keys()
-    .filter(reason => groups.get(reason) is some(group) and is_harmless(group, all_fields))
+    .filter(reason => groups.get(reason) is some(group) and is_harmless(group, scene))
   rest = peers.filter(peer => not safe.has(reason_of(peer.rule)))
-  if rest.is_empty() or is_harmless(rest, all_fields) { return safe }
+  if rest.is_empty() or is_harmless(rest, scene) { return safe }
 
   cover = safe.sorted_by(reason => groups[reason].size).first() else return []
   safe.filter(reason => reason != cover)
@@ -283,10 +342,10 @@ fn told_at_step(
 fn settle(suspects: [Suspect], scene: Scene) -> List<(Answer, Explanation)> {
   var pairs = List<(Answer, Explanation)>()
   for _, peers in suspects.group_by(suspect => suspect.rule.outcome) {
-    if not is_harmless(peers, scene.fields) { continue }
-    generals = told_at_step(peers, scene.fields, scene.rows, rule => rule.general_reason)
+    if not is_harmless(peers, scene) { continue }
+    generals = told_at_step(peers, scene, rule => rule.general_reason)
     for _, group in peers.group_by(peer => explained(peer.rule, generals)) {
-      fulls = told_at_step(group, scene.fields, scene.rows, rule => rule.reason)
+      fulls = told_at_step(group, scene, rule => rule.reason)
       for peer in group {
         pairs.push((peer.answer, explained(peer.rule, generals + fulls)))
       }
@@ -297,35 +356,56 @@ fn settle(suspects: [Suspect], scene: Scene) -> List<(Answer, Explanation)> {
 }
 
 test "general reasons are settled and then full ones, with the smallest cover" (seed: u64) {
-  interrogate(seed, each(Scale.all), are_nested: true, (scene, suspects) => {
-    for (answer, settled) in settle(suspects, scene) { expect answer.explanation == settled }
-  })
+  interrogate(
+    seed,
+    each(Scale.all),
+    are_nested: true,
+    has_facts: each(false, true),
+    (scene, suspects) => {
+      for (answer, settled) in settle(suspects, scene) { expect answer.explanation == settled }
+    },
+  )
 }
 
 test "a full reason under several general ones is told wherever its part can be" (seed: u64) {
-  interrogate(seed, each(Scale.all), are_nested: false, (scene, suspects) => {
-    for (answer, settled) in settle(suspects, scene) {
-      expect detail(answer.explanation) >= detail(settled)
-    }
-  })
+  interrogate(
+    seed,
+    each(Scale.all),
+    are_nested: false,
+    has_facts: each(false, true),
+    (scene, suspects) => {
+      for (answer, settled) in settle(suspects, scene) {
+        expect detail(answer.explanation) >= detail(settled)
+      }
+    },
+  )
 }
 
 test "everyone gets a reason if each general reason is safe" (seed: u64) {
-  interrogate(seed, each(Scale.all), are_nested: false, (scene, suspects) => {
-    for _, peers in suspects.group_by(suspect => suspect.rule.outcome) {
-      groups = peers.group_by(peer => peer.rule.general_reason)
-      if groups.all((_, group) => is_harmless(group, scene.fields)) {
-        expect peers.all(peer => detail(peer.answer.explanation) > 0)
+  interrogate(
+    seed,
+    each(Scale.all),
+    are_nested: false,
+    has_facts: each(false, true),
+    (scene, suspects) => {
+      for _, peers in suspects.group_by(suspect => suspect.rule.outcome) {
+        groups = peers.group_by(peer => peer.rule.general_reason)
+        if groups.all((_, group) => is_harmless(group, scene)) {
+          expect peers.all(peer => detail(peer.answer.explanation) > 0)
+        }
       }
-    }
-  })
+    },
+  )
 }
 
 test "asking again gets the same answer, so no detail was held back for nothing" (seed: u64) {
   var rng = random.new(seed)
+  has_facts = each(false, true)
   for _ in 0..20 {
     rule_table = draw_shared_reasons(edit rng)
-    for first in Knowledge.new(rule_table.schema).forecast(rule_table, []) {
+    all_fields = rule_table.schema.fields
+    kept: List<Fact> = if has_facts { draw_facts(edit rng, all_fields) } else { [] }
+    for first in Knowledge.new(Schema.new(all_fields, facts: kept)).forecast(rule_table, []) {
       expect first.knowledge.forecast(rule_table, []).map(again => again.answer) == [first.answer]
     }
   }
@@ -345,10 +425,10 @@ fn draw_shared_reasons(edit rng: random.Rng) -> Table {
 }
 
 test "the drawn scenarios reach every kind of explanation" {
-  scale = each(Scale.all)
+  (scale, has_facts) = (each(Scale.all), each(false, true))
   var counts = [0; 4]
   for seed in 0..40 {
-    interrogate(u64(seed), scale, are_nested: true, (_, suspects) => {
+    interrogate(u64(seed), scale, are_nested: true, has_facts, (_, suspects) => {
       for suspect in suspects {
         counts[
           if suspect.answer.is_warning() { 3 } else { detail(suspect.answer.explanation) }
@@ -360,11 +440,30 @@ test "the drawn scenarios reach every kind of explanation" {
   expect counts.all(count => count >= 50)
 }
 
+test "the drawn facts cause warnings, and hold back full reasons that the fields would allow" {
+  scale = each(Scale.all)
+  var warnings = 0, held_back = 0
+  for seed in 0..40 {
+    interrogate(u64(seed), scale, are_nested: true, has_facts: true, (scene, suspects) => {
+      without_facts = Scene { ..scene, facts: [] }
+      warnings += suspects.count(suspect => {
+        suspect.answer.explanation is :tells_too_much(names) and names[0].starts_with("fact")
+      })
+
+      held_back += settle(suspects, without_facts).count(((answer, settled)) => {
+        not answer.is_warning() and detail(answer.explanation) < detail(settled)
+      })
+    })
+  }
+
+  expect warnings >= 50 and held_back >= 50
+}
+
 test "the larger tables give full and vaguer reasons from rules past the tenth" {
-  scale = each(Scale.large, Scale.huge)
+  (scale, has_facts) = (each(Scale.large, Scale.huge), each(false, true))
   var counts = [0; 2]
   for seed in 0..40 {
-    interrogate(u64(seed), scale, are_nested: true, (scene, suspects) => {
+    interrogate(u64(seed), scale, are_nested: true, has_facts, (scene, suspects) => {
       for suspect in suspects {
         if suspect.answer.is_warning() or scene.rows.first_items(10).has(suspect.rule) { continue }
         counts[if suspect.answer.explanation is :full(_) { 0 } else { 1 }] += 1
