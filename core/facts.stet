@@ -1,7 +1,7 @@
 // Named facts about the private fields, and which combinations each one is true of.
 
 import ./conditions { Condition }
-import ./fields { Combination, Schema, SchemaError, Secret, private_fields }
+import ./fields { Combination, Field, Schema, SchemaError, Secret, private_fields }
 
 pub type FactKind = deniable | hidden_both_ways
 
@@ -59,12 +59,25 @@ internal fn SecretFact.is_true_of(self, combination: Combination) -> Bool {
 
 // Checks some facts against a schema's fields, and fails on the first that doesn't suit them.
 internal fn check_facts(schema: Schema, facts: [Fact]) -> List<SecretFact> fails SchemaError {
+  claim succeeds == suit(facts, schema.fields, schema.secrets, schema.combination_count)
+  claim if succeeds {
+    are_tables_of(result, facts, schema.secrets, schema.combination_count)
+  }
+
   // Listing a wide field's values takes a while, so a schema with no facts is spared it.
   if facts.is_empty() { return [] }
   listed = schema.fields.map(field => Set.of(field.values))
 
   var checked = List<SecretFact>(), names = Set<Text>()
-  for fact in facts {
+  for done, fact in facts {
+    // The facts so far have passed each test, and `names` holds just their names.
+    invariant suit(facts[..done], schema.fields, schema.secrets, schema.combination_count)
+    invariant are_tables_of(checked, facts[..done], schema.secrets, schema.combination_count)
+    invariant every earlier in facts[..done] { names.has(earlier.name) }
+    invariant every name in names {
+      any earlier in facts[..done] { earlier.name == name }
+    }
+
     if schema.field(fact.name) is not none { fail :bad_fact(fact.name, :name_of_a_field) }
     if not names.add(fact.name) { fail :bad_fact(fact.name, :name_of_another_fact) }
     if fact.bad_condition(schema, listed) is some(problem) { fail :bad_fact(fact.name, problem) }
@@ -80,6 +93,12 @@ internal fn check_facts(schema: Schema, facts: [Fact]) -> List<SecretFact> fails
 
 // Says what's wrong with the first condition that isn't on listed values of a private field.
 fn Fact.bad_condition(self, schema: Schema, listed: [Set<Text>]) -> FactError? {
+  proved require listed.size == schema.fields.size and every at, field in schema.fields {
+    every value: Text { listed[at].has(value) == field.values.has(value) }
+  }
+
+  claim (result is none) == @is_about(private_fields(schema.fields))
+
   for alternative, conditions in @alternatives {
     for at, condition in conditions {
       position = schema.fields.find_where(field => field.name == condition.field)
@@ -96,8 +115,51 @@ fn Fact.bad_condition(self, schema: Schema, listed: [Set<Text>]) -> FactError? {
 }
 
 fn Fact.truth_table(self, schema: Schema) -> List<Bool> {
+  claim result.size == schema.combination_count
+  claim every combination, is_true in result { is_true == @is_true_of(schema.secrets, combination) }
+
   tests = @alternatives.map(conditions => conditions.map(each => each.test(schema.secrets, [])))
   List.filled_by(schema.combination_count, combination => {
     tests.any(row => row.all(test => test.passes(Combination(combination))))
   })
+}
+
+// What a fact means, in terms of the names that its author wrote.
+
+internal spec fn Fact.is_true_of(self, secrets: [Secret], combination: Combination) -> Bool {
+  any conditions in @alternatives {
+    every condition in conditions { condition.holds(secrets, [], combination) }
+  }
+}
+
+internal spec fn Fact.is_about(self, fields: [Field]) -> Bool {
+  every conditions in @alternatives {
+    every condition in conditions { condition.is_about(fields) }
+  }
+}
+
+// Each fact has a name of its own, tests only listed values of private fields, and is true of some
+// combinations but not of all.
+internal spec fn suit(facts: [Fact], fields: [Field], secrets: [Secret], count: Size) -> Bool {
+  facts.all_distinct(fact => fact.name) and every fact in facts {
+    (every field in fields { field.name != fact.name })
+      and fact.is_about(private_fields(fields))
+      and (any combination in 0..count { fact.is_true_of(secrets, combination) })
+      and any combination in 0..count { not fact.is_true_of(secrets, combination) }
+  }
+}
+
+internal spec fn are_tables_of(
+  checked: [SecretFact],
+  facts: [Fact],
+  secrets: [Secret],
+  count: Size,
+) -> Bool {
+  checked.size == facts.size and every at, fact in facts {
+    checked[at].name == fact.name
+      and checked[at].kind == fact.kind
+      and every combination in 0..count {
+        checked[at].is_true_of(combination) == fact.is_true_of(secrets, combination)
+      }
+  }
 }

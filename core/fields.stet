@@ -1,6 +1,6 @@
 // The fields that rules are written over, and a numbering of the private fields' combinations.
 
-import ./facts { Fact, FactError, SecretFact, check_facts }
+import ./facts { Fact, FactError, SecretFact, are_tables_of, check_facts, suit }
 
 // How many combinations of private values a schema may have, unless its author asks for more. Each
 // subject keeps a list of them, and each answer visits that list.
@@ -81,6 +81,8 @@ pub type Schema {
   claim @fields.all_distinct(field => field.name)
   claim every secret in @secrets { secret.is_declared_in(@fields) }
   claim are_secrets_of(@secrets, private_fields(@fields))
+  claim suit(@facts, @fields, @secrets, @combination_count)
+  claim are_tables_of(@secret_facts, @facts, @secrets, @combination_count)
 
 // All that's being kept from a recipient.
 internal data Secrets { fields: [Secret], facts: [SecretFact] }
@@ -122,11 +124,24 @@ pub fn Schema.new(
   max_combinations: Size = default_max_combinations,
   facts: [Fact] = [],
 ) -> Schema fails SchemaError {
+  // The fields settle how combinations are numbered, so any schema that has them will do here.
+  spec facts_suit = every schema: Schema {
+    if schema.fields == fields {
+      suit(facts, fields, schema.secrets, schema.combination_count)
+    }
+  }
+
   claim never panics
-  claim if are_well_formed(fields) and count_combinations(fields) <= max_combinations { succeeds }
+  claim if are_well_formed(fields)
+      and count_combinations(fields) <= max_combinations
+      and facts_suit {
+    succeeds
+  }
+
   claim if succeeds {
     are_well_formed(fields)
       and result.fields == fields
+      and result.facts == facts
       and result.combination_count == count_combinations(fields)
   }
 

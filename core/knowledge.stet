@@ -3,6 +3,7 @@
 import ./choice {
   Answer, choose_answers, full_answer, getting, holds_back_only_cover, is_most_detailed,
 }
+import ./facts { Fact }
 import ./fields { Combination, Schema, Secret, private_fields, secret_named, secrets_follow_fields }
 import ./inputs { Input, InputError, are_valid, check_request, combination_of }
 import ./rules { Case, Table }
@@ -14,6 +15,8 @@ pub type Knowledge {
   internal readonly schema: Frozen<Schema>,
   internal readonly plausible: List<Combination>,
 }
+  claim not @plausible.is_empty()
+  claim every combination in @plausible { combination < @schema.combination_count }
 
 // An answer that may be given, and what the recipient would know after it.
 pub data Disclosure { answer: Answer, knowledge: Knowledge }
@@ -67,6 +70,12 @@ pub fn Knowledge.plausible_values(self, field: Str) -> List<Text>? {
 
 // Says what the recipient knows of a fact, or returns none if there's no such fact.
 pub fn Knowledge.fact(self, name: Str) -> FactStatus? {
+  claim never panics
+  claim (result is none) == every fact in @schema.facts { fact.name != name }
+  claim every fact in @schema.facts {
+    if fact.name == name { result is some(status) and status.describes(fact, self) }
+  }
+
   fact = try @schema.secret_facts.first_where(each => each.name == name)
   true_of = @plausible.count(combination => fact.is_true_of(combination))
   certainty: Certainty = if true_of == 0 {
@@ -169,7 +178,10 @@ pub fn Knowledge.forecast(self, table: Table, request: [Input]) -> List<Disclosu
 
 // Groups the cases by the answer that they get.
 fn divide(schema: Frozen<Schema>, cases: [Case], answers: [Answer]) -> List<Disclosure> {
-  proved require every case in cases { case.rule < answers.size }
+  proved require every case in cases {
+    case.rule < answers.size and case.combination < schema.combination_count
+  }
+
   claim result.all_distinct(each => each.answer)
   claim every case in cases {
     any each in result {
@@ -227,6 +239,15 @@ internal spec fn can_ask(table: Table, request: [Input], tracked: Schema) -> Boo
   private_fields(table.schema.fields) == private_fields(tracked.fields)
     and (every fact in table.schema.facts { tracked.facts.has(fact) })
     and are_valid(request, table.schema.fields, are_public: true)
+}
+
+spec fn FactStatus.describes(self, fact: Fact, knowledge: Knowledge) -> Bool {
+  (secrets, plausible) = (knowledge.schema.secrets, knowledge.plausible)
+  @true_of == plausible.count(combination => fact.is_true_of(secrets, combination))
+    and (@certainty is :known_true)
+      == (every combination in plausible { fact.is_true_of(secrets, combination) })
+    and (@certainty is :known_false)
+      == (every combination in plausible { not fact.is_true_of(secrets, combination) })
 }
 
 internal spec fn Knowledge.is_within(self, earlier: Knowledge) -> Bool {

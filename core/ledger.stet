@@ -3,11 +3,12 @@
 part ledger_laws
 
 import ./choice { Answer }
+import ./facts { Fact }
 import ./fields { Combination, Schema }
 import ./inputs { Input, InputError, are_valid, combination_of, stands_for }
 import ./knowledge { DifferentPrivateFields, Disclosure, Knowledge, UntrackedFact, can_ask }
 import ./rules { Table }
-import ./uncertainty { keeps_secrets, values_left }
+import ./uncertainty { keeps_fact, keeps_secrets, values_left }
 
 // One subject's private values, and what one recipient knows of them. It can't be copied, since an
 // answer from a copy would go uncounted in the original.

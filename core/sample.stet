@@ -62,15 +62,37 @@ fn sample_of_rule(secrets: Secrets, cases: [Case]) -> List<Case> {
     proof more_covers_more(found, sample, secret)
   }
 
-  // The first case shows one side of each fact, so one more is enough to show the other.
-  for fact in secrets.facts {
-    first = fact.is_true_of(cases[0].combination)
-    if cases.first_where(case => fact.is_true_of(case.combination) != first) is some(other) {
-      sample.push(other)
-    }
+  spec for_fields = sample
+  for_facts = opposites(secrets.facts, cases[0], cases)
+  sample.extend(for_facts)
+  prove sample.has(cases[0]) and every each in for_facts { sample.has(each) }
+  prove every fact in secrets.facts {
+    every case in cases { has_same_side(sample, case, fact) }
+  }
+
+  prove sample.filter(each => each.rule == cases[0].rule) == sample
+  prove every secret in secrets.fields {
+    every case in cases { covers(sample, case, secret) }
+  } by {
+    more_covers_more(for_fields, sample, secret)
   }
 
   sample
+}
+
+// The first case shows one side of each fact. Returns a case on the other side, where there is one.
+fn opposites(facts: [SecretFact], first: Case, cases: [Case]) -> List<Case> {
+  claim every case in result { cases.has(case) }
+  claim every fact in facts {
+    every case in cases {
+      has_same_side([first], case, fact) or has_same_side(result, case, fact)
+    }
+  }
+
+  facts.filter_map(fact => {
+    side = fact.is_true_of(first.combination)
+    cases.first_where(case => fact.is_true_of(case.combination) != side)
+  })
 }
 
 // Returns a case for each of a field's values, and stops once there are as many as it has to keep.
