@@ -117,8 +117,6 @@ fn bare_outcomes(secrets: Secrets, rules: [Rule], cases: [Case]) -> List<Answer>
   } by {
     prove groups[rules[case.rule].outcome]
       == cases.filter(each => rules[each.rule].outcome == rules[case.rule].outcome)
-    prove getting(cases, answers, answers[case.rule])
-      == cases.filter(each => rules[each.rule].outcome == rules[case.rule].outcome)
   }
 
   answers
