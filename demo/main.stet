@@ -1,14 +1,21 @@
 // A letting agent asks a screening service whether Ada may rent some flats. The agent knows the
-// rules, and mustn't be able to work out Ada's income or her record from the answers.
+// rules, and mustn't be able to work out Ada's income or her record from the answers, or be sure
+// that she has been in arrears or bankrupt.
 
-import giveaway { Answer, Condition, Field, Input, Knowledge, Ledger, Rule, Schema, Table }
+import giveaway { Answer, Condition, Fact, Field, Input, Knowledge, Ledger, Rule, Schema, Table }
+
+const bad_record = "in arrears or bankrupt"
 
 fn screening_rules() -> Table {
-  schema = Schema.new([
+  fields: List<Field> = [
     Field.public("flat", ["studio", "family", "penthouse", "subsidized"]),
     Field.private("income", ["very low", "low", "middle", "high"], keep_plausible: 2),
     Field.private("record", ["clean", "arrears", "bankrupt"], keep_plausible: 2),
-  ])
+  ]
+
+  // Two records are enough for the field's minimum, but not if both of them are bad.
+  fact = Fact.deniable(bad_record, [[Condition("record", ["arrears", "bankrupt"])]])
+  schema = Schema.new(fields, facts: [fact])
 
   Table.new(schema, [
     Rule {
@@ -53,6 +60,16 @@ fn print_knowledge(knowledge: Knowledge) {
     values = knowledge.plausible_values(field) else panic("{field} is a private field")
     Console.print("  {field} may be: {values.join(", ")}")
   }
+
+  status = knowledge.fact(bad_record) else panic("{bad_record} is a fact")
+  certainty = match status.certainty {
+    :known_true => "known to be true"
+    :known_false => "known to be false"
+    :open => "still open"
+  }
+
+  count = knowledge.combination_count()
+  Console.print("  {bad_record}: {certainty}, and true of {status.true_of} of {count} combinations")
 }
 
 fn describe(answer: Answer) -> Text {
@@ -60,7 +77,7 @@ fn describe(answer: Answer) -> Text {
     :full(reason) => "{answer.outcome}, as {reason} (the full reason)"
     :general(reason) => "{answer.outcome}, as {reason} (a general reason)"
     :outcome_only => answer.outcome
-    :tells_too_much(fields) => "{answer.outcome}, which tells too much about {fields.join(" and ")}"
+    :tells_too_much(names) => "{answer.outcome}, which tells too much about: {names.join("; ")}"
   }
 }
 
