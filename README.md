@@ -1,5 +1,5 @@
 # giveaway
-Telling someone why a request was refused can reveal a fact that was meant to stay private. This Stet package tracks what a recipient who knows your rules could deduce from a series of answers, and picks the most detailed explanation that still keeps each private field uncertain enough.
+Telling someone why a request was refused can reveal a fact that was meant to stay private. This Stet package tracks what a recipient who knows your rules could deduce from a series of answers, and picks the most detailed explanation that still keeps each private field uncertain enough, and the facts that you name deniable.
 
 Add it with `stet add PATH/TO/THIS/FOLDER local/giveaway`, and then:
 
@@ -35,7 +35,7 @@ fn main() {
     match answer.explanation {
       :full(reason) | :general(reason) => Console.print("{answer.outcome}: {reason}")
       :outcome_only => Console.print(answer.outcome)
-      :tells_too_much(fields) => Console.print("warning: the outcome reveals {fields.join(", ")}")
+      :tells_too_much(names) => Console.print("warning: the outcome reveals {names.join(", ")}")
     }
 
     credit = ledger.knowledge.plausible_values("credit") else panic("credit is a private field")
@@ -51,14 +51,59 @@ warning: the outcome reveals credit
 ```
 Someone with poor credit would get the same general reason for the large loan, though their full reason is harmless by itself. If they got that, the general one could only mean "bankrupt".
 
+## Facts
+A count of values doesn't always protect what matters: "default or bankrupt" is two values, and both are bad news. So a schema may name facts about its private fields. A fact is true if all the conditions of one of its alternatives hold, and facts may overlap and span fields.
+
+| Kind | It's exposed if it's true of |
+|-|-|
+| `Fact.deniable(name, alternatives)` | Every plausible combination. The recipient may learn that it's false. |
+| `Fact.hidden_both_ways(name, alternatives)` | Every plausible combination, or none. |
+
+An answer is *safe* if each private field keeps its minimum and no fact is exposed. A warning names the exposed fields, and then the exposed facts.
+
+```stet
+import local/giveaway { Condition, Fact, Field, Ledger, Rule, Schema, Table }
+
+fn main() {
+  record = Field.private("record", ["excellent", "clean", "thin", "late", "default", "bankrupt"], 2)
+  in_arrears = Condition("record", ["default", "bankrupt"])
+  loans = Table.new(Schema.new([record]), [
+    Rule { when: [in_arrears], outcome: "refused", reason: "serious arrears", general_reason: "credit history" },
+    Rule { when: [Condition("record", ["thin", "late"])], outcome: "refused", reason: "weak file", general_reason: "credit history" },
+    Rule { when: [], outcome: "approved", reason: "passed", general_reason: "fine" },
+  ])
+
+  // This fact has one alternative, with one condition.
+  schema = Schema.new([record], facts: [Fact.deniable("bad credit", [[in_arrears]])])
+  for value in ["bankrupt", "clean"] {
+    var ledger = Ledger.new(schema, [("record", value)])
+    answer = ledger.answer(loans, [])
+    status = ledger.knowledge.fact("bad credit") else panic("bad credit is a fact")
+    Console.print("{answer.outcome}: {answer.explanation}")
+    Console.print("  bad credit is {status.certainty}, and true of {status.true_of} of {ledger.knowledge.combination_count()}")
+  }
+}
+```
+```text
+refused: general("credit history")
+  bad credit is open, and true of 2 of 4
+approved: full("passed")
+  bad credit is known_false, and true of 0 of 2
+```
+Without the fact, the first subject would have been told "serious arrears".
+
+The facts that apply are the ledger's, so one table can serve recipients from whom different things are kept. If a table's own schema lists a fact, a ledger has to have it too, written the same way, or the call fails with `UntrackedFact`.
+
+## Calls
 | Call | What it does |
 |-|-|
-| `Schema.new(fields)` | Checks the fields. The recipient knows the public ones, which each request gives. The private ones stay the same for a subject. |
+| `Schema.new(fields)`, `Schema.new(fields, facts: facts)` | Checks the fields and any facts. The recipient knows the public fields, which each request gives. The private ones stay the same for a subject. |
 | `Table.new(schema, rules)` | Checks a first-match table. |
 | `Ledger.new(schema, private_values)` | Starts tracking what one recipient knows about one subject. |
 | `ledger.answer(table, request)` | Returns the outcome with an explanation or a warning, and counts it as heard. |
 | `ledger.knowledge`, `Knowledge.new(schema)` | What the recipient knows now, or before any answer. |
 | `knowledge.plausible_values(field)`, `is_plausible(values)`, `combination_count()` | Say what's still plausible. |
+| `knowledge.fact(name)` | Says whether a fact is `:known_true`, `:known_false` or `:open`, and how many plausible combinations it's true of. It's none for any other name. |
 | `knowledge.forecast(table, request)` | Lists each answer that a request could get, with what would be known after it. It needs no subject, so it can also audit a table. |
 
 **To avoid a leak, and not just be warned of it,** decline a request if any answer in its forecast is a warning, as demo/main.stet does. Hiding an answer only after it came with a warning tells the recipient which kind it was.
@@ -66,8 +111,10 @@ Someone with poor credit would get the same general reason for the large loan, t
 - Use one ledger for all recipients who may compare notes, and for all the tables that they hear from.
 - A ledger lives in memory. To rebuild one, replay its tables and requests in order, and check that each answer is the one that was given. Another version of this package may choose other reasons, and its ledger then isn't what the recipient knows.
 - The recipient is taken to start out knowing nothing about the private fields, and "plausible" means possible, not likely.
+- The recipient is taken to know your facts, as they know your rules. So don't choose a ledger's facts by its subject's values: keeping "bankrupt" deniable only for those who are bankrupt gives it away.
 - The words of a reason are yours. The package gives them only for their rule, but can't check that they describe it.
 - Every combination of private values is visited. With a million of them and 100 rules, an answer takes under a second and about 60 MB (test/largest.stet), or up to 2 s and 400 MB if they're all values of one field (test/shapes.stet). `Schema.new` refuses more than a million unless you raise its `max_combinations`.
+- Ten facts usually add up to a third to that time, and can about double it if all the values are in one field (test/facts.stet times the usual case). `Schema.new` tries each fact on every combination, which for ten facts takes 0.15 s, or about 1 s in one field. It keeps a byte for each fact and combination, which all copies of the schema share.
 - Ten times the rules usually take about ten times as long. The exception is hundreds of general reasons that each share a full reason with the next: such a chain can take 4 s with 1,000 rules, and 35 s with 2,000.
 
 ## What's proved
@@ -76,25 +123,26 @@ For every table and every series of requests:
 - The outcome, and any reason, are those of the first rule that matches.
 - Other values count as plausible exactly if a subject who had them would have got all the same answers. That takes in earlier rules not matching, and the choice of a vaguer explanation.
 - An answer never enlarges the plausible set, and a call that fails leaves it as it was.
-- After an answer with no warning, each private field has at least `keep_plausible` plausible values. After a warning some field has fewer, and everyone plausible with that outcome would have got the same warning.
+- After an answer with no warning, each private field has at least `keep_plausible` plausible values, and no fact is exposed. Nor is a fact exposed before the first answer. After a warning some field has fewer or some fact is exposed, and everyone plausible with that outcome would have got the same warning.
+- A fact that's reported as known true, or known false, is so of the values that were given for the subject. It's reported as known exactly if it's true of all the plausible combinations or of none, with the number that it's true of. Only a name that isn't a fact's gives none.
 - No further reasons could be told, alone or together, without exposing someone who isn't warned. Telling a reason here means telling it to everyone whom it fits, unless they get a more detailed one.
 - If you get less than your full reason, and no warning, then telling it to all who share both it and your answer would expose someone.
-- A request is answered exactly if it gives one listed value for each public field and nothing else, and its table has the ledger's private fields. Otherwise it fails, with the same error for every subject. `answer` and `forecast` never panic, and always end.
+- A request is answered exactly if it gives one listed value for each public field and nothing else, and its table has the ledger's private fields and no fact that the ledger lacks. Otherwise it fails, with the same error for every subject. `answer` and `forecast` never panic, and always end.
 - `Ledger.new` and `is_plausible` accept exactly one listed value for each private field. The only text that their errors hold is the name of one of the schema's fields.
-- `Schema.new` accepts well-formed fields that are within `max_combinations`, and refuses ill-formed ones. `Table.new` accepts rules exactly if they test listed values and end with a catch-all.
+- `Schema.new` accepts well-formed fields and facts that are within `max_combinations`, and refuses ill-formed ones. A well-formed fact has a name of its own, tests only listed values of private fields, and is true of some combinations but not all. `Table.new` accepts rules exactly if they test listed values and end with a catch-all.
 
-The claims are in core/ledger.stet, core/ledger_laws.stet and core/knowledge.stet, and on `Schema.new` and `Table.new`. `is_most_detailed` and `holds_back_only_cover` in core/choice.stet define the two about detail.
+The claims are in core/ledger.stet, core/ledger_laws.stet and core/knowledge.stet, and on `Schema`, `Schema.new` and `Table.new`. `is_most_detailed` and `holds_back_only_cover` in core/choice.stet define the two about detail.
 
 ### Where the proofs stop
-- Other ways of telling a reason to only some of those whom it fits could sometimes give more detail, and so could taking detail from one subject to give it to others. The package doesn't search for either (NOTES.md).
+- Other ways of telling a reason to only some of those whom it fits could sometimes give more detail, and so could taking detail from one subject to give it to others. The package doesn't search for either.
 - They say nothing of running out of memory, or of how long a call takes, which varies with the subject.
 - They cover what the package returns. What you pass on to the recipient is up to you.
 
 ## What's only tested
 - Which reasons are told where there's a choice, as NOTES.md describes, and that everyone gets a reason if each general reason is safe.
 - That asking the same thing twice in a row gets the same answer.
-- That a warning names the right fields, and that a Knowledge's `combination_count` counts each combination once.
-- Which error a bad input gets, and that more than `max_combinations` is refused.
-- That `Field.public`, `Field.private` and `Condition` hold what they're given, and that the message for a subject's bad input shows no value.
+- That a warning names the right fields and facts, in the right order, and that a Knowledge's `combination_count` counts each combination once.
+- Which error a bad input, fact or table gets, and that more than `max_combinations` is refused.
+- That `Field.public`, `Field.private`, `Fact.deniable`, `Fact.hidden_both_ways` and `Condition` hold what they're given, and that the message for a bad fact or a subject's bad input shows no value.
 
-giveaway.tests compares the package with a slow recipient who tries every subject, on up to four private fields and 60 rules. On tables of up to 24 rules, that recipient also tries every choice of reasons.
+giveaway.tests compares the package with a slow recipient who tries every subject, on up to four private fields, three facts and 60 rules. On tables of up to 24 rules, that recipient also tries every choice of reasons.

@@ -1,5 +1,5 @@
-// Compares the package with a slow recipient who is written from SPEC.md, works only with names,
-// and tries every subject and every choice of reasons.
+// Compares the package with a slow recipient who is written from SPEC.md and NOTES.md, works only
+// with names, and tries every subject and every choice of reasons.
 
 import random
 
