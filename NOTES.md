@@ -1,25 +1,32 @@
 # Notes
 
 ## Open questions
-None.
+- **What should a statement that's false of me do?** The ticket on statements leaves plausible only
+  what a statement is true of, which would then rule out my true values, against rule 1 and SPEC.md.
+  For now it's refused with `false_of_subject`, and changes nothing. That error depends on me, so it
+  mustn't reach the recipient. A recipient who believes something false isn't modeled.
 
 ## Rules that must always hold
 1. My true private values are always among those counted as plausible.
 2. Nobody is told anything false: the outcome, and any reason, are those of the first rule that
    matches.
-3. What counts as plausible is exactly what would have led to the same answers. So earlier rules
-   not matching counts as information, and so does the choice of a vaguer explanation.
-4. A further answer about me never enlarges the plausible set.
-5. After any series of answers with no warning, what's plausible is *safe*: each of my private
-   fields keeps as many values as was asked for, and none of my facts is exposed. A deniable fact is
-   exposed if it's true of every plausible combination, and one that's hidden both ways also if it's
-   true of none. There's a warning only if the bare outcome wouldn't be safe.
+3. What counts as plausible is exactly what each recorded statement is true of, and would have led
+   to the same answers. So earlier rules not matching counts as information, and so does the choice
+   of a vaguer explanation.
+4. A further answer or statement about me never enlarges the plausible set.
+5. After any series of answers with no warning and statements that return no names, what's plausible
+   is *safe*: each of my private fields keeps as many values as was asked for, and none of my facts
+   is exposed. A deniable fact is exposed if it's true of every plausible combination, and one
+   that's hidden both ways also if it's true of none. There's a warning only if the bare outcome
+   wouldn't be safe.
 6. An explanation is no vaguer than rule 5 needs it to be: no further reasons could be told, alone
    or together, to all whom they fit. Nor could my full reason be told to all who share both it and
    my answer. So if I ask the same thing twice in a row, I get the same answer.
 7. A valid request is always answered. Whether `answer` fails, and how, never depends on me, and no
    error holds one of my values.
 8. A fact that's reported as known true, or known false, really is so of me.
+9. The list that I get back for a statement is empty exactly if what's then plausible is safe.
+10. Two statements in a row leave the same combinations plausible in either order.
 
 ## Other rules
 ### Answers
@@ -59,6 +66,16 @@ None.
   the order given here, and its conditions are checked as they're written.
 - The facts that apply are the ledger's, or for a forecast the knowledge's, and never the table's.
 
+### Statements
+- A statement is written as a fact's alternatives are, and is true of a combination in the same way.
+  So one with no alternatives is false of everyone, and is refused.
+- Recording one returns the names of all that's now exposed, whatever exposed it, in a warning's
+  order. A statement that exposes something still counts, and every later answer is a warning.
+- A statement that rules out nothing new is accepted and changes nothing, even if it's always true.
+- A statement is refused, and changes nothing, if it tests a public field, an unknown field or an
+  unlisted value. The error gives the first such condition as a bad fact's does, going by the
+  ledger's schema. All the conditions are checked before whether the statement is true of me.
+
 ### Tables and requests
 - A ledger takes a table whose private fields are its own, in the same order and with the same
   values and `keep_plausible`. Public fields may differ.
@@ -67,6 +84,6 @@ None.
   of the facts doesn't matter. Otherwise the call fails, and names the first that the ledger lacks.
 - Different private fields are reported first, then a fact that the ledger lacks, and then a bad
   request.
-- An error in a request, a subject's values or a fact gives a name or a value that the schema doesn't
-  have by its position or its field, since it may be one of my values.
+- An error in a request, a subject's values, a fact or a statement gives a name or a value that the
+  schema doesn't have by its position or its field, since it may be one of my values.
 - A request gives each public field exactly once, even if no rule tests it.
