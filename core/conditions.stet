@@ -1,4 +1,4 @@
-// A condition on one field, and whether it holds of a combination of private values.
+// Conditions on fields, and whether they hold of a combination of private values.
 
 import ./fields { Combination, Field, Secret, secret_named }
 import ./inputs { Input }
@@ -34,7 +34,23 @@ internal fn Test.passes(self, combination: Combination) -> Bool {
   }
 }
 
-// What a condition means, in terms of the names that its author wrote.
+// Some alternatives with their conditions' names looked up.
+internal type AlternativesTest { rows: List<List<Test>> }
+
+internal fn test_of(alternatives: [List<Condition>], secrets: [Secret]) -> AlternativesTest {
+  claim every combination: Combination {
+    result.passes(combination) == one_holds(alternatives, secrets, combination)
+  }
+
+  rows = alternatives.map(conditions => conditions.map(each => each.test(secrets, [])))
+  AlternativesTest { rows }
+}
+
+internal fn AlternativesTest.passes(self, combination: Combination) -> Bool {
+  @rows.any(row => row.all(test => test.passes(combination)))
+}
+
+// What conditions mean, in terms of the names that their author wrote.
 
 // The condition's field is one of these, and lists each of its values.
 internal spec fn Condition.is_about(self, fields: [Field]) -> Bool {
@@ -53,5 +69,22 @@ internal spec fn Condition.holds(
     @values.has(secret.value_in(combination))
   } else {
     any value in @values { request.has((@field, value)) }
+  }
+}
+
+internal spec fn are_about(alternatives: [List<Condition>], fields: [Field]) -> Bool {
+  every conditions in alternatives {
+    every condition in conditions { condition.is_about(fields) }
+  }
+}
+
+// All the conditions of some alternative hold.
+internal spec fn one_holds(
+  alternatives: [List<Condition>],
+  secrets: [Secret],
+  combination: Combination,
+) -> Bool {
+  any conditions in alternatives {
+    every condition in conditions { condition.holds(secrets, [], combination) }
   }
 }

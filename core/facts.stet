@@ -1,6 +1,6 @@
 // Named facts about the private fields, and which combinations each one is true of.
 
-import ./conditions { Condition }
+import ./conditions { Condition, are_about, one_holds, test_of }
 import ./fields { Combination, Field, Schema, SchemaError, Secret, private_fields }
 
 pub type FactKind = deniable | hidden_both_ways
@@ -80,7 +80,9 @@ internal fn check_facts(schema: Schema, facts: [Fact]) -> List<SecretFact> fails
 
     if schema.field(fact.name) is not none { fail :bad_fact(fact.name, :name_of_a_field) }
     if not names.add(fact.name) { fail :bad_fact(fact.name, :name_of_another_fact) }
-    if fact.bad_condition(schema, listed) is some(problem) { fail :bad_fact(fact.name, problem) }
+    if bad_condition(fact.alternatives, schema, listed) is some(problem) {
+      fail :bad_fact(fact.name, problem)
+    }
 
     truth = fact.truth_table(schema)
     if not truth.has(false) { fail :bad_fact(fact.name, :always_true) }
@@ -92,14 +94,18 @@ internal fn check_facts(schema: Schema, facts: [Fact]) -> List<SecretFact> fails
 }
 
 // Says what's wrong with the first condition that isn't on listed values of a private field.
-fn Fact.bad_condition(self, schema: Schema, listed: [Set<Text>]) -> FactError? {
+internal fn bad_condition(
+  alternatives: [List<Condition>],
+  schema: Schema,
+  listed: [Set<Text>],
+) -> FactError? {
   proved require listed.size == schema.fields.size and every at, field in schema.fields {
     every value: Text { listed[at].has(value) == field.values.has(value) }
   }
 
-  claim (result is none) == @is_about(private_fields(schema.fields))
+  claim (result is none) == are_about(alternatives, private_fields(schema.fields))
 
-  for alternative, conditions in @alternatives {
+  for alternative, conditions in alternatives {
     for at, condition in conditions {
       position = schema.fields.find_where(field => field.name == condition.field)
         else return :unknown_field(alternative, at)
@@ -118,24 +124,14 @@ fn Fact.truth_table(self, schema: Schema) -> List<Bool> {
   claim result.size == schema.combination_count
   claim every combination, is_true in result { is_true == @is_true_of(schema.secrets, combination) }
 
-  tests = @alternatives.map(conditions => conditions.map(each => each.test(schema.secrets, [])))
-  List.filled_by(schema.combination_count, combination => {
-    tests.any(row => row.all(test => test.passes(Combination(combination))))
-  })
+  test = test_of(@alternatives, schema.secrets)
+  List.filled_by(schema.combination_count, combination => test.passes(Combination(combination)))
 }
 
 // What a fact means, in terms of the names that its author wrote.
 
 internal spec fn Fact.is_true_of(self, secrets: [Secret], combination: Combination) -> Bool {
-  any conditions in @alternatives {
-    every condition in conditions { condition.holds(secrets, [], combination) }
-  }
-}
-
-internal spec fn Fact.is_about(self, fields: [Field]) -> Bool {
-  every conditions in @alternatives {
-    every condition in conditions { condition.is_about(fields) }
-  }
+  one_holds(@alternatives, secrets, combination)
 }
 
 // Each fact has a name of its own, tests only listed values of private fields, and is true of some
@@ -143,7 +139,7 @@ internal spec fn Fact.is_about(self, fields: [Field]) -> Bool {
 internal spec fn suit(facts: [Fact], fields: [Field], secrets: [Secret], count: Size) -> Bool {
   facts.all_distinct(fact => fact.name) and every fact in facts {
     (every field in fields { field.name != fact.name })
-      and fact.is_about(private_fields(fields))
+      and are_about(fact.alternatives, private_fields(fields))
       and (any combination in 0..count { fact.is_true_of(secrets, combination) })
       and any combination in 0..count { not fact.is_true_of(secrets, combination) }
   }
