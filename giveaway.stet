@@ -11,6 +11,7 @@ import ./core/inputs
 import ./core/knowledge
 import ./core/ledger
 import ./core/rules
+import ./core/statements
 
 pub type Field = fields.Field
 pub type Privacy = fields.Privacy
@@ -33,4 +34,6 @@ pub type FactStatus = knowledge.FactStatus
 pub type Disclosure = knowledge.Disclosure
 pub type DifferentPrivateFields = knowledge.DifferentPrivateFields
 pub type UntrackedFact = knowledge.UntrackedFact
+pub type Statement = statements.Statement
+pub type StatementError = statements.StatementError
 pub type Ledger = ledger.Ledger

@@ -3,10 +3,12 @@
 import ./choice {
   Answer, choose_answers, full_answer, getting, holds_back_only_cover, is_most_detailed,
 }
+import ./conditions { one_holds, test_of }
 import ./facts { Fact }
 import ./fields { Combination, Schema, Secret, private_fields, secret_named, secrets_follow_fields }
 import ./inputs { Input, InputError, are_valid, check_request, combination_of }
 import ./rules { Case, Table }
+import ./statements { Statement }
 import ./uncertainty { keeps_secrets, values_left }
 
 // The combinations of private values that a recipient can't rule out.
@@ -95,6 +97,19 @@ pub fn Knowledge.is_plausible(self, values: [Input]) -> Bool fails InputError {
   claim if fails problem { problem.holds_no_input(@schema.fields) }
 
   @plausible.has(combination_of(@schema, values))
+}
+
+// Returns what's known once a statement is known too, or none if it would leave nothing plausible.
+internal fn Knowledge.given(self, statement: Statement) -> Knowledge? {
+  spec left = @plausible.filter(combination => one_holds(statement, @schema.secrets, combination))
+
+  claim (result is none) == left.is_empty()
+  claim if result is some(known) { known.schema == @schema and known.plausible == left }
+
+  test = test_of(statement, @schema.secrets)
+  plausible = @plausible.filter(combination => test.passes(combination))
+  if plausible.is_empty() { return none }
+  Knowledge { schema: @schema, plausible }
 }
 
 // Lists each answer that a request may get, in the order of the table's rules. It doesn't depend on

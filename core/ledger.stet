@@ -1,4 +1,5 @@
-// Answers requests about one subject, and keeps track of what the answers have given away.
+// Answers requests about one subject, and keeps track of what the recipient has learned, from those
+// answers or elsewhere.
 
 part ledger_laws
 
@@ -8,7 +9,8 @@ import ./fields { Combination, Schema }
 import ./inputs { Input, InputError, are_valid, combination_of, stands_for }
 import ./knowledge { DifferentPrivateFields, Disclosure, Knowledge, UntrackedFact, can_ask }
 import ./rules { Table }
-import ./uncertainty { keeps_fact, keeps_secrets, values_left }
+import ./statements { Statement, StatementError, check_statement }
+import ./uncertainty { exposed_names, keeps_fact, keeps_secrets, values_left }
 
 // One subject's private values, and what one recipient knows of them. It can't be copied, since an
 // answer from a copy would go uncounted in the original.
@@ -68,4 +70,15 @@ pub fn Ledger.answer(edit self, table: Table, request: [Input]) -> Answer
   Disclosure { answer, knowledge } = forecast.swap_remove(at)
   @knowledge = knowledge
   answer
+}
+
+// Counts something that the recipient has learned elsewhere, even if it exposes a field or a fact.
+// Returns the names of all that's now exposed, in a warning's order.
+pub fn Ledger.record_statement(edit self, statement: Statement) -> List<Text> fails StatementError {
+  check_statement(@knowledge.schema, statement)
+  known = @knowledge.given(statement) else fail :false_of_subject
+  if not known.plausible.has(@subject) { fail :false_of_subject }
+
+  @knowledge = known
+  exposed_names(@knowledge.schema.all_secrets(), @knowledge.plausible)
 }

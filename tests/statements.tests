@@ -1,0 +1,176 @@
+// Worked cases of counting what a recipient has learned elsewhere, through the calls that a user
+// has.
+
+import giveaway {
+  Answer, Condition, Explanation, Fact, FactError, FactKind, FactStatus, Field, Ledger, Rule,
+  Schema, Statement, StatementError, Table,
+}
+
+const records: List<Text> = ["excellent", "clean", "thin", "late", "default", "bankrupt"]
+
+fn record_field() -> Field { Field.private("record", records, keep_plausible: 2) }
+
+fn record_is(take values: List<Text>) -> Condition { Condition("record", values) }
+
+fn bad_credit(kind: FactKind = :deniable) -> Fact {
+  Fact { name: "bad credit", kind, alternatives: [[record_is(["default", "bankrupt"])]] }
+}
+
+fn ledger_with(facts: [Fact], record: Str = "bankrupt") -> Ledger {
+  Ledger.new(Schema.new([record_field()], facts: facts), [("record", record)])
+}
+
+fn records_left(ledger: Ledger) -> List<Text> {
+  ledger.knowledge.plausible_values("record") else panic("record is a private field")
+}
+
+fn refusal(take condition: Condition, reason: Str, general_reason: Str) -> Rule {
+  Rule { when: [condition], outcome: "refused", reason, general_reason }
+}
+
+fn approval() -> Rule {
+  Rule { when: [], outcome: "approved", reason: "passed", general_reason: "fine" }
+}
+
+fn loans() -> Table {
+  Table.new(Schema.new([record_field()]), [
+    refusal(record_is(["default", "bankrupt"]), "serious arrears", "credit history"),
+    refusal(record_is(["thin", "late"]), "weak file", "credit history"),
+    approval(),
+  ])
+}
+
+fn refused(take explanation: Explanation) -> Answer { Answer { outcome: "refused", explanation } }
+
+test "a value that the recipient has ruled out is no longer cover" {
+  var uninformed = ledger_with([]), informed = ledger_with([])
+  expect uninformed.answer(loans(), []) == refused(:full("serious arrears"))
+
+  not_default: List<Text> = ["excellent", "clean", "thin", "late", "bankrupt"]
+  expect informed.record_statement([[record_is(not_default)]]) == []
+  expect records_left(informed) == not_default
+  expect informed.answer(loans(), []) == refused(:general("credit history"))
+  expect records_left(informed) == ["thin", "late", "bankrupt"]
+}
+
+test "a fact's status and a forecast start from what a statement leaves" {
+  var ledger = ledger_with([bad_credit()])
+  expect ledger.record_statement([[record_is(["excellent", "clean", "default", "bankrupt"])]]) == []
+  expect ledger.knowledge.fact("bad credit") == FactStatus { certainty: :open, true_of: 2 }
+  expect ledger.knowledge.combination_count() == 4
+
+  forecast = ledger.knowledge.forecast(loans(), [])
+  expect forecast.map(entry => (entry.answer, entry.knowledge.combination_count())) == [
+    (refused(:tells_too_much(["bad credit"])), 2),
+    (Answer { outcome: "approved", explanation: :full("passed") }, 2),
+  ]
+}
+
+test "a statement adds to earlier answers, and counts even if it exposes something" {
+  var ledger = ledger_with([bad_credit()])
+  expect ledger.answer(loans(), []) == refused(:general("credit history"))
+
+  expect ledger.record_statement([[record_is(["clean", "default", "bankrupt"])]]) == ["bad credit"]
+  expect records_left(ledger) == ["default", "bankrupt"]
+  expect ledger.knowledge.fact("bad credit") == FactStatus { certainty: :known_true, true_of: 2 }
+
+  expect ledger.record_statement([[record_is(["thin", "bankrupt"])]]) == ["record", "bad credit"]
+  expect records_left(ledger) == ["bankrupt"]
+  expect ledger.answer(loans(), []) == refused(:tells_too_much(["record", "bad credit"]))
+}
+
+test "a statement that rules out a fact that's hidden both ways exposes it" {
+  var ledger = ledger_with([bad_credit(:hidden_both_ways)], "clean")
+  expect ledger.record_statement([[record_is(["excellent", "clean", "thin"])]]) == ["bad credit"]
+  expect records_left(ledger) == ["excellent", "clean", "thin"]
+  expect ledger.knowledge.fact("bad credit") == FactStatus { certainty: :known_false, true_of: 0 }
+}
+
+test "a statement may tie one field to another, and repeating it changes nothing" {
+  schema = Schema.new([
+    Field.private("age", ["young", "middle", "old"], keep_plausible: 2),
+    Field.private("job", ["working", "retired", "none"], keep_plausible: 1),
+  ])
+
+  means_test = Table.new(schema, [
+    refusal(Condition("job", ["retired"]), "retired", "means"),
+    refusal(Condition("job", ["none"]), "no job", "means"),
+    approval(),
+  ])
+
+  subject: List<(Text, Text)> = [("age", "old"), ("job", "retired")]
+  var uninformed = Ledger.new(schema, subject), informed = Ledger.new(schema, subject)
+  expect uninformed.answer(means_test, []) == refused(:full("retired"))
+
+  only_the_old_retire: Statement = [
+    [Condition("job", ["working", "none"])],
+    [Condition("age", ["old"])],
+  ]
+  for _ in 0..2 {
+    expect informed.record_statement(only_the_old_retire) == []
+    expect informed.knowledge.combination_count() == 7
+  }
+
+  expect informed.answer(means_test, []) == refused(:general("means"))
+  expect informed.knowledge.combination_count() == 4
+}
+
+test "a statement that's true of everyone is accepted, and changes nothing" {
+  always_true: List<Statement> = [[[record_is(records)]], [[]]]
+  var ledger = ledger_with([bad_credit()])
+  expect ledger.record_statement(each(always_true)) == []
+  expect records_left(ledger) == records
+}
+
+test "a statement that rules out nothing still returns what an answer exposed" {
+  var ledger = ledger_with([bad_credit(:hidden_both_ways)], "clean")
+  expect ledger.answer(loans(), []).explanation == :tells_too_much(["bad credit"])
+  expect ledger.record_statement([[]]) == ["bad credit"]
+  expect records_left(ledger) == ["excellent", "clean"]
+}
+
+test "a bad statement is refused by its first bad condition, whoever the subject is" {
+  (bankrupt, small, low) =
+    (record_is(["bankrupt"]), Condition("loan", ["small"]), Condition("income", ["low"]))
+  bad: List<(Statement, FactError)> = [
+    ([[bankrupt, small]], :public_field("loan")),
+    ([[bankrupt, low]], :unknown_field(0, 1)),
+    ([[record_is(["bankrupt", "poor"])]], :unknown_value(0, 0, 1)),
+    ([[bankrupt], [record_is(["poor"])]], :unknown_value(1, 0, 0)),
+    ([[], [bankrupt, low, small], [small]], :unknown_field(1, 1)),
+    ([[Condition("bankrupt", ["record"])]], :unknown_field(0, 0)),
+    ([[Condition("loan", ["poor"])]], :public_field("loan")),
+  ]
+
+  (statement, problem) = each(bad)
+  schema = Schema.new([record_field(), Field.public("loan", ["small", "large"])])
+  var ledger = Ledger.new(schema, [("record", each(records))])
+  error = refusal_of(edit ledger, statement)
+  expect error == :bad_condition(problem)
+  expect "{error}" == "the statement can't be recorded, since {problem}"
+  for word in ["bankrupt", "income", "poor"] { expect not "{error}".contains(word) }
+  expect records_left(ledger) == records
+}
+
+test "a statement that's false of the subject is refused, so their true values stay plausible" {
+  // The last three would leave nothing plausible at all.
+  untrue: List<Statement> = [
+    [[record_is(["thin", "late", "default"])]],
+    [[record_is(["clean"])]],
+    [[record_is(["bankrupt"]), record_is([])]],
+    [],
+  ]
+
+  var ledger = ledger_with([bad_credit()])
+  expect ledger.answer(loans(), []) == refused(:general("credit history"))
+
+  error = refusal_of(edit ledger, each(untrue))
+  expect error == :false_of_subject
+  expect "{error}" == "the statement can't be recorded, since it's false of the subject"
+  expect records_left(ledger) == ["thin", "late", "default", "bankrupt"]
+}
+
+fn refusal_of(edit ledger: Ledger, statement: Statement) -> StatementError {
+  _ = ledger.record_statement(statement) catch problem { return problem }
+  panic("the statement was accepted")
+}
