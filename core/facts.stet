@@ -66,7 +66,7 @@ internal fn check_facts(schema: Schema, facts: [Fact]) -> List<SecretFact> fails
 
   // Listing a wide field's values takes a while, so a schema with no facts is spared it.
   if facts.is_empty() { return [] }
-  listed = schema.fields.map(field => Set.of(field.values))
+  listed = listed_values(schema)
 
   var checked = List<SecretFact>(), names = Set<Text>()
   for done, fact in facts {
@@ -93,6 +93,11 @@ internal fn check_facts(schema: Schema, facts: [Fact]) -> List<SecretFact> fails
   checked
 }
 
+// Returns each field's values as a set. A public field's are never looked up, so they're left out.
+internal fn listed_values(schema: Schema) -> List<Set<Text>> {
+  schema.fields.map(field => if field.privacy is :public { Set() } else { Set.of(field.values) })
+}
+
 // Says what's wrong with the first condition that isn't on listed values of a private field.
 internal fn bad_condition(
   alternatives: [List<Condition>],
@@ -100,7 +105,9 @@ internal fn bad_condition(
   listed: [Set<Text>],
 ) -> FactError? {
   proved require listed.size == schema.fields.size and every at, field in schema.fields {
-    every value: Text { listed[at].has(value) == field.values.has(value) }
+    if field.privacy is :private(_) {
+      every value: Text { listed[at].has(value) == field.values.has(value) }
+    }
   }
 
   claim (result is none) == are_about(alternatives, private_fields(schema.fields))

@@ -1,7 +1,7 @@
 // What a recipient has learned elsewhere about the private fields.
 
 import ./conditions { Condition, are_about }
-import ./facts { FactError, bad_condition }
+import ./facts { FactError, bad_condition, listed_values }
 import ./fields { Schema, private_fields }
 
 // A list of alternatives. It's true if all the conditions of one of them hold.
@@ -27,6 +27,6 @@ pub StatementError is Shown {
 internal fn check_statement(schema: Schema, statement: Statement) fails StatementError {
   claim succeeds == are_about(statement, private_fields(schema.fields))
 
-  listed = schema.fields.map(field => Set.of(field.values))
+  listed = listed_values(schema)
   if bad_condition(statement, schema, listed) is some(problem) { fail :bad_condition(problem) }
 }
