@@ -116,23 +116,12 @@ fn draw_small_scenario(edit rng: random.Rng, are_nested: Bool) -> Scenario {
 
 // Up to three facts, without those that turn out to be true of everyone or of nobody.
 fn draw_facts(edit rng: random.Rng, all_fields: [Field]) -> List<Fact> {
-  private = all_fields.filter(field => field.privacy is :private(_))
-  if private.is_empty() { return [] }
+  if all_fields.all(field => field.privacy is :public) { return [] }
 
   people = everyone(all_fields)
   var drawn = List<Fact>()
   for at in 0..1 + rng.below(3) {
-    var alternatives = List<List<Condition>>()
-    for _ in 0..1 + rng.below(2) {
-      var when = List<Condition>()
-      for _ in 0..1 + rng.below(2) {
-        field = private[rng.below(private.size)]
-        when.push(Condition(field.name, field.values.filter(_ => rng.below(3) > 0)))
-      }
-
-      alternatives.push(when)
-    }
-
+    alternatives = draw_alternatives(edit rng, all_fields)
     kind: FactKind = if rng.below(3) == 0 { :hidden_both_ways } else { :deniable }
     fact = Fact { name: "fact {at}", kind, alternatives }
     match status_among(people, fact).certainty {
@@ -143,6 +132,24 @@ fn draw_facts(edit rng: random.Rng, all_fields: [Field]) -> List<Fact> {
   }
 
   drawn
+}
+
+fn draw_alternatives(edit rng: random.Rng, all_fields: [Field]) -> List<List<Condition>> {
+  private = all_fields.filter(field => field.privacy is :private(_))
+  if private.is_empty() { return [[]] }
+
+  var alternatives = List<List<Condition>>()
+  for _ in 0..1 + rng.below(2) {
+    var when = List<Condition>()
+    for _ in 0..1 + rng.below(2) {
+      field = private[rng.below(private.size)]
+      when.push(Condition(field.name, field.values.filter(_ => rng.below(3) > 0)))
+    }
+
+    alternatives.push(when)
+  }
+
+  alternatives
 }
 
 fn everyone(all_fields: [Field]) -> List<Person> {
@@ -159,12 +166,16 @@ fn all_hold(when: [Condition], inputs: [Input]) -> Bool {
   when.all(test => test.values.any(value => inputs.has((test.field, value))))
 }
 
+fn is_true(alternatives: [List<Condition>], person: Person) -> Bool {
+  alternatives.any(when => all_hold(when, person))
+}
+
 fn first_match(rows: [Rule], inputs: [Input]) -> Rule {
   rows.first_where(rule => all_hold(rule.when, inputs)) else panic("no rule matches")
 }
 
 fn status_among(people: [Person], fact: Fact) -> FactStatus {
-  truths = people.map(person => fact.alternatives.any(when => all_hold(when, person)))
+  truths = people.map(person => is_true(fact.alternatives, person))
   true_of = truths.count(truth => truth)
   if not truths.has(false) { return FactStatus { certainty: :known_true, true_of } }
   FactStatus { certainty: if truths.has(true) { :open } else { :known_false }, true_of }
@@ -194,19 +205,27 @@ data Scene { fields: List<Field>, facts: List<Fact>, rows: List<Rule> }
 // Someone whom the recipient can't yet rule out, and what they get for the latest request.
 data Suspect { person: Person, rule: Rule, answer: Answer }
 
+// What a scenario has besides fields and tables.
+type Extras = nothing_more | with_facts | with_facts_and_statements
+
 // Asks the same questions about every possible subject, and calls `check` for each question and
-// each set of subjects whose earlier answers were all the same. It also checks that their ledgers
-// count just that set as plausible.
+// each set of subjects whose earlier answers and statements were all the same. It also checks that
+// their ledgers count just that set as plausible.
 fn interrogate<E>(
   seed: u64,
   scale: Scale,
   are_nested: Bool,
-  has_facts: Bool,
+  extras: Extras,
   check: fn(Scene, [Suspect]) fails E,
 ) {
   var rng = random.new(seed)
   scenario = draw_scenario(edit rng, scale, are_nested)
-  kept: List<Fact> = if has_facts { draw_facts(edit rng, scenario.fields) } else { [] }
+  kept: List<Fact> = if extras is :nothing_more {
+    []
+  } else {
+    draw_facts(edit rng, scenario.fields)
+  }
+
   schema = Schema.new(scenario.fields, facts: kept)
 
   // The tables list only some of the ledgers' facts, and in another order.
@@ -220,13 +239,25 @@ fn interrogate<E>(
     rows = scenario.tables[rng.below(2)]
     request = draw_request(edit rng, scenario.fields)
     rule_table = Table.new(table_schema, rows)
+    scene = Scene { fields: scenario.fields, facts: kept, rows }
+    if extras is :with_facts_and_statements and rng.below(2) == 0 {
+      statement = draw_alternatives(edit rng, scenario.fields)
+      look_alikes = look_alikes.flat_map(group => {
+        group.group_by(at => is_true(statement, people[at])).values()
+      })
+
+      for group in look_alikes {
+        peers = group.map(at => people[at])
+        for at in group { learn_whether(statement, edit ledgers[at], scene, peers) }
+      }
+    }
+
     var suspects = List<Suspect>()
     for at, person in people {
       answer = ledgers[at].answer(rule_table, request)
       suspects.push(Suspect { person, rule: first_match(rows, person + request), answer })
     }
 
-    scene = Scene { fields: scenario.fields, facts: kept, rows }
     for group in look_alikes { check(scene, group.map(at => suspects[at])) }
 
     look_alikes = look_alikes.flat_map(group => group.group_by(at => suspects[at].answer).values())
@@ -236,6 +267,23 @@ fn interrogate<E>(
       }
     }
   }
+}
+
+// Records a statement, or its opposite if it's false of the subject. `peers` are those whom that
+// should leave plausible.
+fn learn_whether(statement: Statement, edit ledger: Ledger, scene: Scene, peers: [Person]) {
+  var learned = copy statement
+  if not is_true(statement, peers[0]) {
+    before = ledger.knowledge
+    expect ledger.record_statement(statement) fails :false_of_subject
+    expect ledger.knowledge == before
+    learned = everyone(scene.fields)
+      .filter(person => not is_true(statement, person))
+      .map(person => person.map(((field, value)) => Condition(field, [value])))
+  }
+
+  expect ledger.record_statement(learned) == exposed_among(peers, scene)
+  expect_plausible(ledger.knowledge, scene, peers)
 }
 
 fn expect_plausible(known: Knowledge, scene: Scene, people: [Person]) {
@@ -254,7 +302,7 @@ test "each answer is true, and is safe unless it warns of an outcome that isn't"
     seed,
     each(Scale.all),
     are_nested: false,
-    has_facts: each(false, true),
+    extras: each(Extras.all),
     (scene, suspects) => {
       for suspect in suspects {
         rule = suspect.rule
@@ -307,7 +355,7 @@ test "no safe choice of reasons tells someone more and nobody less" (seed: u64) 
     seed,
     each(Scale.small, Scale.large),
     are_nested: each(true, false),
-    has_facts: each(false, true),
+    extras: each(Extras.all),
     (scene, suspects) => {
       for _, peers in suspects.group_by(suspect => suspect.rule.outcome) {
         for told in subsets(
@@ -360,7 +408,7 @@ test "general reasons are settled and then full ones, with the smallest cover" (
     seed,
     each(Scale.all),
     are_nested: true,
-    has_facts: each(false, true),
+    extras: each(Extras.all),
     (scene, suspects) => {
       for (answer, settled) in settle(suspects, scene) { expect answer.explanation == settled }
     },
@@ -372,7 +420,7 @@ test "a full reason under several general ones is told wherever its part can be"
     seed,
     each(Scale.all),
     are_nested: false,
-    has_facts: each(false, true),
+    extras: each(Extras.all),
     (scene, suspects) => {
       for (answer, settled) in settle(suspects, scene) {
         expect detail(answer.explanation) >= detail(settled)
@@ -386,7 +434,7 @@ test "everyone gets a reason if each general reason is safe" (seed: u64) {
     seed,
     each(Scale.all),
     are_nested: false,
-    has_facts: each(false, true),
+    extras: each(Extras.all),
     (scene, suspects) => {
       for _, peers in suspects.group_by(suspect => suspect.rule.outcome) {
         groups = peers.group_by(peer => peer.rule.general_reason)
@@ -425,10 +473,10 @@ fn draw_shared_reasons(edit rng: random.Rng) -> Table {
 }
 
 test "the drawn scenarios reach every kind of explanation" {
-  (scale, has_facts) = (each(Scale.all), each(false, true))
+  (scale, extras) = (each(Scale.all), each(Extras.all))
   var counts = [0; 4]
   for seed in 0..40 {
-    interrogate(u64(seed), scale, are_nested: true, has_facts, (_, suspects) => {
+    interrogate(u64(seed), scale, are_nested: true, extras, (_, suspects) => {
       for suspect in suspects {
         counts[
           if suspect.answer.is_warning() { 3 } else { detail(suspect.answer.explanation) }
@@ -444,7 +492,7 @@ test "the drawn facts cause warnings, and hold back full reasons that the fields
   scale = each(Scale.all)
   var warnings = 0, held_back = 0
   for seed in 0..40 {
-    interrogate(u64(seed), scale, are_nested: true, has_facts: true, (scene, suspects) => {
+    interrogate(u64(seed), scale, are_nested: true, extras: :with_facts, (scene, suspects) => {
       without_facts = Scene { ..scene, facts: [] }
       warnings += suspects.count(suspect => {
         suspect.answer.explanation is :tells_too_much(names) and names[0].starts_with("fact")
@@ -459,11 +507,54 @@ test "the drawn facts cause warnings, and hold back full reasons that the fields
   expect warnings >= 50 and held_back >= 50
 }
 
+test "the drawn statements come before reasons, and before warnings" {
+  scale = each(Scale.all)
+  var reasons = 0, warnings = 0
+  for seed in 0..40 {
+    var is_first = true
+    interrogate(
+      u64(seed),
+      scale,
+      are_nested: true,
+      :with_facts_and_statements,
+      (scene, suspects) => {
+        // Only a statement can have ruled anyone out before the first question.
+        if is_first and suspects.size < everyone(scene.fields).size {
+          reasons += suspects.count(suspect => detail(suspect.answer.explanation) > 0)
+          warnings += suspects.count(suspect => suspect.answer.is_warning())
+        }
+
+        is_first = false
+      },
+    )
+  }
+
+  expect reasons >= 20 and warnings >= 20
+}
+
+test "two statements leave the same people plausible in either order, even if refused" (seed: u64) {
+  var rng = random.new(seed)
+  all_fields = draw_fields(edit rng)
+  scene = Scene { fields: all_fields, facts: draw_facts(edit rng, all_fields), rows: [] }
+  statements = List.filled_by(2, _ => draw_alternatives(edit rng, all_fields))
+  people = everyone(all_fields)
+  subject = people[rng.below(people.size)]
+
+  var ledger = Ledger.new(Schema.new(all_fields, facts: scene.facts), subject)
+  for statement in each(statements, statements.reversed()) {
+    _ = ledger.record_statement(statement) catch :false_of_subject { continue }
+  }
+
+  accepted = statements.filter(statement => is_true(statement, subject))
+  left = people.filter(person => accepted.all(statement => is_true(statement, person)))
+  expect_plausible(ledger.knowledge, scene, left)
+}
+
 test "the larger tables give full and vaguer reasons from rules past the tenth" {
-  (scale, has_facts) = (each(Scale.large, Scale.huge), each(false, true))
+  (scale, extras) = (each(Scale.large, Scale.huge), each(Extras.all))
   var counts = [0; 2]
   for seed in 0..40 {
-    interrogate(u64(seed), scale, are_nested: true, has_facts, (scene, suspects) => {
+    interrogate(u64(seed), scale, are_nested: true, extras, (scene, suspects) => {
       for suspect in suspects {
         if suspect.answer.is_warning() or scene.rows.first_items(10).has(suspect.rule) { continue }
         counts[if suspect.answer.explanation is :full(_) { 0 } else { 1 }] += 1
