@@ -111,6 +111,7 @@ internal fn bad_condition(
   }
 
   claim (result is none) == are_about(alternatives, private_fields(schema.fields))
+  claim if result is some(problem) { problem.holds_no_input(schema.fields) }
 
   for alternative, conditions in alternatives {
     for at, condition in conditions {
@@ -133,6 +134,13 @@ fn Fact.truth_table(self, schema: Schema) -> List<Bool> {
 
   test = test_of(@alternatives, schema.secrets)
   List.filled_by(schema.combination_count, combination => test.passes(Combination(combination)))
+}
+
+// Whether the only text that an error holds is the name of one of the schema's fields.
+internal spec fn FactError.holds_no_input(self, fields: [Field]) -> Bool {
+  if self is :public_field(name) {
+    any field in fields { field.name == name }
+  }
 }
 
 // What a fact means, in terms of the names that its author wrote.

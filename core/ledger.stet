@@ -4,13 +4,14 @@
 part ledger_laws
 
 import ./choice { Answer }
+import ./conditions { Condition, are_about, one_holds }
 import ./facts { Fact }
-import ./fields { Combination, Schema }
+import ./fields { Combination, Schema, private_fields }
 import ./inputs { Input, InputError, are_valid, combination_of, stands_for }
 import ./knowledge { DifferentPrivateFields, Disclosure, Knowledge, UntrackedFact, can_ask }
 import ./rules { Table }
 import ./statements { Statement, StatementError, check_statement }
-import ./uncertainty { exposed_names, keeps_fact, keeps_secrets, values_left }
+import ./uncertainty { exposed_names, keeps_fact, keeps_secrets, more_is_safer, values_left }
 
 // One subject's private values, and what one recipient knows of them. It can't be copied, since an
 // answer from a copy would go uncounted in the original.
@@ -75,6 +76,39 @@ pub fn Ledger.answer(edit self, table: Table, request: [Input]) -> Answer
 // Counts something that the recipient has learned elsewhere, even if it exposes a field or a fact.
 // Returns the names of all that's now exposed, in a warning's order.
 pub fn Ledger.record_statement(edit self, statement: Statement) -> List<Text> fails StatementError {
+  spec schema = (old @knowledge).schema
+  spec is_well_formed = are_about(statement, private_fields(schema.fields))
+
+  claim never panics
+  claim terminates
+  claim @subject == old @subject
+  claim if fails { @knowledge == old @knowledge }
+
+  // Each valid statement that's true of the subject is counted, whatever is known by now.
+  claim succeeds == (is_well_formed and one_holds(statement, schema.secrets, @subject))
+  claim if fails error {
+    match error {
+      :bad_condition(problem) => not is_well_formed and problem.holds_no_input(schema.fields)
+      :false_of_subject => is_well_formed
+    }
+  }
+
+  // Nothing becomes plausible again, and nothing is ruled out but what the statement is false of.
+  claim @knowledge.is_within(old @knowledge)
+  claim if succeeds {
+    @knowledge.plausible
+      == (old @knowledge).plausible.filter(each => one_holds(statement, schema.secrets, each))
+  }
+
+  // Nothing is exposed without being reported, and there's no false alarm.
+  claim if succeeds {
+    result.is_empty() == keeps_secrets(schema.all_secrets(), @knowledge.plausible)
+  }
+
+  claim if succeeds {
+    result == exposed_names(schema.all_secrets(), @knowledge.plausible)
+  }
+
   check_statement(@knowledge.schema, statement)
   known = @knowledge.given(statement) else fail :false_of_subject
   if not known.plausible.has(@subject) { fail :false_of_subject }

@@ -1,15 +1,11 @@
-// Laws about a whole series of answers. Each is a function that makes the calls.
+// Laws about a whole series of answers and statements. Each is a function that makes the calls.
 
 part of ledger
 
-internal data Question { table: Table, request: List<Input> }
+internal type Event = asked(table: Table, request: List<Input>) | learned(Statement)
 
-// After any answers, each private field's true value is among those reported as plausible.
-internal fn truth_stays_plausible(
-  schema: Schema,
-  values: [Input],
-  questions: [Question],
-) -> Knowledge {
+// After any events, each private field's true value is among those reported as plausible.
+internal fn truth_stays_plausible(schema: Schema, values: [Input], events: [Event]) -> Knowledge {
   claim if succeeds {
     every secret in schema.secrets {
       any value in values_left(secret, result.plausible) { values.has((secret.name, value)) }
@@ -17,20 +13,14 @@ internal fn truth_stays_plausible(
   }
 
   var ledger = Ledger.new(schema, values)
-  for question in questions {
-    _ = ledger.answer(question.table, question.request) catch _ { continue }
-  }
+  for event in events { _ = ledger.reply_to(event) }
 
   ledger.knowledge
 }
 
-// After any answers with no warning, even none, no fact is known true, and one that's hidden both
-// ways isn't known false either. Returns none if there was a warning.
-internal fn facts_stay_unexposed(
-  schema: Schema,
-  values: [Input],
-  questions: [Question],
-) -> Knowledge? {
+// After any events, even none, no fact is known true, and one that's hidden both ways isn't known
+// false either. Returns none if there was a warning, or a statement returned a name.
+internal fn facts_stay_unexposed(schema: Schema, values: [Input], events: [Event]) -> Knowledge? {
   claim if succeeds and result is some(known) {
     every fact in schema.facts {
       known.fact(fact.name) is some(status) and match fact.kind {
@@ -41,76 +31,141 @@ internal fn facts_stay_unexposed(
   }
 
   var ledger = Ledger.new(schema, values)
-  for question in questions {
+  for event in events {
     invariant ledger.knowledge.schema == schema
     invariant every fact in schema.secret_facts { keeps_fact(fact, ledger.knowledge.plausible) }
 
-    answer = ledger.answer(question.table, question.request) catch _ { continue }
-    if answer.is_warning() { return none }
+    if ledger.reply_to(event).is_alarm() { return none }
   }
 
   ledger.knowledge
 }
 
-// After any answers, a fact that's reported as known true, or known false, is so of the subject.
-internal fn known_facts_are_so(
-  schema: Schema,
-  values: [Input],
-  questions: [Question],
-) -> Knowledge {
+// After any events, a fact that's reported as known true, or known false, is so of the subject.
+internal fn known_facts_are_so(schema: Schema, values: [Input], events: [Event]) -> Knowledge {
   claim if succeeds {
     every fact in schema.facts {
       result.fact(fact.name) is some(status) and match status.certainty {
-        :known_true => is_so(fact, values)
-        :known_false => not is_so(fact, values)
+        :known_true => is_so(fact.alternatives, values)
+        :known_false => not is_so(fact.alternatives, values)
         :open => true
       }
     }
   }
 
   var ledger = Ledger.new(schema, values)
-  for question in questions {
-    _ = ledger.answer(question.table, question.request) catch _ { continue }
+  for event in events {
+    invariant ledger.knowledge.schema == schema
+    invariant stands_for(ledger.subject, schema.secrets, values)
+
+    _ = ledger.reply_to(event)
   }
 
   prove every fact in schema.facts {
-    fact.is_true_of(schema.secrets, ledger.subject) == is_so(fact, values)
+    fact.is_true_of(schema.secrets, ledger.subject) == is_so(fact.alternatives, values)
   } by {
-    fact_reads_values(fact, schema, values, ledger.subject)
+    conditions_read_values(fact.alternatives, schema, values, ledger.subject)
   }
 
   ledger.knowledge
 }
 
-// Whether a fact is true of someone, going only by the names and values that were given for them.
-spec fn is_so(fact: Fact, values: [Input]) -> Bool {
-  any conditions in fact.alternatives {
+// Whether a fact or a statement is true of someone, going only by the names and values that were
+// given for them.
+spec fn is_so(alternatives: [List<Condition>], values: [Input]) -> Bool {
+  any conditions in alternatives {
     every condition in conditions {
       any value in condition.values { values.has((condition.field, value)) }
     }
   }
 }
 
-proof fn fact_reads_values(fact: Fact, schema: Schema, values: [Input], subject: Combination) {
-  require schema.facts.has(fact), are_valid(values, schema.fields, are_public: false)
+proof fn conditions_read_values(
+  alternatives: [List<Condition>],
+  schema: Schema,
+  values: [Input],
+  subject: Combination,
+) {
+  require are_about(alternatives, private_fields(schema.fields))
+  require are_valid(values, schema.fields, are_public: false)
   require stands_for(subject, schema.secrets, values)
-  claim fact.is_true_of(schema.secrets, subject) == is_so(fact, values)
+  claim one_holds(alternatives, schema.secrets, subject) == is_so(alternatives, values)
 }
 
-// Another subject's values count as plausible just if that subject gets all the same answers. A
-// failed call tells nothing, since it fails in the same way for both, even once they've parted.
+// After any events, a valid statement is accepted just if it's so of the subject.
+internal fn true_statements_are_accepted(
+  schema: Schema,
+  values: [Input],
+  events: [Event],
+  statement: Statement,
+) -> Bool {
+  claim if succeeds {
+    result == (are_about(statement, private_fields(schema.fields)) and is_so(statement, values))
+  }
+
+  var ledger = Ledger.new(schema, values)
+  for event in events { _ = ledger.reply_to(event) }
+
+  prove if are_about(statement, private_fields(schema.fields)) {
+    one_holds(statement, schema.secrets, ledger.subject) == is_so(statement, values)
+  } by {
+    conditions_read_values(statement, schema, values, ledger.subject)
+  }
+
+  ledger.reply_to(:learned(statement)) is :recorded(_)
+}
+
+// Two statements leave the same combinations plausible in either order, even if one is refused.
+internal fn statements_commute(
+  edit one: Ledger,
+  edit other: Ledger,
+  first: Statement,
+  second: Statement,
+) {
+  require one.subject == other.subject and one.knowledge == other.knowledge
+  claim every combination: Combination {
+    one.knowledge.plausible.has(combination) == other.knowledge.plausible.has(combination)
+  }
+
+  _ = one.reply_to(:learned(first))
+  _ = one.reply_to(:learned(second))
+  _ = other.reply_to(:learned(second))
+  _ = other.reply_to(:learned(first))
+}
+
+// Once something is exposed, each later answer is a warning, and each statement returns a name.
+internal fn exposure_is_never_forgotten(edit ledger: Ledger, events: [Event]) -> Bool {
+  spec start = (old ledger).knowledge
+
+  claim if not keeps_secrets(start.schema.all_secrets(), start.plausible) { result }
+
+  for event in events {
+    invariant ledger.knowledge.is_within(start)
+
+    reply = ledger.reply_to(event)
+    proof more_is_safer(start.schema.all_secrets(), ledger.knowledge.plausible, start.plausible)
+    if reply is :answered(_) | :recorded(_) and not reply.is_alarm() { return false }
+  }
+
+  true
+}
+
+// Another subject's values count as plausible just if each of my recorded statements is true of
+// that subject, and they get all the same answers. A failed call tells nothing, since it fails in
+// the same way for both, even once they've parted. The exception is a statement that's false of
+// one.
 internal fn plausible_means_same_answers(
   schema: Schema,
   mine: [Input],
   theirs: [Input],
-  questions: [Question],
+  events: [Event],
 ) -> Bool {
   claim if are_valid(mine, schema.fields, false) and are_valid(theirs, schema.fields, false) {
     succeeds and result
   }
 
   var my = Ledger.new(schema, mine), their = Ledger.new(schema, theirs), are_same = true
-  for question in questions {
+  for event in events {
     invariant my.knowledge.schema == schema and their.knowledge.schema == schema
     invariant if are_same {
       identical(my.knowledge, their.knowledge)
@@ -118,26 +173,48 @@ internal fn plausible_means_same_answers(
       not my.knowledge.plausible.has(their.subject)
     }
 
-    (my_reply, their_reply) = (my.reply_to(question), their.reply_to(question))
-    if my_reply == their_reply { continue }
-    if my_reply is not :answered(_) or their_reply is not :answered(_) { return false }
-    are_same = false
+    // A statement that's false of me isn't part of what the recipient has learned.
+    my_reply = my.reply_to(event)
+    if my_reply is :refused(:false_of_subject) { continue }
+
+    match (my_reply, their.reply_to(event)) {
+      (:answered(one), :answered(other)) => if one != other { are_same = false }
+      (:recorded(_), :recorded(_)) => {}
+      (:recorded(_), :refused(:false_of_subject)) => are_same = false
+      (one, other) => if one != other { return false }
+    }
   }
 
   my.knowledge.is_plausible(theirs) == are_same
 }
 
-// All that a caller gets back from `answer`.
-type Reply = answered(Answer) | bad_request(InputError) | wrong_table | untracked_fact(Text)
+// All that a caller gets back from `answer` or `record_statement`.
+type Reply =
+  | answered(Answer)
+  | bad_request(InputError)
+  | wrong_table
+  | untracked_fact(Text)
+  | recorded(List<Text>)
+  | refused(StatementError)
 
-fn Ledger.reply_to(edit self, question: Question) -> Reply fails nothing {
-  answer = @answer(question.table, question.request) catch problem {
-    return match problem {
-      InputError(error) => :bad_request(error)
-      DifferentPrivateFields(_) => :wrong_table
-      UntrackedFact(error) => :untracked_fact(error.name)
-    }
+fn Reply.is_alarm(self) -> Bool {
+  match self {
+    :answered(answer) => answer.is_warning()
+    :recorded(names) => not names.is_empty()
+    :bad_request(_) | :wrong_table | :untracked_fact(_) | :refused(_) => false
   }
+}
 
-  :answered(answer)
+fn Ledger.reply_to(edit self, event: Event) -> Reply fails nothing {
+  match event {
+    :asked(rule_table, request) => :answered(@answer(rule_table, request) catch problem {
+      return match problem {
+        InputError(error) => :bad_request(error)
+        DifferentPrivateFields(_) => :wrong_table
+        UntrackedFact(error) => :untracked_fact(error.name)
+      }
+    })
+    :learned(statement) =>
+      :recorded(@record_statement(statement) catch error { return :refused(error) })
+  }
 }

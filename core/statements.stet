@@ -26,6 +26,9 @@ pub StatementError is Shown {
 // Fails on the first condition that isn't on listed values of a private field.
 internal fn check_statement(schema: Schema, statement: Statement) fails StatementError {
   claim succeeds == are_about(statement, private_fields(schema.fields))
+  claim if fails error {
+    error is :bad_condition(problem) and problem.holds_no_input(schema.fields)
+  }
 
   listed = listed_values(schema)
   if bad_condition(statement, schema, listed) is some(problem) { fail :bad_condition(problem) }
