@@ -94,6 +94,51 @@ Without the fact, the first subject would have been told "serious arrears".
 
 The facts that apply are the ledger's, so one table can serve recipients from whom different things are kept. If a table's own schema lists a fact, a ledger has to have it too, written the same way, or the call fails with `UntrackedFact`.
 
+## What the recipient has learned elsewhere
+A recipient may have seen a payslip, or know that only old people retire. Values that they've ruled out are no cover, so record what they know as a *statement*, before the first answer or between any two. It's written as a fact's alternatives are, and leaves plausible only the combinations that it's true of.
+
+```stet
+import local/giveaway { Condition, Field, Ledger, Rule, Schema, Table }
+
+fn main() {
+  schema = Schema.new([
+    Field.private("age", ["young", "middle", "old"], keep_plausible: 2),
+    Field.private("job", ["working", "retired", "none"], keep_plausible: 1),
+  ])
+
+  flats = Table.new(schema, [
+    Rule { when: [Condition("job", ["retired"])], outcome: "refused", reason: "retired", general_reason: "means" },
+    Rule { when: [Condition("job", ["none"])], outcome: "refused", reason: "no job", general_reason: "means" },
+    Rule { when: [], outcome: "approved", reason: "passed", general_reason: "fine" },
+  ])
+
+  var ledger = Ledger.new(schema, [("age", "old"), ("job", "retired")])
+
+  // The agent knows that only old people retire: either the subject isn't retired, or they're old.
+  exposed = ledger.record_statement([[Condition("job", ["working", "none"])], [Condition("age", ["old"])]])
+  Console.print("exposed: {exposed}, with {ledger.knowledge.combination_count()} combinations left")
+
+  answer = ledger.answer(flats, [])
+  Console.print("{answer.outcome}: {answer.explanation}")
+
+  // Then the agent sees a pension slip.
+  Console.print("exposed: {ledger.record_statement([[Condition("job", ["retired"])]])}")
+}
+```
+```text
+exposed: [], with 7 combinations left
+refused: general("means")
+exposed: ["age"]
+```
+Without the first statement, the subject would have been told "retired", and the agent would have known their age.
+
+`record_statement` returns the names of all that's now exposed, whatever exposed it, in a warning's order. A statement that exposes something still counts, and every later answer is then a warning. A refused one changes nothing:
+
+| `StatementError` | The statement |
+|-|-|
+| `:bad_condition(problem)` | Tests a public field, an unknown field or an unlisted value. The problem is the `FactError` for the first such condition. |
+| `:false_of_subject` | Isn't true of the subject, whose true values always stay plausible. This error depends on those values, so don't pass it on to the recipient. |
+
 ## Calls
 | Call | What it does |
 |-|-|
@@ -101,6 +146,7 @@ The facts that apply are the ledger's, so one table can serve recipients from wh
 | `Table.new(schema, rules)` | Checks a first-match table. |
 | `Ledger.new(schema, private_values)` | Starts tracking what one recipient knows about one subject. |
 | `ledger.answer(table, request)` | Returns the outcome with an explanation or a warning, and counts it as heard. |
+| `ledger.record_statement(alternatives)` | Counts something that the recipient has learned elsewhere, and returns the names of all that's now exposed. |
 | `ledger.knowledge`, `Knowledge.new(schema)` | What the recipient knows now, or before any answer. |
 | `knowledge.plausible_values(field)`, `is_plausible(values)`, `combination_count()` | Say what's still plausible. |
 | `knowledge.fact(name)` | Says whether a fact is `:known_true`, `:known_false` or `:open`, and how many plausible combinations it's true of. It's none for any other name. |
@@ -109,21 +155,26 @@ The facts that apply are the ledger's, so one table can serve recipients from wh
 **To avoid a leak, and not just be warned of it,** decline a request if any answer in its forecast is a warning, as demo/main.stet does. Hiding an answer only after it came with a warning tells the recipient which kind it was.
 
 - Use one ledger for all recipients who may compare notes, and for all the tables that they hear from.
-- A ledger lives in memory. To rebuild one, replay its tables and requests in order, and check that each answer is the one that was given. Another version of this package may choose other reasons, and its ledger then isn't what the recipient knows.
-- The recipient is taken to start out knowing nothing about the private fields, and "plausible" means possible, not likely.
+- A ledger lives in memory. To rebuild one, replay its tables and requests in order, and its statements too, each in its place among them. Check that each answer is the one that was given. Another version of this package may choose other reasons, and its ledger then isn't what the recipient knows.
+- The recipient is taken to know nothing about the private fields but their answers and the statements that you record, and "plausible" means possible, not likely.
 - The recipient is taken to know your facts, as they know your rules. So don't choose a ledger's facts by its subject's values: keeping "bankrupt" deniable only for those who are bankrupt gives it away.
+- Record only what the recipient does know. A statement changes which reasons are chosen, so one that's news to them could be worked out from the answers.
 - The words of a reason are yours. The package gives them only for their rule, but can't check that they describe it.
 - Every combination of private values is visited. With a million of them and 100 rules, an answer takes under a second and about 60 MB (test/largest.stet), or up to 2 s and 400 MB if they're all values of one field (test/shapes.stet). `Schema.new` refuses more than a million unless you raise its `max_combinations`.
 - Ten facts usually add up to a third to that time, and can about double it if all the values are in one field (test/facts.stet times the usual case). `Schema.new` tries each fact on every combination, which for ten facts takes 0.15 s, or about 1 s in one field. It keeps a byte for each fact and combination, which all copies of the schema share.
+- At a million combinations, a statement of a few conditions takes 20 to 40 ms, or about 0.15 s if they're all values of one field. That's less than an answer from 100 rules (test/statements.stet).
 - Ten times the rules usually take about ten times as long. The exception is hundreds of general reasons that each share a full reason with the next: such a chain can take 4 s with 1,000 rules, and 35 s with 2,000.
 
 ## What's proved
-For every table and every series of requests:
+For every table and every series of requests and statements:
 - The subject's true private values are always among those counted as plausible.
 - The outcome, and any reason, are those of the first rule that matches.
-- Other values count as plausible exactly if a subject who had them would have got all the same answers. That takes in earlier rules not matching, and the choice of a vaguer explanation.
-- An answer never enlarges the plausible set, and a call that fails leaves it as it was.
-- After an answer with no warning, each private field has at least `keep_plausible` plausible values, and no fact is exposed. Nor is a fact exposed before the first answer. After a warning some field has fewer or some fact is exposed, and everyone plausible with that outcome would have got the same warning.
+- Other values count as plausible exactly if each recorded statement is true of them, and a subject who had them would have got all the same answers. That takes in earlier rules not matching, and the choice of a vaguer explanation.
+- No answer or statement ever enlarges the plausible set, and a call that fails leaves it as it was.
+- A statement is accepted exactly if it tests only listed values of private fields, and is true of the values that were given for the subject. It then leaves just the plausible combinations that it's true of. Two in a row leave the same ones in either order, even if one is refused.
+- The list that a statement returns names the exposed fields and then the exposed facts, in the schema's order, and is empty exactly if what's then plausible is safe. The only text that its errors hold is the name of one of the schema's fields. `record_statement` never panics, and always ends.
+- Once anything is exposed, every later answer is a warning, and every later statement that's accepted returns a name.
+- After an answer with no warning, each private field has at least `keep_plausible` plausible values, and no fact is exposed. Nor is a fact exposed before the first answer or statement. After a warning some field has fewer or some fact is exposed, and everyone plausible with that outcome would have got the same warning.
 - A fact that's reported as known true, or known false, is so of the values that were given for the subject. It's reported as known exactly if it's true of all the plausible combinations or of none, with the number that it's true of. Only a name that isn't a fact's gives none.
 - No further reasons could be told, alone or together, without exposing someone who isn't warned. Telling a reason here means telling it to everyone whom it fits, unless they get a more detailed one.
 - If you get less than your full reason, and no warning, then telling it to all who share both it and your answer would expose someone.
@@ -142,7 +193,7 @@ The claims are in core/ledger.stet, core/ledger_laws.stet and core/knowledge.ste
 - Which reasons are told where there's a choice, as NOTES.md describes, and that everyone gets a reason if each general reason is safe.
 - That asking the same thing twice in a row gets the same answer.
 - That a warning names the right fields and facts, in the right order, and that a Knowledge's `combination_count` counts each combination once.
-- Which error a bad input, fact or table gets, and that more than `max_combinations` is refused.
-- That `Field.public`, `Field.private`, `Fact.deniable`, `Fact.hidden_both_ways` and `Condition` hold what they're given, and that the message for a bad fact or a subject's bad input shows no value.
+- Which error a bad input, fact or table gets, which condition a bad statement's error gives, and that more than `max_combinations` is refused.
+- That `Field.public`, `Field.private`, `Fact.deniable`, `Fact.hidden_both_ways` and `Condition` hold what they're given, and that the message for a bad fact, a refused statement or a subject's bad input shows no value.
 
-giveaway.tests compares the package with a slow recipient who tries every subject, on up to four private fields, three facts and 60 rules. On tables of up to 24 rules, that recipient also tries every choice of reasons.
+giveaway.tests compares the package with a slow recipient who tries every subject, on up to four private fields, three facts and 60 rules, with and without statements. On tables of up to 24 rules, that recipient also tries every choice of reasons.
