@@ -137,7 +137,7 @@ Without the first statement, the subject would have been told "retired", and the
 | `StatementError` | The statement |
 |-|-|
 | `:bad_condition(problem)` | Tests a public field, an unknown field or an unlisted value. The problem is the `FactError` for the first such condition. |
-| `:false_of_subject` | Isn't true of the subject, whose true values always stay plausible. This error depends on those values, so don't pass it on to the recipient. |
+| `:false_of_subject` | Isn't true of the subject, whose true values always stay plausible. This error depends on those values, so don't pass it on to the recipient. Later answers may still give it away: see [Where the proofs stop](#where-the-proofs-stop). |
 
 ## Calls
 | Call | What it does |
@@ -166,33 +166,47 @@ Without the first statement, the subject would have been told "retired", and the
 - Ten times the rules usually take about ten times as long. The exception is hundreds of general reasons that each share a full reason with the next: such a chain can take 4 s with 1,000 rules, and 35 s with 2,000.
 
 ## What's proved
-For every table and every series of requests and statements:
-- The subject's true private values are always among those counted as plausible.
-- The outcome, and any reason, are those of the first rule that matches.
-- Other values count as plausible exactly if each recorded statement is true of them, and a subject who had them would have got all the same answers. That takes in earlier rules not matching, and the choice of a vaguer explanation.
+These hold for every table, and every series of requests and statements.
+
+**What's plausible**
+- The subject's true private values are always plausible.
+- Other values are plausible exactly if each accepted statement is true of them, and a subject who had them would have got all the same answers from a ledger with just those statements. So earlier rules not matching counts as information, and so does the choice of a vaguer explanation.
 - No answer or statement ever enlarges the plausible set, and a call that fails leaves it as it was.
-- A statement is accepted exactly if it tests only listed values of private fields, and is true of the values that were given for the subject. It then leaves just the plausible combinations that it's true of. Two in a row leave the same ones in either order, even if one is refused.
-- The list that a statement returns names the exposed fields and then the exposed facts, in the schema's order, and is empty exactly if what's then plausible is safe. The only text that its errors hold is the name of one of the schema's fields. `record_statement` never panics, and always ends.
+- A fact is reported as known true exactly if it's true of all the plausible combinations, and as known false exactly if it's true of none. Either way, it really is so of the subject. `fact` returns none only for a name that isn't a fact's.
+
+**Answers**
+- The outcome, and any reason, are those of the first rule that matches.
+- An answer with no warning is safe: each private field keeps at least `keep_plausible` plausible values, and no fact is exposed. No fact starts out exposed, either.
+- A warning means that some field has too few values left, or some fact is exposed. Every plausible subject with that outcome would have got the same warning.
 - Once anything is exposed, every later answer is a warning, and every later statement that's accepted returns a name.
-- After an answer with no warning, each private field has at least `keep_plausible` plausible values, and no fact is exposed. Nor is a fact exposed before the first answer or statement. After a warning some field has fewer or some fact is exposed, and everyone plausible with that outcome would have got the same warning.
-- A fact that's reported as known true, or known false, is so of the values that were given for the subject. It's reported as known exactly if it's true of all the plausible combinations or of none, with the number that it's true of. Only a name that isn't a fact's gives none.
-- No further reasons could be told, alone or together, without exposing someone who isn't warned. Telling a reason here means telling it to everyone whom it fits, unless they get a more detailed one.
-- If you get less than your full reason, and no warning, then telling it to all who share both it and your answer would expose someone.
-- A request is answered exactly if it gives one listed value for each public field and nothing else, and its table has the ledger's private fields and no fact that the ledger lacks. Otherwise it fails, with the same error for every subject. `answer` and `forecast` never panic, and always end.
-- `Ledger.new` and `is_plausible` accept exactly one listed value for each private field. The only text that their errors hold is the name of one of the schema's fields.
-- `Schema.new` accepts well-formed fields and facts that are within `max_combinations`, and refuses ill-formed ones. A well-formed fact has a name of its own, tests only listed values of private fields, and is true of some combinations but not all. `Table.new` accepts rules exactly if they test listed values and end with a catch-all.
+- No further reasons could be told, alone or together, without making someone's safe answer unsafe. Telling a reason here means telling it to everyone whom it fits, unless they get a more detailed one.
+- Unless there's a warning, a full reason is held back only if it has to be. Telling it to all who have that reason and got the same answer would expose either them or the others who got that answer.
+
+**Statements**
+- A statement is accepted exactly if it tests only listed values of private fields, and is true of the subject. It then leaves just the plausible combinations that it's true of.
+- Two statements in a row leave the same combinations in either order, even if one is refused.
+- The list that a statement returns names the exposed fields and then the exposed facts, in the schema's order. It's empty exactly if what's then plausible is safe.
+
+**Inputs and errors**
+- A request is answered exactly if it gives one listed value for each public field and nothing else, and its table has the ledger's private fields and no fact that the ledger lacks. Otherwise it fails, with the same error for every subject.
+- `Ledger.new` and `is_plausible` accept exactly one listed value for each private field. Their errors, and a statement's, hold no text but the name of one of the schema's fields.
+- `Schema.new` accepts well-formed fields and facts that are within `max_combinations`, and refuses ill-formed ones. Each needs a name of its own. A field lists at least one value and none twice, and any `keep_plausible` is from 1 to the number of its values. A fact tests only listed values of private fields, and is true of some combinations but not all.
+- `Table.new` accepts rules exactly if they test only listed values and end with a catch-all.
+- `answer`, `forecast` and `record_statement` never panic, and always end.
 
 The claims are in core/ledger.stet, core/ledger_laws.stet and core/knowledge.stet, and on `Schema`, `Schema.new` and `Table.new`. `is_most_detailed` and `holds_back_only_cover` in core/choice.stet define the two about detail.
 
 ### Where the proofs stop
-- Other ways of telling a reason to only some of those whom it fits could sometimes give more detail, and so could taking detail from one subject to give it to others. The package doesn't search for either.
+- **After `:false_of_subject`, an answer may identify the subject with no warning, even if you hide the error.** The proofs take a refused statement never to have been tried. But if you try it for every subject, the exceptions may hear different reasons from everyone else, and the ledger doesn't count what that tells the recipient. REVIEWS.md has an example.
+- More detail could sometimes be given by telling a reason to only some of those whom it fits, or by telling one subject less so that others can be told more. The proofs don't rule that out, and the package doesn't look for every such choice.
 - They say nothing of running out of memory, or of how long a call takes, which varies with the subject.
 - They cover what the package returns. What you pass on to the recipient is up to you.
 
 ## What's only tested
 - Which reasons are told where there's a choice, as NOTES.md describes, and that everyone gets a reason if each general reason is safe.
 - That asking the same thing twice in a row gets the same answer.
-- That a warning names the right fields and facts, in the right order, and that a Knowledge's `combination_count` counts each combination once.
+- That a warning names the right fields and facts, in the right order.
+- That a Knowledge's `combination_count`, and a fact's `true_of`, count each combination just once.
 - Which error a bad input, fact or table gets, which condition a bad statement's error gives, and that more than `max_combinations` is refused.
 - That `Field.public`, `Field.private`, `Fact.deniable`, `Fact.hidden_both_ways` and `Condition` hold what they're given, and that the message for a bad fact, a refused statement or a subject's bad input shows no value.
 
