@@ -72,3 +72,67 @@ with no warning.**
 
 README.md also says that a call's time varies with the subject. With one rule and a million
 combinations, I couldn't tell the first subject from the last.
+
+## 2027-01-09, of 56a6474
+The code is as the review above found it, so its three bugs still stand. I looked elsewhere, mostly
+from a separate program that adds the package:
+- **Which reason is chosen.** I wrote a model from NOTES.md's "Choosing a reason", and compared every
+  subject's answers and counts in 10,200 random series of five requests. They had facts, ties, rules
+  that never match, and full reasons under several general ones. All agreed, given one reading (the
+  last point below), and asking twice always got the same answer.
+- **A service's life.** I tried adding a fact, raising a minimum, keeping thousands of ledgers, and
+  200,000 ledgers on several cores that share one schema and two tables.
+- **Sizes:** tables of up to 200,000 rules, and reasons of 2,000 characters.
+- **The edges** of `max_combinations` and `keep_plausible`, a schema with no fields, printing and
+  telling apart the errors, the demo for all 12 subjects, and `stet release`, which passes. The
+  compiler refuses to copy or print a ledger, read its subject or replace its knowledge.
+
+`record` is the same field as above.
+
+### Bugs
+**1. A ledger that's rebuilt to take a new fact can pass README.md's check and be wrong. The next
+answer then identifies the subject, with no warning.**
+- Input: the subject is bankrupt, and there's no fact yet. Both tables end by approving everyone else.
+  1. Table B refuses bankrupt ("bankruptcy"), default ("a default"), and thin or late ("weak file"),
+     all under the general reason "credit history". The subject hears "credit history", which leaves
+     default and bankrupt.
+  2. The owner adds the deniable fact "bad credit" (default or bankrupt) to the schema. Table C, on
+     that schema, refuses late or bankrupt ("on the register").
+  3. The ledger fails on table C with `UntrackedFact`, and no call gives a ledger a fact. So rebuild
+     it on the new schema as README.md says: replay table B, and check that the answer is the one
+     that was given. It is. Then ask table C.
+- Right answer: a warning, or a check that fails in step 3. Only bankrupt fits both answers that the
+  recipient heard, and SPEC.md says that the package tracks what they could deduce. The first ledger
+  does warn, if table C is written without the fact.
+- What it did: the rebuilt ledger counted thin, late, default and bankrupt, and called "bad credit"
+  open, though the recipient knew it. Table C's forecast had no warning, and its answer was the full
+  reason "on the register", with late and bankrupt counted as plausible.
+
+  Raising `keep_plausible` to 3 does the same, with a table C that refuses thin, late or bankrupt.
+  No proof is broken, since each is about one ledger. But README.md doesn't say that a replay needs
+  the same schema, or how to carry what's known to a new one. Its check is also its only safeguard
+  for a new version of the package, and the same answer doesn't mean the same plausible set.
+
+**2. Ten times the rules take 60 to 90 times as long, in a plain lookup table.**
+- Input: `record`, and a public field `postcode` of n values. Rule i refuses if `postcode` is i and
+  `record` is default or bankrupt. Its full reason is "arrears in area i", and its general reason is
+  "credit history". A last rule approves. Ask about the bankrupt subject, for postcode 0.
+- Right answer: "arrears in area 0", in well under a second. There are six combinations, and just
+  two rules decide any. README.md says that ten times the rules usually take about ten times as
+  long, and its one exception needs hundreds of general reasons. If all the refusals have the same
+  full reason, 100,000 rules take 0.1 s.
+- What it did: it gave that answer, in these times.
+
+  | Rules | 1,000 | 10,000 | 100,000 | 200,000 |
+  |-|-|-|-|-|
+  | One answer | 7 ms | 0.6 s | 35 to 46 s | 139 s |
+
+### For the owner to decide
+- **Each ledger's memory grows with the public fields' values.** With `record` and a public field of
+  40,000 postcodes, 5,000 ledgers took 7.7 GB and 9 s, at six combinations each. On a schema without
+  the public field they took 13 MB and 18 ms, and still answered from the same table. README.md's
+  first example and the demo give a ledger the table's schema, and nothing says what that costs.
+- **NOTES.md can be read as trying a reason that isn't safe by itself.** It says that a held-back
+  reason is told "if that's safe once anyone whom it would expose has been told more too". Read that
+  way, an unsafe general reason is tried, and all whom it fits get their full ones. The package skips
+  it, which gave other answers in 2% of my series. Both are safe, so only the wording is at issue.
