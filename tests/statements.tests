@@ -174,3 +174,11 @@ fn refusal_of(edit ledger: Ledger, statement: Statement) -> StatementError {
   _ = ledger.record_statement(statement) catch problem { return problem }
   panic("the statement was accepted")
 }
+
+test "the one subject whom a statement is false of is warned that their answer identifies them" {
+  var ledger = ledger_with([], "default")
+  not_default: List<Text> = ["excellent", "clean", "thin", "late", "bankrupt"]
+  _ = ledger.record_statement([[record_is(not_default)]]) catch _ { [] }
+  expect ledger.answer(loans(), []) == refused(:tells_too_much(["record"]))
+  expect records_left(ledger) == ["default"]
+}
