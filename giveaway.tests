@@ -269,20 +269,15 @@ fn interrogate<E>(
   }
 }
 
-// Records a statement, or its opposite if it's false of the subject. `peers` are those whom that
-// should leave plausible.
+// Records a statement, which may be false of the subject. `peers` are those whom that should leave
+// plausible.
 fn learn_whether(statement: Statement, edit ledger: Ledger, scene: Scene, peers: [Person]) {
-  var learned = copy statement
-  if not is_true(statement, peers[0]) {
-    before = ledger.knowledge
+  if is_true(statement, peers[0]) {
+    expect ledger.record_statement(statement) == exposed_among(peers, scene)
+  } else {
     expect ledger.record_statement(statement) fails :false_of_subject
-    expect ledger.knowledge == before
-    learned = everyone(scene.fields)
-      .filter(person => not is_true(statement, person))
-      .map(person => person.map(((field, value)) => Condition(field, [value])))
   }
 
-  expect ledger.record_statement(learned) == exposed_among(peers, scene)
   expect_plausible(ledger.knowledge, scene, peers)
 }
 

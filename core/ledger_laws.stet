@@ -150,10 +150,9 @@ internal fn exposure_is_never_forgotten(edit ledger: Ledger, events: [Event]) ->
   true
 }
 
-// Another subject's values count as plausible just if each of my recorded statements is true of
-// that subject, and they get all the same answers. A failed call tells nothing, since it fails in
-// the same way for both, even once they've parted. The exception is a statement that's false of
-// one.
+// When two subjects go through the same calls, whatever those are, one counts as plausible for the
+// other just if every call has had the same reply for both. A refused call tells nothing, since it
+// fails in the same way for both, even once they've parted.
 internal fn plausible_means_same_answers(
   schema: Schema,
   mine: [Input],
@@ -173,16 +172,10 @@ internal fn plausible_means_same_answers(
       not my.knowledge.plausible.has(their.subject)
     }
 
-    // A statement that's false of me isn't part of what the recipient has learned.
-    my_reply = my.reply_to(event)
-    if my_reply is :refused(:false_of_subject) { continue }
-
-    match (my_reply, their.reply_to(event)) {
-      (:answered(one), :answered(other)) => if one != other { are_same = false }
-      (:recorded(_), :recorded(_)) => {}
-      (:recorded(_), :refused(:false_of_subject)) => are_same = false
-      (one, other) => if one != other { return false }
-    }
+    (my_reply, their_reply) = (my.reply_to(event), their.reply_to(event))
+    if my_reply == their_reply { continue }
+    if my_reply.is_refusal() or their_reply.is_refusal() { return false }
+    are_same = false
   }
 
   my.knowledge.is_plausible(theirs) == are_same
@@ -202,6 +195,13 @@ fn Reply.is_alarm(self) -> Bool {
     :answered(answer) => answer.is_warning()
     :recorded(names) => not names.is_empty()
     :bad_request(_) | :wrong_table | :untracked_fact(_) | :refused(_) => false
+  }
+}
+
+fn Reply.is_refusal(self) -> Bool {
+  match self {
+    :answered(_) | :recorded(_) | :refused(:false_of_subject) => false
+    :bad_request(_) | :wrong_table | :untracked_fact(_) | :refused(:bad_condition(_)) => true
   }
 }
 
