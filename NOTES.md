@@ -1,18 +1,17 @@
 # Notes
 
 ## Open questions
-- **What should a statement that's false of me do?** The ticket on statements leaves plausible only
-  what a statement is true of, which would then rule out my true values, against rule 1 and SPEC.md.
-  For now it's refused with `false_of_subject`, and changes nothing. That error depends on me, so it
-  mustn't reach the recipient. A recipient who believes something false isn't modeled.
+None.
 
 ## Rules that must always hold
 1. My true private values are always among those counted as plausible.
 2. Nobody is told anything false: the outcome, and any reason, are those of the first rule that
    matches.
-3. What counts as plausible is exactly what each recorded statement is true of, and would have led
-   to the same answers. So earlier rules not matching counts as information, and so does the choice
-   of a vaguer explanation.
+3. What counts as plausible is exactly what agrees with me on whether each recorded statement is
+   true, and would have led to the same answers. So earlier rules not matching counts as
+   information, and so does the choice of a vaguer explanation. If someone else goes through the
+   same calls, whatever those are, and my ledger counts them as plausible, then we've had all the
+   same answers.
 4. A further answer or statement about me never enlarges the plausible set.
 5. After any series of answers with no warning and statements that return no names, what's plausible
    is *safe*: each of my private fields keeps as many values as was asked for, and none of my facts
@@ -25,7 +24,8 @@
 7. A valid request is always answered. Whether `answer` fails, and how, never depends on me, and no
    error holds one of my values.
 8. A fact that's reported as known true, or known false, really is so of me.
-9. The list that I get back for a statement is empty exactly if what's then plausible is safe.
+9. The list that I get back from a statement, true or false, is empty exactly if what's then
+   plausible is safe.
 10. Two statements in a row leave the same combinations plausible in either order.
 
 ## Other rules
@@ -68,9 +68,11 @@
 
 ### Statements
 - A statement is written as a fact's alternatives are, and is true of a combination in the same way.
-  So one with no alternatives is false of everyone, and is refused.
-- Recording one returns the names of all that's now exposed, whatever exposed it, in a warning's
-  order. A statement that exposes something still counts, and every later answer is a warning.
+  So one with no alternatives is false of everyone, and rules out nothing.
+- Recording one, true or false, gives the names of all that's now exposed, whatever exposed it, in a
+  warning's order. A statement that exposes something still counts, and every later answer is a
+  warning.
+- The message for a false statement leaves those names out, since it may reach a log.
 - A statement that rules out nothing new is accepted and changes nothing, even if it's always true.
 - A statement is refused, and changes nothing, if it tests a public field, an unknown field or an
   unlisted value. The error gives the first such condition as a bad fact's does, going by the

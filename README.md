@@ -95,7 +95,7 @@ Without the fact, the first subject would have been told "serious arrears".
 The facts that apply are the ledger's, so one table can serve recipients from whom different things are kept. If a table's own schema lists a fact, a ledger has to have it too, written the same way, or the call fails with `UntrackedFact`.
 
 ## What the recipient has learned elsewhere
-A recipient may have seen a payslip, or know that only old people retire. Values that they've ruled out are no cover, so record what they know as a *statement*, before the first answer or between any two. It's written as a fact's alternatives are, and leaves plausible only the combinations that it's true of.
+A recipient may have seen a payslip, or know that only old people retire. Values that they've ruled out are no cover, so record what they know as a *statement*, before the first answer or between any two. It's written as a fact's alternatives are. If it's true of the subject, it leaves plausible only the combinations that it's true of, and otherwise only those that it's false of.
 
 ```stet
 import local/giveaway { Condition, Field, Ledger, Rule, Schema, Table }
@@ -132,12 +132,14 @@ exposed: ["age"]
 ```
 Without the first statement, the subject would have been told "retired", and the agent would have known their age.
 
-`record_statement` returns the names of all that's now exposed, whatever exposed it, in a warning's order. A statement that exposes something still counts, and every later answer is then a warning. A refused one changes nothing:
+`record_statement` returns the names of all that's now exposed, whatever exposed it, in a warning's order. A statement that exposes something still counts, and every later answer is then a warning. The call can fail in two ways:
 
 | `StatementError` | The statement |
 |-|-|
-| `:bad_condition(problem)` | Tests a public field, an unknown field or an unlisted value. The problem is the `FactError` for the first such condition. |
-| `:false_of_subject` | Isn't true of the subject, whose true values always stay plausible. This error depends on those values, so don't pass it on to the recipient. Later answers may still give it away: see [Where the proofs stop](#where-the-proofs-stop). |
+| `:bad_condition(problem)` | Tests a public field, an unknown field or an unlisted value. It's refused, and changes nothing. The problem is the `FactError` for the first such condition. |
+| `:false_of_subject(exposed)` | Isn't true of the subject. **It has still been counted,** as false, and `exposed` is the list that a true one returns. This error depends on the subject's values. |
+
+A statement's exceptions may hear other reasons than everyone else, so the recipient is taken to know who they are, even if you hide the error. **Where the exceptions are too few, the package can only warn,** and declining their requests may itself single them out.
 
 ## Calls
 | Call | What it does |
@@ -146,16 +148,16 @@ Without the first statement, the subject would have been told "retired", and the
 | `Table.new(schema, rules)` | Checks a first-match table. |
 | `Ledger.new(schema, private_values)` | Starts tracking what one recipient knows about one subject. |
 | `ledger.answer(table, request)` | Returns the outcome with an explanation or a warning, and counts it as heard. |
-| `ledger.record_statement(alternatives)` | Counts something that the recipient has learned elsewhere, and returns the names of all that's now exposed. |
+| `ledger.record_statement(alternatives)` | Counts something that the recipient has learned elsewhere, and gives the names of all that's now exposed. It also counts one that's false of the subject, and then fails. |
 | `ledger.knowledge`, `Knowledge.new(schema)` | What the recipient knows now, or before any answer. |
 | `knowledge.plausible_values(field)`, `is_plausible(values)`, `combination_count()` | Say what's still plausible. |
 | `knowledge.fact(name)` | Says whether a fact is `:known_true`, `:known_false` or `:open`, and how many plausible combinations it's true of. It's none for any other name. |
 | `knowledge.forecast(table, request)` | Lists each answer that a request could get, with what would be known after it. It needs no subject, so it can also audit a table. |
 
-**To avoid a leak, and not just be warned of it,** decline a request if any answer in its forecast is a warning, as demo/main.stet does. Hiding an answer only after it came with a warning tells the recipient which kind it was.
+**To avoid a leak, and not just be warned of it,** decline a request if any answer in its forecast is a warning, as demo/main.stet does. Hiding an answer only after it came with a warning tells the recipient which kind it was. A forecast starts from what's known, so declining hides nothing that's exposed already.
 
 - Use one ledger for all recipients who may compare notes, and for all the tables that they hear from.
-- A ledger lives in memory. To rebuild one, replay its tables and requests in order, and its statements too, each in its place among them. Check that each answer is the one that was given. Another version of this package may choose other reasons, and its ledger then isn't what the recipient knows.
+- A ledger lives in memory. To rebuild one, replay its tables and requests in order, and its statements too, true or false, each in its place among them. Check that each answer is the one that was given. Another version of this package may choose other reasons, and its ledger then isn't what the recipient knows.
 - The recipient is taken to know nothing about the private fields but their answers and the statements that you record, and "plausible" means possible, not likely.
 - The recipient is taken to know your facts, as they know your rules. So don't choose a ledger's facts by its subject's values: keeping "bankrupt" deniable only for those who are bankrupt gives it away.
 - Record only what the recipient does know. A statement changes which reasons are chosen, so one that's news to them could be worked out from the answers.
@@ -170,26 +172,26 @@ These hold for every table, and every series of requests and statements.
 
 **What's plausible**
 - The subject's true private values are always plausible.
-- Other values are plausible exactly if each accepted statement is true of them, and a subject who had them would have got all the same answers from a ledger with just those statements. So earlier rules not matching counts as information, and so does the choice of a vaguer explanation.
-- No answer or statement ever enlarges the plausible set, and a call that fails leaves it as it was.
+- Other values are plausible exactly if a subject who had them, and went through the same calls, would have got all the same answers and the same reply to each statement. So earlier rules not matching counts as information, and so does the choice of a vaguer explanation.
+- No answer or statement ever enlarges the plausible set, and a call that's refused leaves it as it was.
 - A fact is reported as known true exactly if it's true of all the plausible combinations, and as known false exactly if it's true of none. Either way, it really is so of the subject. `fact` returns none only for a name that isn't a fact's.
 
 **Answers**
 - The outcome, and any reason, are those of the first rule that matches.
 - An answer with no warning is safe: each private field keeps at least `keep_plausible` plausible values, and no fact is exposed. No fact starts out exposed, either.
 - A warning means that some field has too few values left, or some fact is exposed. Every plausible subject with that outcome would have got the same warning.
-- Once anything is exposed, every later answer is a warning, and every later statement that's accepted returns a name.
+- Once anything is exposed, every later answer is a warning, and every later well-formed statement gives a name.
 - No further reasons could be told, alone or together, without making someone's safe answer unsafe. Telling a reason here means telling it to everyone whom it fits, unless they get a more detailed one.
 - Unless there's a warning, a full reason is held back only if it has to be. Telling it to all who have that reason and got the same answer would expose either them or the others who got that answer.
 
 **Statements**
-- A statement is accepted exactly if it tests only listed values of private fields, and is true of the subject. It then leaves just the plausible combinations that it's true of.
-- Two statements in a row leave the same combinations in either order, even if one is refused.
-- The list that a statement returns names the exposed fields and then the exposed facts, in the schema's order. It's empty exactly if what's then plausible is safe.
+- A statement counts exactly if it tests only listed values of private fields. If it's true of the subject, it leaves just the plausible combinations that it's true of. Otherwise it's reported as false, and leaves just those that it's false of.
+- Two statements in a row leave the same combinations in either order, even if one is false or refused.
+- The list from a statement, true or false, names the exposed fields and then the exposed facts, in the schema's order. It's empty exactly if what's then plausible is safe.
 
 **Inputs and errors**
 - A request is answered exactly if it gives one listed value for each public field and nothing else, and its table has the ledger's private fields and no fact that the ledger lacks. Otherwise it fails, with the same error for every subject.
-- `Ledger.new` and `is_plausible` accept exactly one listed value for each private field. Their errors, and a statement's, hold no text but the name of one of the schema's fields.
+- `Ledger.new` and `is_plausible` accept exactly one listed value for each private field. Their errors, and a refused statement's, hold no text but the name of one of the schema's fields.
 - `Schema.new` accepts well-formed fields and facts that are within `max_combinations`, and refuses ill-formed ones. Each needs a name of its own. A field lists at least one value and none twice, and any `keep_plausible` is from 1 to the number of its values. A fact tests only listed values of private fields, and is true of some combinations but not all.
 - `Table.new` accepts rules exactly if they test only listed values and end with a catch-all.
 - `answer`, `forecast` and `record_statement` never panic, and always end.
@@ -197,7 +199,6 @@ These hold for every table, and every series of requests and statements.
 The claims are in core/ledger.stet, core/ledger_laws.stet and core/knowledge.stet, and on `Schema`, `Schema.new` and `Table.new`. `is_most_detailed` and `holds_back_only_cover` in core/choice.stet define the two about detail.
 
 ### Where the proofs stop
-- **After `:false_of_subject`, an answer may identify the subject with no warning, even if you hide the error.** The proofs take a refused statement never to have been tried. But if you try it for every subject, the exceptions may hear different reasons from everyone else, and the ledger doesn't count what that tells the recipient. REVIEWS.md has an example.
 - More detail could sometimes be given by telling a reason to only some of those whom it fits, or by telling one subject less so that others can be told more. The proofs don't rule that out, and the package doesn't look for every such choice.
 - They say nothing of running out of memory, or of how long a call takes, which varies with the subject.
 - They cover what the package returns. What you pass on to the recipient is up to you.
@@ -208,6 +209,6 @@ The claims are in core/ledger.stet, core/ledger_laws.stet and core/knowledge.ste
 - That a warning names the right fields and facts, in the right order.
 - That a Knowledge's `combination_count`, and a fact's `true_of`, count each combination just once.
 - Which error a bad input, fact or table gets, which condition a bad statement's error gives, and that more than `max_combinations` is refused.
-- That `Field.public`, `Field.private`, `Fact.deniable`, `Fact.hidden_both_ways` and `Condition` hold what they're given, and that the message for a bad fact, a refused statement or a subject's bad input shows no value.
+- That `Field.public`, `Field.private`, `Fact.deniable`, `Fact.hidden_both_ways` and `Condition` hold what they're given, and that the message for a bad fact, a refused or false statement or a subject's bad input shows no value.
 
 giveaway.tests compares the package with a slow recipient who tries every subject, on up to four private fields, three facts and 60 rules, with and without statements. On tables of up to 24 rules, that recipient also tries every choice of reasons.

@@ -272,10 +272,11 @@ fn interrogate<E>(
 // Records a statement, which may be false of the subject. `peers` are those whom that should leave
 // plausible.
 fn learn_whether(statement: Statement, edit ledger: Ledger, scene: Scene, peers: [Person]) {
+  exposed = exposed_among(peers, scene)
   if is_true(statement, peers[0]) {
-    expect ledger.record_statement(statement) == exposed_among(peers, scene)
+    expect ledger.record_statement(statement) == exposed
   } else {
-    expect ledger.record_statement(statement) fails :false_of_subject
+    expect ledger.record_statement(statement) fails :false_of_subject(names) and names == exposed
   }
 
   expect_plausible(ledger.knowledge, scene, peers)
@@ -527,7 +528,7 @@ test "the drawn statements come before reasons, and before warnings" {
   expect reasons >= 20 and warnings >= 20
 }
 
-test "two statements leave the same people plausible in either order, even if refused" (seed: u64) {
+test "two statements leave the same people plausible in either order, even if false" (seed: u64) {
   var rng = random.new(seed)
   all_fields = draw_fields(edit rng)
   scene = Scene { fields: all_fields, facts: draw_facts(edit rng, all_fields), rows: [] }
@@ -537,11 +538,13 @@ test "two statements leave the same people plausible in either order, even if re
 
   var ledger = Ledger.new(Schema.new(all_fields, facts: scene.facts), subject)
   for statement in each(statements, statements.reversed()) {
-    _ = ledger.record_statement(statement) catch :false_of_subject { continue }
+    _ = ledger.record_statement(statement) catch :false_of_subject(..) { continue }
   }
 
-  accepted = statements.filter(statement => is_true(statement, subject))
-  left = people.filter(person => accepted.all(statement => is_true(statement, person)))
+  left = people.filter(person => {
+    statements.all(statement => is_true(statement, person) == is_true(statement, subject))
+  })
+
   expect_plausible(ledger.knowledge, scene, left)
 }
 

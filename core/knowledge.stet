@@ -9,7 +9,7 @@ import ./fields { Combination, Schema, Secret, private_fields, secret_named, sec
 import ./inputs { Input, InputError, are_valid, check_request, combination_of }
 import ./rules { Case, Table }
 import ./statements { Statement }
-import ./uncertainty { keeps_secrets, values_left }
+import ./uncertainty { exposed_names, keeps_secrets, values_left }
 
 // The combinations of private values that a recipient can't rule out.
 pub type Knowledge {
@@ -99,17 +99,19 @@ pub fn Knowledge.is_plausible(self, values: [Input]) -> Bool fails InputError {
   @plausible.has(combination_of(@schema, values))
 }
 
-// Returns what's known once a statement is known too, or none if it would leave nothing plausible.
-internal fn Knowledge.given(self, statement: Statement) -> Knowledge? {
-  spec left = @plausible.filter(combination => one_holds(statement, @schema.secrets, combination))
+// Returns whether a statement is true of the subject, and what's known once that is.
+internal fn Knowledge.given(self, statement: Statement, subject: Combination) -> (Bool, Knowledge) {
+  spec is_so = one_holds(statement, @schema.secrets, subject)
 
-  claim (result is none) == left.is_empty()
-  claim if result is some(known) { known.schema == @schema and known.plausible == left }
+  proved require @plausible.has(subject)
+  claim result.0 == is_so and result.1.schema == @schema
+  claim result.1.plausible
+    == @plausible.filter(each => one_holds(statement, @schema.secrets, each) == is_so)
 
   test = test_of(statement, @schema.secrets)
-  plausible = @plausible.filter(combination => test.passes(combination))
-  if plausible.is_empty() { return none }
-  Knowledge { schema: @schema, plausible }
+  is_true = test.passes(subject)
+  plausible = @plausible.filter(combination => test.passes(combination) == is_true)
+  (is_true, Knowledge { schema: @schema, plausible })
 }
 
 // Lists each answer that a request may get, in the order of the table's rules. It doesn't depend on
@@ -269,6 +271,12 @@ internal spec fn Knowledge.is_within(self, earlier: Knowledge) -> Bool {
   @schema == earlier.schema
     and @plausible.size <= earlier.plausible.size
     and every combination in @plausible { earlier.plausible.has(combination) }
+}
+
+// These are the names of all that's exposed, so there are none just if what's plausible is safe.
+internal spec fn Knowledge.is_reported_by(self, names: [Text]) -> Bool {
+  names == exposed_names(@schema.all_secrets(), @plausible)
+    and names.is_empty() == keeps_secrets(@schema.all_secrets(), @plausible)
 }
 
 internal spec fn is_divided(plausible: [Combination], disclosures: [Disclosure]) -> Bool {

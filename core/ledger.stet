@@ -5,7 +5,7 @@ part ledger_laws
 
 import ./choice { Answer }
 import ./conditions { Condition, are_about, one_holds }
-import ./facts { Fact }
+import ./facts { Fact, FactError }
 import ./fields { Combination, Schema, private_fields }
 import ./inputs { Input, InputError, are_valid, combination_of, stands_for }
 import ./knowledge { DifferentPrivateFields, Disclosure, Knowledge, UntrackedFact, can_ask }
@@ -75,44 +75,44 @@ pub fn Ledger.answer(edit self, table: Table, request: [Input]) -> Answer
 
 // Counts something that the recipient has learned elsewhere, even if it exposes a field or a fact.
 // Returns the names of all that's now exposed, in a warning's order.
+//
+// If it's false of the subject, that counts too, and the call fails with those names. Later answers
+// depend on which it was, so the recipient has to be taken to know.
 pub fn Ledger.record_statement(edit self, statement: Statement) -> List<Text> fails StatementError {
   spec schema = (old @knowledge).schema
   spec is_well_formed = are_about(statement, private_fields(schema.fields))
+  spec is_so = one_holds(statement, schema.secrets, old @subject)
 
   claim never panics
   claim terminates
   claim @subject == old @subject
-  claim if fails { @knowledge == old @knowledge }
+  claim succeeds == (is_well_formed and is_so)
 
-  // Each valid statement that's true of the subject is counted, whatever is known by now.
-  claim succeeds == (is_well_formed and one_holds(statement, schema.secrets, @subject))
-  claim if fails error {
-    match error {
-      :bad_condition(problem) => not is_well_formed and problem.holds_no_input(schema.fields)
-      :false_of_subject => is_well_formed
-    }
-  }
-
-  // Nothing becomes plausible again, and nothing is ruled out but what the statement is false of.
+  // Nothing becomes plausible again. Each valid statement is counted, whatever is known by now, and
+  // rules out just what differs from the subject in whether it's true.
   claim @knowledge.is_within(old @knowledge)
-  claim if succeeds {
-    @knowledge.plausible
-      == (old @knowledge).plausible.filter(each => one_holds(statement, schema.secrets, each))
+  claim if is_well_formed {
+    @knowledge.plausible == (old @knowledge).plausible.filter(
+      each => one_holds(statement, schema.secrets, each) == is_so
+    )
+  } else {
+    @knowledge == old @knowledge
   }
 
   // Nothing is exposed without being reported, and there's no false alarm.
-  claim if succeeds {
-    result.is_empty() == keeps_secrets(schema.all_secrets(), @knowledge.plausible)
-  }
-
-  claim if succeeds {
-    result == exposed_names(schema.all_secrets(), @knowledge.plausible)
+  claim if succeeds { @knowledge.is_reported_by(result) }
+  claim if fails error {
+    match error {
+      :bad_condition(problem) => not is_well_formed and problem.holds_no_input(schema.fields)
+      :false_of_subject(names) => is_well_formed and @knowledge.is_reported_by(names)
+    }
   }
 
   check_statement(@knowledge.schema, statement)
-  known = @knowledge.given(statement) else fail :false_of_subject
-  if not known.plausible.has(@subject) { fail :false_of_subject }
-
+  (is_true, known) = @knowledge.given(statement, @subject)
   @knowledge = known
-  exposed_names(@knowledge.schema.all_secrets(), @knowledge.plausible)
+
+  exposed = exposed_names(@knowledge.schema.all_secrets(), @knowledge.plausible)
+  if not is_true { fail :false_of_subject(exposed) }
+  exposed
 }

@@ -92,8 +92,8 @@ proof fn conditions_read_values(
   claim one_holds(alternatives, schema.secrets, subject) == is_so(alternatives, values)
 }
 
-// After any events, a valid statement is accepted just if it's so of the subject.
-internal fn true_statements_are_accepted(
+// After any events, a valid statement is reported as true just if it's so of the subject.
+internal fn true_statements_are_reported_so(
   schema: Schema,
   values: [Input],
   events: [Event],
@@ -112,10 +112,11 @@ internal fn true_statements_are_accepted(
     conditions_read_values(statement, schema, values, ledger.subject)
   }
 
-  ledger.reply_to(:learned(statement)) is :recorded(_)
+  ledger.reply_to(:learned(statement)) is :recorded(true, _)
 }
 
-// Two statements leave the same combinations plausible in either order, even if one is refused.
+// Two statements leave the same combinations plausible in either order, even if one is false or
+// refused.
 internal fn statements_commute(
   edit one: Ledger,
   edit other: Ledger,
@@ -144,7 +145,7 @@ internal fn exposure_is_never_forgotten(edit ledger: Ledger, events: [Event]) ->
 
     reply = ledger.reply_to(event)
     proof more_is_safer(start.schema.all_secrets(), ledger.knowledge.plausible, start.plausible)
-    if reply is :answered(_) | :recorded(_) and not reply.is_alarm() { return false }
+    if not reply.is_refusal() and not reply.is_alarm() { return false }
   }
 
   true
@@ -172,7 +173,7 @@ internal fn plausible_means_same_answers(
       not my.knowledge.plausible.has(their.subject)
     }
 
-    (my_reply, their_reply) = (my.reply_to(event), their.reply_to(event))
+    (my_reply, their_reply) = put_to_both(edit my, edit their, event)
     if my_reply == their_reply { continue }
     if my_reply.is_refusal() or their_reply.is_refusal() { return false }
     are_same = false
@@ -181,27 +182,47 @@ internal fn plausible_means_same_answers(
   my.knowledge.is_plausible(theirs) == are_same
 }
 
+// One step of that law. Ledgers that know the same go on doing so until their replies differ.
+fn put_to_both(edit my: Ledger, edit their: Ledger, event: Event) -> (Reply, Reply) {
+  proved require my.knowledge.schema == their.knowledge.schema
+  claim my.subject == (old my).subject and their.subject == (old their).subject
+  claim my.knowledge.is_within((old my).knowledge)
+  claim their.knowledge.is_within((old their).knowledge)
+  claim if result.0.is_refusal() or result.1.is_refusal() { result.0 == result.1 }
+  claim if identical((old my).knowledge, (old their).knowledge) {
+    if result.0 == result.1 {
+      identical(my.knowledge, their.knowledge)
+    } else {
+      not my.knowledge.plausible.has(their.subject)
+    }
+  } by {
+    cases event
+  }
+
+  (my.reply_to(event), their.reply_to(event))
+}
+
 // All that a caller gets back from `answer` or `record_statement`.
 type Reply =
   | answered(Answer)
   | bad_request(InputError)
   | wrong_table
   | untracked_fact(Text)
-  | recorded(List<Text>)
-  | refused(StatementError)
+  | recorded(is_true: Bool, exposed: List<Text>)
+  | bad_statement(FactError)
 
 fn Reply.is_alarm(self) -> Bool {
   match self {
     :answered(answer) => answer.is_warning()
-    :recorded(names) => not names.is_empty()
-    :bad_request(_) | :wrong_table | :untracked_fact(_) | :refused(_) => false
+    :recorded(_, names) => not names.is_empty()
+    :bad_request(_) | :wrong_table | :untracked_fact(_) | :bad_statement(_) => false
   }
 }
 
 fn Reply.is_refusal(self) -> Bool {
   match self {
-    :answered(_) | :recorded(_) | :refused(:false_of_subject) => false
-    :bad_request(_) | :wrong_table | :untracked_fact(_) | :refused(:bad_condition(_)) => true
+    :answered(_) | :recorded(_, _) => false
+    :bad_request(_) | :wrong_table | :untracked_fact(_) | :bad_statement(_) => true
   }
 }
 
@@ -214,7 +235,11 @@ fn Ledger.reply_to(edit self, event: Event) -> Reply fails nothing {
         UntrackedFact(error) => :untracked_fact(error.name)
       }
     })
-    :learned(statement) =>
-      :recorded(@record_statement(statement) catch error { return :refused(error) })
+    :learned(statement) => :recorded(true, @record_statement(statement) catch error {
+      return match error {
+        :bad_condition(problem) => :bad_statement(problem)
+        :false_of_subject(names) => :recorded(false, names)
+      }
+    })
   }
 }

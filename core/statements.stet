@@ -8,17 +8,18 @@ import ./fields { Schema, private_fields }
 pub type Statement = List<List<Condition>>
 
 pub type StatementError =
-  // The problem is a `public_field`, an `unknown_field` or an `unknown_value`.
+  // The statement is refused, and changes nothing. The problem is a `public_field`, an
+  // `unknown_field` or an `unknown_value`.
   | bad_condition(problem: FactError)
-  // Counting it would rule out the subject's true values. Unlike any other error, this one depends
-  // on those values, so it isn't for the recipient to see.
-  | false_of_subject
+  // The statement has been counted as false, and these are the names of all that's now exposed.
+  // Unlike any other error, this one depends on the subject's values.
+  | false_of_subject(exposed: List<Text>)
 
 pub StatementError is Shown {
   fn text(self) -> Text {
     match self {
       :bad_condition(problem) => "the statement can't be recorded, since {problem}"
-      :false_of_subject => "the statement can't be recorded, since it's false of the subject"
+      :false_of_subject(_) => "the statement is false of the subject, and has been counted as false"
     }
   }
 }

@@ -86,32 +86,36 @@ test "a statement that rules out a fact that's hidden both ways exposes it" {
   expect ledger.knowledge.fact("bad credit") == FactStatus { certainty: :known_false, true_of: 0 }
 }
 
-test "a statement may tie one field to another, and repeating it changes nothing" {
-  schema = Schema.new([
+fn age_and_job() -> Schema {
+  Schema.new([
     Field.private("age", ["young", "middle", "old"], keep_plausible: 2),
     Field.private("job", ["working", "retired", "none"], keep_plausible: 1),
   ])
+}
 
-  means_test = Table.new(schema, [
+fn means_test() -> Table {
+  Table.new(age_and_job(), [
     refusal(Condition("job", ["retired"]), "retired", "means"),
     refusal(Condition("job", ["none"]), "no job", "means"),
     approval(),
   ])
+}
 
+fn only_the_old_retire() -> Statement {
+  [[Condition("job", ["working", "none"])], [Condition("age", ["old"])]]
+}
+
+test "a statement may tie one field to another, and repeating it changes nothing" {
   subject: List<(Text, Text)> = [("age", "old"), ("job", "retired")]
-  var uninformed = Ledger.new(schema, subject), informed = Ledger.new(schema, subject)
-  expect uninformed.answer(means_test, []) == refused(:full("retired"))
+  var uninformed = Ledger.new(age_and_job(), subject), informed = Ledger.new(age_and_job(), subject)
+  expect uninformed.answer(means_test(), []) == refused(:full("retired"))
 
-  only_the_old_retire: Statement = [
-    [Condition("job", ["working", "none"])],
-    [Condition("age", ["old"])],
-  ]
   for _ in 0..2 {
-    expect informed.record_statement(only_the_old_retire) == []
+    expect informed.record_statement(only_the_old_retire()) == []
     expect informed.knowledge.combination_count() == 7
   }
 
-  expect informed.answer(means_test, []) == refused(:general("means"))
+  expect informed.answer(means_test(), []) == refused(:general("means"))
   expect informed.knowledge.combination_count() == 4
 }
 
@@ -145,40 +149,73 @@ test "a bad statement is refused by its first bad condition, whoever the subject
   (statement, problem) = each(bad)
   schema = Schema.new([record_field(), Field.public("loan", ["small", "large"])])
   var ledger = Ledger.new(schema, [("record", each(records))])
-  error = refusal_of(edit ledger, statement)
+  error = error_from(edit ledger, statement)
   expect error == :bad_condition(problem)
   expect "{error}" == "the statement can't be recorded, since {problem}"
   for word in ["bankrupt", "income", "poor"] { expect not "{error}".contains(word) }
   expect records_left(ledger) == records
 }
 
-test "a statement that's false of the subject is refused, so their true values stay plausible" {
-  // The last three would leave nothing plausible at all.
-  untrue: List<Statement> = [
-    [[record_is(["thin", "late", "default"])]],
-    [[record_is(["clean"])]],
-    [[record_is(["bankrupt"]), record_is([])]],
-    [],
+test "a statement that's false of the subject leaves just those whom it's false of" {
+  // The last three are false of all that's still plausible.
+  all_four: List<Text> = ["thin", "late", "default", "bankrupt"]
+  untrue: List<(Statement, List<Text>, List<Text>)> = [
+    ([[record_is(["thin", "late", "default"])]], ["record", "bad credit"], ["bankrupt"]),
+    ([[record_is(["clean"])]], [], all_four),
+    ([[record_is(["bankrupt"]), record_is([])]], [], all_four),
+    ([], [], all_four),
   ]
 
   var ledger = ledger_with([bad_credit()])
   expect ledger.answer(loans(), []) == refused(:general("credit history"))
 
-  error = refusal_of(edit ledger, each(untrue))
-  expect error == :false_of_subject
-  expect "{error}" == "the statement can't be recorded, since it's false of the subject"
-  expect records_left(ledger) == ["thin", "late", "default", "bankrupt"]
+  (statement, exposed, left) = each(untrue)
+  error = error_from(edit ledger, statement)
+  expect error == :false_of_subject(exposed)
+  expect "{error}" == "the statement is false of the subject, and has been counted as false"
+  expect records_left(ledger) == left
 }
 
-fn refusal_of(edit ledger: Ledger, statement: Statement) -> StatementError {
+fn error_from(edit ledger: Ledger, statement: Statement) -> StatementError {
   _ = ledger.record_statement(statement) catch problem { return problem }
-  panic("the statement was accepted")
+  panic("the statement was reported as true")
 }
 
 test "the one subject whom a statement is false of is warned that their answer identifies them" {
   var ledger = ledger_with([], "default")
   not_default: List<Text> = ["excellent", "clean", "thin", "late", "bankrupt"]
-  _ = ledger.record_statement([[record_is(not_default)]]) catch _ { [] }
+  expect error_from(edit ledger, [[record_is(not_default)]]) == :false_of_subject(["record"])
+  expect records_left(ledger) == ["default"]
   expect ledger.answer(loans(), []) == refused(:tells_too_much(["record"]))
   expect records_left(ledger) == ["default"]
+}
+
+test "a statement's exceptions get a full reason if there are enough of them" {
+  var ledger = Ledger.new(age_and_job(), [("age", "young"), ("job", "retired")])
+  expect error_from(edit ledger, only_the_old_retire()) == :false_of_subject([])
+  expect ledger.knowledge.combination_count() == 2
+  expect ledger.knowledge.is_plausible([("age", each("young", "middle")), ("job", "retired")])
+
+  before = ledger.knowledge
+  expect ledger.answer(means_test(), []) == refused(:full("retired"))
+  expect ledger.knowledge == before
+}
+
+test "a false statement and a true one expose a fact together, in either order" {
+  good: Statement = [[record_is(["excellent", "clean"])]]
+  clean_or_bad: Statement = [[record_is(["clean", "default", "bankrupt"])]]
+
+  var ledger = ledger_with([bad_credit()], "default")
+  expect error_from(edit ledger, []) == :false_of_subject([])
+  expect records_left(ledger) == records
+  expect error_from(edit ledger, good) == :false_of_subject([])
+  expect records_left(ledger) == ["thin", "late", "default", "bankrupt"]
+  expect ledger.record_statement(clean_or_bad) == ["bad credit"]
+  expect records_left(ledger) == ["default", "bankrupt"]
+
+  var reversed = ledger_with([bad_credit()], "default")
+  expect reversed.record_statement(clean_or_bad) == []
+  expect records_left(reversed) == ["clean", "default", "bankrupt"]
+  expect error_from(edit reversed, good) == :false_of_subject(["bad credit"])
+  expect records_left(reversed) == ["default", "bankrupt"]
 }
