@@ -548,6 +548,55 @@ test "two statements leave the same people plausible in either order, even if fa
   expect_plausible(ledger.knowledge, scene, left)
 }
 
+// Raises some minimums, adds up to three facts among those that are there, and may replace the
+// public fields.
+fn draw_stricter(edit rng: random.Rng, scene: Scene) -> Scene {
+  var all_fields = List<Field>()
+  for field in scene.fields {
+    if field.privacy is :private(wanted) and wanted < field.values.size and rng.below(3) == 0 {
+      all_fields.push(Field.private(field.name, field.values, wanted + 1))
+    } else {
+      all_fields.push(field)
+    }
+  }
+
+  if rng.below(2) == 0 {
+    all_fields.retain(field => field.privacy is :private(_))
+    all_fields.insert(rng.below(all_fields.size + 1), Field.public("office", amounts))
+  }
+
+  var kept = copy scene.facts
+  for fact in draw_facts(edit rng, all_fields) {
+    if rng.below(2) == 0 { kept.push(Fact { ..fact, name: "later fact {kept.size}" }) }
+  }
+
+  rng.shuffle(edit kept)
+  Scene { ..scene, fields: all_fields, facts: kept }
+}
+
+test "on a stricter schema, just those who heard the same are still plausible" (seed: u64) {
+  var rng = random.new(seed)
+  scenario = draw_scenario(edit rng, each(Scale.all), are_nested: false)
+  scene = Scene { fields: scenario.fields, facts: [], rows: scenario.tables[0] }
+  (schema, request) = (Schema.new(scene.fields), draw_request(edit rng, scene.fields))
+  stricter = draw_stricter(edit rng, scene)
+
+  groups = everyone(scene.fields).group_by(person => {
+    var ledger = Ledger.new(schema, person)
+    ledger.answer(Table.new(schema, scene.rows), request)
+  })
+
+  for answer, peers in groups {
+    // README.md's replay, which is trusted if it gives the same answer.
+    var ledger = Ledger.new(Schema.new(stricter.fields, facts: stricter.facts), peers[0])
+    table_fields = stricter.fields.filter(field => field.privacy is :private(_))
+      + scene.fields.filter(field => field.privacy is :public)
+    if ledger.answer(Table.new(Schema.new(table_fields), scene.rows), request) == answer {
+      expect_plausible(ledger.knowledge, stricter, peers)
+    }
+  }
+}
+
 test "the larger tables give full and vaguer reasons from rules past the tenth" {
   (scale, extras) = (each(Scale.large, Scale.huge), each(Extras.all))
   var counts = [0; 2]
