@@ -1,7 +1,10 @@
 # Notes
 
 ## Open questions
-None.
+- **After a move that raises a minimum, should the ledger still take tables with the old one?** The
+  ticket says that later calls go by the new schema, and a table has always had to have its ledger's
+  minimums. So for now such a table fails with `DifferentPrivateFields`, and has to be made again on
+  the new schema. Taking it would be safe, since only the ledger's minimums are used.
 
 ## Rules that must always hold
 1. My true private values are always among those counted as plausible.
@@ -12,11 +15,11 @@ None.
    information, and so does the choice of a vaguer explanation. If someone else goes through the
    same calls, whatever those are, and my ledger counts them as plausible, then we've had all the
    same answers.
-4. A further answer or statement about me never enlarges the plausible set.
-5. After any series of answers with no warning and statements that return no names, what's plausible
-   is *safe*: each of my private fields keeps as many values as was asked for, and none of my facts
-   is exposed. A deniable fact is exposed if it's true of every plausible combination, and one
-   that's hidden both ways also if it's true of none. There's a warning only if the bare outcome
+4. A further answer, statement or move never enlarges the plausible set.
+5. After any series of answers with no warning, and statements and moves that give no names, what's
+   plausible is *safe*: each of my private fields keeps as many values as was asked for, and none of
+   my facts is exposed. A deniable fact is exposed if it's true of every plausible combination, and
+   one that's hidden both ways also if it's true of none. There's a warning only if the bare outcome
    wouldn't be safe.
 6. An explanation is no vaguer than rule 5 needs it to be: no further reasons could be told, alone
    or together, to all whom they fit. Nor could my full reason be told to all who share both it and
@@ -24,9 +27,11 @@ None.
 7. A valid request is always answered. Whether `answer` fails, and how, never depends on me, and no
    error holds one of my values.
 8. A fact that's reported as known true, or known false, really is so of me.
-9. The list that I get back from a statement, true or false, is empty exactly if what's then
-   plausible is safe.
+9. The list that I get back from a statement, true or false, or from a move, is empty exactly if
+   what's then plausible is safe.
 10. Two statements in a row leave the same combinations plausible in either order.
+11. A move keeps exactly the combinations that were plausible, and never lowers a minimum or drops
+    a fact.
 
 ## Other rules
 ### Answers
@@ -77,6 +82,13 @@ None.
 - A statement is refused, and changes nothing, if it tests a public field, an unknown field or an
   unlisted value. The error gives the first such condition as a bad fact's does, going by the
   ledger's schema. All the conditions are checked before whether the statement is true of me.
+
+### Moves
+- A schema that's the same as the ledger's counts as stricter. The order of its facts doesn't
+  matter, but each has to be written as a table's does, so a deniable fact can't become one that's
+  hidden both ways. Add that under another name.
+- Different private fields are reported first, then the first lower minimum, and then the first of
+  the ledger's facts that the schema lacks.
 
 ### Tables and requests
 - A ledger takes a table whose private fields are its own, in the same order and with the same

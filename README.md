@@ -141,6 +141,48 @@ Without the first statement, the subject would have been told "retired", and the
 
 A statement's exceptions may hear other reasons than everyone else, so the recipient is taken to know who they are, even if you hide the error. **Where the exceptions are too few, the package can only warn,** and declining their requests may itself single them out.
 
+## Moving to a stricter schema
+To add a fact or raise a minimum, move the ledger. A stricter schema has the same private fields and values in the same order, no lower minimum, and each of the ledger's facts written the same way. Its public fields may differ.
+
+```stet
+import local/giveaway { Condition, Fact, Field, Ledger, Rule, Schema, Table }
+
+fn main() {
+  record = Field.private("record", ["excellent", "clean", "thin", "late", "default", "bankrupt"], 2)
+  approval = Rule { when: [], outcome: "approved", reason: "passed", general_reason: "fine" }
+  schema = Schema.new([record])
+  loans = Table.new(schema, [
+    Rule { when: [Condition("record", ["bankrupt"])], outcome: "refused", reason: "bankruptcy", general_reason: "credit history" },
+    Rule { when: [Condition("record", ["default"])], outcome: "refused", reason: "a default", general_reason: "credit history" },
+    Rule { when: [Condition("record", ["thin", "late"])], outcome: "refused", reason: "weak file", general_reason: "credit history" },
+    approval,
+  ])
+
+  var ledger = Ledger.new(schema, [("record", "bankrupt")])
+  Console.print("{ledger.answer(loans, []).explanation}")
+
+  // Thin and late would have heard "weak file", so the recipient knows this fact already.
+  bad_credit = Fact.deniable("bad credit", [[Condition("record", ["default", "bankrupt"])]])
+  stricter = Schema.new([record], facts: [bad_credit])
+  Console.print("exposed: {ledger.move_to(stricter)}")
+
+  register = Table.new(stricter, [
+    Rule { when: [Condition("record", ["late", "bankrupt"])], outcome: "refused", reason: "on the register", general_reason: "listed" },
+    approval,
+  ])
+
+  Console.print("{ledger.answer(register, []).explanation}")
+}
+```
+```text
+general("credit history")
+exposed: ["bad credit"]
+tells_too_much(["record", "bad credit"])
+```
+A move keeps exactly the combinations that were plausible, and returns the names of all that's now exposed, in a warning's order. It counts even if it exposes something. Later calls go by the new schema, so after a higher minimum, tables have to have that minimum too.
+
+Any other schema is refused, and changes nothing. The `MoveError` is `:different_private_fields`, `:lower_minimum(field)` or `:missing_fact(name)`.
+
 ## Calls
 | Call | What it does |
 |-|-|
@@ -149,6 +191,7 @@ A statement's exceptions may hear other reasons than everyone else, so the recip
 | `Ledger.new(schema, private_values)` | Starts tracking what one recipient knows about one subject. |
 | `ledger.answer(table, request)` | Returns the outcome with an explanation or a warning, and counts it as heard. |
 | `ledger.record_statement(alternatives)` | Counts something that the recipient has learned elsewhere, and gives the names of all that's now exposed. It also counts one that's false of the subject, and then fails. |
+| `ledger.move_to(schema)` | Goes by a stricter schema from now on, and returns the names of all that's now exposed. |
 | `ledger.knowledge`, `Knowledge.new(schema)` | What the recipient knows now, or before any answer. |
 | `knowledge.plausible_values(field)`, `is_plausible(values)`, `combination_count()` | Say what's still plausible. |
 | `knowledge.fact(name)` | Says whether a fact is `:known_true`, `:known_false` or `:open`, and how many plausible combinations it's true of. It's none for any other name. |
@@ -157,9 +200,9 @@ A statement's exceptions may hear other reasons than everyone else, so the recip
 **To avoid a leak, and not just be warned of it,** decline a request if any answer in its forecast is a warning, as demo/main.stet does. Hiding an answer only after it came with a warning tells the recipient which kind it was. A forecast starts from what's known, so declining hides nothing that's exposed already.
 
 - Use one ledger for all recipients who may compare notes, and for all the tables that they hear from.
-- A ledger lives in memory. To rebuild one, replay its tables and requests in order, and its statements too, true or false, each in its place among them. Check that each answer is the one that was given. Another version of this package may choose other reasons, and its ledger then isn't what the recipient knows.
+- A ledger lives in memory. To rebuild one, **start from its original schema,** and replay its requests, its statements, true or false, and its moves, each in its place. Check that each answer is the one that was given. That check can't prove a replay right: on another schema, or with another version of this package, the same answer can leave other values plausible, and the ledger then isn't what the recipient knows.
 - The recipient is taken to know nothing about the private fields but their answers and the statements that you record, and "plausible" means possible, not likely.
-- The recipient is taken to know your facts, as they know your rules. So don't choose a ledger's facts by its subject's values: keeping "bankrupt" deniable only for those who are bankrupt gives it away.
+- The recipient is taken to know your facts, as they know your rules. So don't choose a ledger's facts, or when it moves, by its subject's values: keeping "bankrupt" deniable only for those who are bankrupt gives it away.
 - Record only what the recipient does know. A statement changes which reasons are chosen, so one that's news to them could be worked out from the answers.
 - The words of a reason are yours. The package gives them only for their rule, but can't check that they describe it.
 - Every combination of private values is visited. With a million of them and 100 rules, an answer takes under a second and about 60 MB (test/largest.stet), or up to 2 s and 400 MB if they're all values of one field (test/shapes.stet). `Schema.new` refuses more than a million unless you raise its `max_combinations`.

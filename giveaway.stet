@@ -10,6 +10,7 @@ import ./core/fields
 import ./core/inputs
 import ./core/knowledge
 import ./core/ledger
+import ./core/moves
 import ./core/rules
 import ./core/statements
 
@@ -36,4 +37,5 @@ pub type DifferentPrivateFields = knowledge.DifferentPrivateFields
 pub type UntrackedFact = knowledge.UntrackedFact
 pub type Statement = statements.Statement
 pub type StatementError = statements.StatementError
+pub type MoveError = moves.MoveError
 pub type Ledger = ledger.Ledger

@@ -586,14 +586,12 @@ test "on a stricter schema, just those who heard the same are still plausible" (
     ledger.answer(Table.new(schema, scene.rows), request)
   })
 
-  for answer, peers in groups {
-    // README.md's replay, which is trusted if it gives the same answer.
-    var ledger = Ledger.new(Schema.new(stricter.fields, facts: stricter.facts), peers[0])
-    table_fields = stricter.fields.filter(field => field.privacy is :private(_))
-      + scene.fields.filter(field => field.privacy is :public)
-    if ledger.answer(Table.new(Schema.new(table_fields), scene.rows), request) == answer {
-      expect_plausible(ledger.knowledge, stricter, peers)
-    }
+  for _, peers in groups {
+    var ledger = Ledger.new(schema, peers[0])
+    _ = ledger.answer(Table.new(schema, scene.rows), request)
+    expect ledger.move_to(Schema.new(stricter.fields, facts: stricter.facts))
+      == exposed_among(peers, stricter)
+    expect_plausible(ledger.knowledge, stricter, peers)
   }
 }
 

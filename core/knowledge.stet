@@ -7,6 +7,7 @@ import ./conditions { one_holds, test_of }
 import ./facts { Fact }
 import ./fields { Combination, Schema, Secret, private_fields, secret_named, secrets_follow_fields }
 import ./inputs { Input, InputError, are_valid, check_request, combination_of }
+import ./moves { are_numbered_alike, is_as_strict, moves_keep_numbering }
 import ./rules { Case, Table }
 import ./statements { Statement }
 import ./uncertainty { exposed_names, keeps_secrets, values_left }
@@ -112,6 +113,16 @@ internal fn Knowledge.given(self, statement: Statement, subject: Combination) ->
   is_true = test.passes(subject)
   plausible = @plausible.filter(combination => test.passes(combination) == is_true)
   (is_true, Knowledge { schema: @schema, plausible })
+}
+
+// Has the same combinations judged by a stricter schema.
+internal fn Knowledge.move_to(edit self, take schema: Schema) {
+  proved require is_as_strict(schema, @schema)
+  claim @schema.value == schema and are_numbered_alike(schema, old @schema)
+  claim @plausible == old @plausible
+
+  proof moves_keep_numbering(@schema, schema)
+  @schema = Frozen.of(schema)
 }
 
 // Lists each answer that a request may get, in the order of the table's rules. It doesn't depend on

@@ -9,6 +9,7 @@ import ./facts { Fact, FactError }
 import ./fields { Combination, Schema, private_fields }
 import ./inputs { Input, InputError, are_valid, combination_of, stands_for }
 import ./knowledge { DifferentPrivateFields, Disclosure, Knowledge, UntrackedFact, can_ask }
+import ./moves { MoveError, are_numbered_alike, check_move, is_as_strict }
 import ./rules { Table }
 import ./statements { Statement, StatementError, check_statement }
 import ./uncertainty { exposed_names, keeps_fact, keeps_secrets, more_is_safer, values_left }
@@ -115,4 +116,27 @@ pub fn Ledger.record_statement(edit self, statement: Statement) -> List<Text> fa
   exposed = exposed_names(@knowledge.schema.all_secrets(), @knowledge.plausible)
   if not is_true { fail :false_of_subject(exposed) }
   exposed
+}
+
+// Goes by a stricter schema from now on, even if that exposes a field or a fact. It may add facts,
+// raise minimums and have other public fields. Returns the names of all that's now exposed, in a
+// warning's order.
+pub fn Ledger.move_to(edit self, take schema: Schema) -> List<Text> fails MoveError {
+  claim never panics
+  claim terminates
+  claim @subject == old @subject
+  claim succeeds == is_as_strict(schema, (old @knowledge).schema)
+  claim if fails { @knowledge == old @knowledge }
+
+  // The same combinations are plausible, and they stand for the same values.
+  claim @knowledge.plausible == (old @knowledge).plausible
+  claim are_numbered_alike(@knowledge.schema, (old @knowledge).schema)
+
+  claim if succeeds {
+    @knowledge.schema.value == schema and @knowledge.is_reported_by(result)
+  }
+
+  check_move(@knowledge.schema, schema)
+  @knowledge.move_to(schema)
+  exposed_names(@knowledge.schema.all_secrets(), @knowledge.plausible)
 }
