@@ -211,19 +211,19 @@ Any other schema is refused, and changes nothing. The `MoveError` is `:different
 - Ten times the rules usually take about ten times as long. The exception is hundreds of general reasons that each share a full reason with the next: such a chain can take 4 s with 1,000 rules, and 35 s with 2,000.
 
 ## What's proved
-These hold for every table, and every series of requests and statements.
+These hold for every table, and every series of requests, statements and moves.
 
 **What's plausible**
 - The subject's true private values are always plausible.
-- Other values are plausible exactly if a subject who had them, and went through the same calls, would have got all the same answers and the same reply to each statement. So earlier rules not matching counts as information, and so does the choice of a vaguer explanation.
-- No answer or statement ever enlarges the plausible set, and a call that's refused leaves it as it was.
+- Other values are plausible exactly if a subject who had them, and went through the same calls, would have got all the same answers and the same reply to each statement and move. So earlier rules not matching counts as information, and so does the choice of a vaguer explanation.
+- No answer, statement or move ever enlarges the plausible set, and a call that's refused leaves it as it was.
 - A fact is reported as known true exactly if it's true of all the plausible combinations, and as known false exactly if it's true of none. Either way, it really is so of the subject. `fact` returns none only for a name that isn't a fact's.
 
 **Answers**
 - The outcome, and any reason, are those of the first rule that matches.
 - An answer with no warning is safe: each private field keeps at least `keep_plausible` plausible values, and no fact is exposed. No fact starts out exposed, either.
 - A warning means that some field has too few values left, or some fact is exposed. Every plausible subject with that outcome would have got the same warning.
-- Once anything is exposed, every later answer is a warning, and every later well-formed statement gives a name.
+- Once anything is exposed, every later answer is a warning, and every later statement or move that isn't refused gives a name.
 - No further reasons could be told, alone or together, without making someone's safe answer unsafe. Telling a reason here means telling it to everyone whom it fits, unless they get a more detailed one.
 - Unless there's a warning, a full reason is held back only if it has to be. Telling it to all who have that reason and got the same answer would expose either them or the others who got that answer.
 
@@ -232,12 +232,16 @@ These hold for every table, and every series of requests and statements.
 - Two statements in a row leave the same combinations in either order, even if one is false or refused.
 - The list from a statement, true or false, names the exposed fields and then the exposed facts, in the schema's order. It's empty exactly if what's then plausible is safe.
 
+**Moves**
+- A move is accepted exactly if the schema is a stricter one, as defined above. The ledger then has that schema, and the same combinations are plausible.
+- The list that a move returns is as a statement's, going by the new schema. It's empty exactly if what's then plausible is safe.
+
 **Inputs and errors**
 - A request is answered exactly if it gives one listed value for each public field and nothing else, and its table has the ledger's private fields and no fact that the ledger lacks. Otherwise it fails, with the same error for every subject.
 - `Ledger.new` and `is_plausible` accept exactly one listed value for each private field. Their errors, and a refused statement's, hold no text but the name of one of the schema's fields.
 - `Schema.new` accepts well-formed fields and facts that are within `max_combinations`, and refuses ill-formed ones. Each needs a name of its own. A field lists at least one value and none twice, and any `keep_plausible` is from 1 to the number of its values. A fact tests only listed values of private fields, and is true of some combinations but not all.
 - `Table.new` accepts rules exactly if they test only listed values and end with a catch-all.
-- `answer`, `forecast` and `record_statement` never panic, and always end.
+- `answer`, `forecast`, `record_statement` and `move_to` never panic, and always end.
 
 The claims are in core/ledger.stet, core/ledger_laws.stet and core/knowledge.stet, and on `Schema`, `Schema.new` and `Table.new`. `is_most_detailed` and `holds_back_only_cover` in core/choice.stet define the two about detail.
 
@@ -251,7 +255,7 @@ The claims are in core/ledger.stet, core/ledger_laws.stet and core/knowledge.ste
 - That asking the same thing twice in a row gets the same answer.
 - That a warning names the right fields and facts, in the right order.
 - That a Knowledge's `combination_count`, and a fact's `true_of`, count each combination just once.
-- Which error a bad input, fact or table gets, which condition a bad statement's error gives, and that more than `max_combinations` is refused.
+- Which error a bad input, fact, table or move gets, which condition a bad statement's error gives, and that more than `max_combinations` is refused.
 - That `Field.public`, `Field.private`, `Fact.deniable`, `Fact.hidden_both_ways` and `Condition` hold what they're given, and that the message for a bad fact, a refused or false statement or a subject's bad input shows no value.
 
 giveaway.tests compares the package with a slow recipient who tries every subject, on up to four private fields, three facts and 60 rules, with and without statements. On tables of up to 24 rules, that recipient also tries every choice of reasons.

@@ -135,6 +135,56 @@ internal spec fn stands_for(combination: Combination, secrets: [Secret], values:
 
 spec fn digit(number: Int, secret: Secret) -> Int { number / secret.stride % secret.values.size }
 
+// Only one combination stands for a subject's values.
+internal proof fn values_have_one_number(
+  schema: Schema,
+  values: [Input],
+  one: Combination,
+  other: Combination,
+) {
+  require one < schema.combination_count and other < schema.combination_count
+  require values.all_distinct(input => input.0) and stands_for(other, schema.secrets, values)
+  claim stands_for(one, schema.secrets, values) == (one == other)
+
+  if stands_for(one, schema.secrets, values) {
+    prove every secret in schema.secrets { secret.position_in(one) == secret.position_in(other) }
+    digits_settle_a_number(
+      schema.secrets, schema.combination_count, schema.secrets.size, one, other,
+    )
+  }
+}
+
+proof fn digits_settle_a_number(secrets: [Secret], count: Int, places: Int, one: Int, other: Int) {
+  require is_numbered(secrets, count), 0 <= places <= secrets.size
+  require 0 <= one < combinations_of_first(secrets, places)
+  require 0 <= other < combinations_of_first(secrets, places)
+  require every at in 0..places { digit(one, secrets[at]) == digit(other, secrets[at]) }
+  claim one == other
+  decreases places
+
+  if places > 0 {
+    stride = secrets[places - 1].stride
+    top_digit_splits_off(secrets, count, places - 1, one)
+    top_digit_splits_off(secrets, count, places - 1, other)
+    digits_settle_a_number(secrets, count, places - 1, one % stride, other % stride)
+  }
+}
+
+// A number is its highest digit's share, plus a remainder that has all of its other digits.
+proof fn top_digit_splits_off(secrets: [Secret], count: Int, top: Int, number: Int) {
+  require is_numbered(secrets, count), 0 <= top < secrets.size
+  require 0 <= number < combinations_of_first(secrets, top + 1)
+
+  spec (stride, rest) = (secrets[top].stride, number % secrets[top].stride)
+  claim number == rest + digit(number, secrets[top]) * stride
+  claim every at in 0..top { digit(rest, secrets[at]) == digit(number, secrets[at]) }
+
+  prove digit(number, secrets[top]) == number / stride
+  prove every at in 0..top { digit(rest, secrets[at]) == digit(number, secrets[at]) } by {
+    higher_digits_are_ignored(secrets, count, at, top, rest, number / stride)
+  }
+}
+
 proof fn higher_digits_are_ignored(
   secrets: [Secret],
   count: Int,

@@ -6,7 +6,9 @@ import ./choice {
 import ./conditions { one_holds, test_of }
 import ./facts { Fact }
 import ./fields { Combination, Schema, Secret, private_fields, secret_named, secrets_follow_fields }
-import ./inputs { Input, InputError, are_valid, check_request, combination_of }
+import ./inputs {
+  Input, InputError, are_valid, check_request, combination_of, stands_for, values_have_one_number,
+}
 import ./moves { are_numbered_alike, is_as_strict, moves_keep_numbering }
 import ./rules { Case, Table }
 import ./statements { Statement }
@@ -96,8 +98,18 @@ pub fn Knowledge.fact(self, name: Str) -> FactStatus? {
 pub fn Knowledge.is_plausible(self, values: [Input]) -> Bool fails InputError {
   claim succeeds == are_valid(values, @schema.fields, are_public: false)
   claim if fails problem { problem.holds_no_input(@schema.fields) }
+  claim if succeeds {
+    result == any each in @plausible { stands_for(each, @schema.secrets, values) }
+  }
 
-  @plausible.has(combination_of(@schema, values))
+  combination = combination_of(@schema, values)
+  prove every each in @plausible {
+    if stands_for(each, @schema.secrets, values) { each == combination }
+  } by {
+    values_have_one_number(@schema, values, each, combination)
+  }
+
+  @plausible.has(combination)
 }
 
 // Returns whether a statement is true of the subject, and what's known once that is.
@@ -281,6 +293,12 @@ spec fn FactStatus.describes(self, fact: Fact, knowledge: Knowledge) -> Bool {
 internal spec fn Knowledge.is_within(self, earlier: Knowledge) -> Bool {
   @schema == earlier.schema
     and @plausible.size <= earlier.plausible.size
+    and every combination in @plausible { earlier.plausible.has(combination) }
+}
+
+// As `is_within`, but the schema may have become stricter.
+internal spec fn Knowledge.follows(self, earlier: Knowledge) -> Bool {
+  is_as_strict(@schema, earlier.schema)
     and every combination in @plausible { earlier.plausible.has(combination) }
 }
 

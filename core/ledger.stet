@@ -7,9 +7,12 @@ import ./choice { Answer }
 import ./conditions { Condition, are_about, one_holds }
 import ./facts { Fact, FactError }
 import ./fields { Combination, Schema, private_fields }
-import ./inputs { Input, InputError, are_valid, combination_of, stands_for }
+import ./inputs { Input, InputError, are_valid, combination_of, stands_for, values_have_one_number }
 import ./knowledge { DifferentPrivateFields, Disclosure, Knowledge, UntrackedFact, can_ask }
-import ./moves { MoveError, are_numbered_alike, check_move, is_as_strict }
+import ./moves {
+  MoveError, are_numbered_alike, check_move, is_as_strict, moves_keep_subjects,
+  stricter_is_no_safer,
+}
 import ./rules { Table }
 import ./statements { Statement, StatementError, check_statement }
 import ./uncertainty { exposed_names, keeps_fact, keeps_secrets, more_is_safer, values_left }

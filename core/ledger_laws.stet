@@ -1,28 +1,46 @@
-// Laws about a whole series of answers and statements. Each is a function that makes the calls.
+// Laws about a whole series of answers, statements and moves. Each is a function that makes the
+// calls.
 
 part of ledger
 
-internal type Event = asked(table: Table, request: List<Input>) | learned(Statement)
+internal type Event = asked(table: Table, request: List<Input>) | learned(Statement) | moved(Schema)
 
 // After any events, each private field's true value is among those reported as plausible.
 internal fn truth_stays_plausible(schema: Schema, values: [Input], events: [Event]) -> Knowledge {
   claim if succeeds {
-    every secret in schema.secrets {
+    every secret in result.schema.secrets {
       any value in values_left(secret, result.plausible) { values.has((secret.name, value)) }
     }
   }
 
-  var ledger = Ledger.new(schema, values)
-  for event in events { _ = ledger.reply_to(event) }
+  ledger_after(schema, values, events).knowledge
+}
 
-  ledger.knowledge
+// Whatever the events, a ledger's subject has the values that were given, and its schema keeps at
+// least as much from the recipient as the first one did.
+fn ledger_after(schema: Schema, values: [Input], events: [Event]) -> Ledger fails InputError {
+  claim if succeeds {
+    is_as_strict(result.knowledge.schema, schema)
+      and are_valid(values, result.knowledge.schema.fields, are_public: false)
+      and stands_for(result.subject, result.knowledge.schema.secrets, values)
+  }
+
+  var ledger = Ledger.new(schema, values)
+  for event in events {
+    invariant is_as_strict(ledger.knowledge.schema, schema)
+
+    _ = ledger.reply_to(event)
+  }
+
+  proof moves_keep_subjects(schema, ledger.knowledge.schema, ledger.subject, values)
+  ledger
 }
 
 // After any events, even none, no fact is known true, and one that's hidden both ways isn't known
-// false either. Returns none if there was a warning, or a statement returned a name.
+// false either. Returns none if there was a warning, or a statement or a move gave a name.
 internal fn facts_stay_unexposed(schema: Schema, values: [Input], events: [Event]) -> Knowledge? {
   claim if succeeds and result is some(known) {
-    every fact in schema.facts {
+    every fact in known.schema.facts {
       known.fact(fact.name) is some(status) and match fact.kind {
         :deniable => status.certainty is :open | :known_false
         :hidden_both_ways => status.certainty is :open
@@ -32,8 +50,9 @@ internal fn facts_stay_unexposed(schema: Schema, values: [Input], events: [Event
 
   var ledger = Ledger.new(schema, values)
   for event in events {
-    invariant ledger.knowledge.schema == schema
-    invariant every fact in schema.secret_facts { keeps_fact(fact, ledger.knowledge.plausible) }
+    invariant every fact in ledger.knowledge.schema.secret_facts {
+      keeps_fact(fact, ledger.knowledge.plausible)
+    }
 
     if ledger.reply_to(event).is_alarm() { return none }
   }
@@ -44,7 +63,7 @@ internal fn facts_stay_unexposed(schema: Schema, values: [Input], events: [Event
 // After any events, a fact that's reported as known true, or known false, is so of the subject.
 internal fn known_facts_are_so(schema: Schema, values: [Input], events: [Event]) -> Knowledge {
   claim if succeeds {
-    every fact in schema.facts {
+    every fact in result.schema.facts {
       result.fact(fact.name) is some(status) and match status.certainty {
         :known_true => is_so(fact.alternatives, values)
         :known_false => not is_so(fact.alternatives, values)
@@ -53,18 +72,12 @@ internal fn known_facts_are_so(schema: Schema, values: [Input], events: [Event])
     }
   }
 
-  var ledger = Ledger.new(schema, values)
-  for event in events {
-    invariant ledger.knowledge.schema == schema
-    invariant stands_for(ledger.subject, schema.secrets, values)
-
-    _ = ledger.reply_to(event)
-  }
-
-  prove every fact in schema.facts {
-    fact.is_true_of(schema.secrets, ledger.subject) == is_so(fact.alternatives, values)
+  ledger = ledger_after(schema, values, events)
+  spec last = ledger.knowledge.schema
+  prove every fact in last.facts {
+    fact.is_true_of(last.secrets, ledger.subject) == is_so(fact.alternatives, values)
   } by {
-    conditions_read_values(fact.alternatives, schema, values, ledger.subject)
+    conditions_read_values(fact.alternatives, last, values, ledger.subject)
   }
 
   ledger.knowledge
@@ -103,13 +116,14 @@ internal fn true_statements_are_reported_so(
     result == (are_about(statement, private_fields(schema.fields)) and is_so(statement, values))
   }
 
-  var ledger = Ledger.new(schema, values)
-  for event in events { _ = ledger.reply_to(event) }
-
-  prove if are_about(statement, private_fields(schema.fields)) {
-    one_holds(statement, schema.secrets, ledger.subject) == is_so(statement, values)
+  var ledger = ledger_after(schema, values, events)
+  spec last = ledger.knowledge.schema
+  prove are_about(statement, private_fields(last.fields))
+    == are_about(statement, private_fields(schema.fields))
+  prove if are_about(statement, private_fields(last.fields)) {
+    one_holds(statement, last.secrets, ledger.subject) == is_so(statement, values)
   } by {
-    conditions_read_values(statement, schema, values, ledger.subject)
+    conditions_read_values(statement, last, values, ledger.subject)
   }
 
   ledger.reply_to(:learned(statement)) is :recorded(true, _)
@@ -134,16 +148,18 @@ internal fn statements_commute(
   _ = other.reply_to(:learned(first))
 }
 
-// Once something is exposed, each later answer is a warning, and each statement returns a name.
+// Once something is exposed, each later answer is a warning, and each statement or move gives a
+// name.
 internal fn exposure_is_never_forgotten(edit ledger: Ledger, events: [Event]) -> Bool {
   spec start = (old ledger).knowledge
 
   claim if not keeps_secrets(start.schema.all_secrets(), start.plausible) { result }
 
   for event in events {
-    invariant ledger.knowledge.is_within(start)
+    invariant ledger.knowledge.follows(start)
 
     reply = ledger.reply_to(event)
+    proof stricter_is_no_safer(start.schema, ledger.knowledge.schema, ledger.knowledge.plausible)
     proof more_is_safer(start.schema.all_secrets(), ledger.knowledge.plausible, start.plausible)
     if not reply.is_refusal() and not reply.is_alarm() { return false }
   }
@@ -166,7 +182,8 @@ internal fn plausible_means_same_answers(
 
   var my = Ledger.new(schema, mine), their = Ledger.new(schema, theirs), are_same = true
   for event in events {
-    invariant my.knowledge.schema == schema and their.knowledge.schema == schema
+    invariant my.knowledge.schema == their.knowledge.schema
+    invariant is_as_strict(my.knowledge.schema, schema)
     invariant if are_same {
       identical(my.knowledge, their.knowledge)
     } else {
@@ -179,6 +196,14 @@ internal fn plausible_means_same_answers(
     are_same = false
   }
 
+  spec last = my.knowledge.schema
+  proof moves_keep_subjects(schema, last, their.subject, theirs)
+  prove every each in my.knowledge.plausible {
+    if stands_for(each, last.secrets, theirs) { each == their.subject }
+  } by {
+    values_have_one_number(last, theirs, each, their.subject)
+  }
+
   my.knowledge.is_plausible(theirs) == are_same
 }
 
@@ -186,8 +211,7 @@ internal fn plausible_means_same_answers(
 fn put_to_both(edit my: Ledger, edit their: Ledger, event: Event) -> (Reply, Reply) {
   proved require my.knowledge.schema == their.knowledge.schema
   claim my.subject == (old my).subject and their.subject == (old their).subject
-  claim my.knowledge.is_within((old my).knowledge)
-  claim their.knowledge.is_within((old their).knowledge)
+  claim my.knowledge.follows((old my).knowledge) and my.knowledge.schema == their.knowledge.schema
   claim if result.0.is_refusal() or result.1.is_refusal() { result.0 == result.1 }
   claim if identical((old my).knowledge, (old their).knowledge) {
     if result.0 == result.1 {
@@ -202,7 +226,7 @@ fn put_to_both(edit my: Ledger, edit their: Ledger, event: Event) -> (Reply, Rep
   (my.reply_to(event), their.reply_to(event))
 }
 
-// All that a caller gets back from `answer` or `record_statement`.
+// All that a caller gets back from `answer`, `record_statement` or `move_to`.
 type Reply =
   | answered(Answer)
   | bad_request(InputError)
@@ -210,19 +234,21 @@ type Reply =
   | untracked_fact(Text)
   | recorded(is_true: Bool, exposed: List<Text>)
   | bad_statement(FactError)
+  | moved(exposed: List<Text>)
+  | bad_move(MoveError)
 
 fn Reply.is_alarm(self) -> Bool {
   match self {
     :answered(answer) => answer.is_warning()
-    :recorded(_, names) => not names.is_empty()
-    :bad_request(_) | :wrong_table | :untracked_fact(_) | :bad_statement(_) => false
+    :recorded(_, names) | :moved(names) => not names.is_empty()
+    :bad_request(_) | :wrong_table | :untracked_fact(_) | :bad_statement(_) | :bad_move(_) => false
   }
 }
 
 fn Reply.is_refusal(self) -> Bool {
   match self {
-    :answered(_) | :recorded(_, _) => false
-    :bad_request(_) | :wrong_table | :untracked_fact(_) | :bad_statement(_) => true
+    :answered(_) | :recorded(_, _) | :moved(_) => false
+    :bad_request(_) | :wrong_table | :untracked_fact(_) | :bad_statement(_) | :bad_move(_) => true
   }
 }
 
@@ -241,5 +267,6 @@ fn Ledger.reply_to(edit self, event: Event) -> Reply fails nothing {
         :false_of_subject(names) => :recorded(false, names)
       }
     })
+    :moved(schema) => :moved(@move_to(schema) catch error { return :bad_move(error) })
   }
 }

@@ -1,6 +1,9 @@
 // Which schemas a ledger may move to.
 
-import ./fields { Field, Schema, Secret, private_fields }
+import ./conditions { Condition, one_holds }
+import ./fields { Combination, Field, Schema, private_fields }
+import ./inputs { Input, are_valid, stands_for }
+import ./uncertainty { keeps_fact, keeps_secrets, same_digits_leave_as_many, values_left }
 
 // Why a schema isn't a stricter one. It depends only on the two schemas.
 pub type MoveError =
@@ -76,4 +79,90 @@ internal proof fn moves_keep_numbering(current: Schema, next: Schema) {
   prove every at in 0..current.secrets.size {
     next.secrets[at].stride == current.secrets[at].stride
   }
+}
+
+// A subject's values suit the stricter schema too, and have the same number there.
+internal proof fn moves_keep_subjects(
+  current: Schema,
+  next: Schema,
+  subject: Combination,
+  values: [Input],
+) {
+  require is_as_strict(next, current)
+  claim if are_valid(values, current.fields, false) { are_valid(values, next.fields, false) }
+  claim stands_for(subject, next.secrets, values) == stands_for(subject, current.secrets, values)
+
+  moves_keep_numbering(current, next)
+}
+
+// What's exposed stays exposed under a stricter schema.
+internal proof fn stricter_is_no_safer(current: Schema, next: Schema, combinations: [Combination]) {
+  require is_as_strict(next, current)
+  require every combination in combinations { combination < next.combination_count }
+  claim if keeps_secrets(next.all_secrets(), combinations) {
+    keeps_secrets(current.all_secrets(), combinations)
+  }
+
+  moves_keep_numbering(current, next)
+  prove every at, secret in current.secrets {
+    values_left(secret, combinations).size == values_left(next.secrets[at], combinations).size
+      and next.secrets[at].keep_plausible >= secret.keep_plausible
+  } by {
+    same_digits_leave_as_many(secret, next.secrets[at], combinations)
+  }
+
+  prove every fact in current.facts {
+    every combination in combinations {
+      fact.is_true_of(current.secrets, combination) == fact.is_true_of(next.secrets, combination)
+    }
+  } by {
+    moves_keep_truth(current, next, fact.alternatives, combination)
+  }
+
+  prove every at, fact in current.facts {
+    every later, same in next.facts {
+      if same == fact {
+        keeps_fact(current.secret_facts[at], combinations)
+          == keeps_fact(next.secret_facts[later], combinations)
+      }
+    }
+  }
+}
+
+proof fn moves_keep_truth(
+  current: Schema,
+  next: Schema,
+  alternatives: [List<Condition>],
+  combination: Combination,
+) {
+  require are_numbered_alike(next, current)
+  claim one_holds(alternatives, current.secrets, combination)
+    == one_holds(alternatives, next.secrets, combination)
+
+  prove every conditions in alternatives {
+    every condition in conditions {
+      condition.holds(current.secrets, [], combination)
+        == condition.holds(next.secrets, [], combination)
+    }
+  } by {
+    moves_keep_conditions(current, next, condition, combination)
+  }
+}
+
+proof fn moves_keep_conditions(
+  current: Schema,
+  next: Schema,
+  condition: Condition,
+  combination: Combination,
+) {
+  require are_numbered_alike(next, current)
+  claim condition.holds(current.secrets, [], combination)
+    == condition.holds(next.secrets, [], combination)
+
+  prove every at, secret in current.secrets {
+    secret.value_in(combination) == next.secrets[at].value_in(combination)
+  }
+
+  prove current.secrets.find_where(secret => secret.name == condition.field)
+    == next.secrets.find_where(secret => secret.name == condition.field)
 }

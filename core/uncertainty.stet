@@ -105,6 +105,28 @@ internal proof fn more_leaves_more(secret: Secret, fewer: [Combination], more: [
   )
 }
 
+internal proof fn same_digits_leave_as_many(
+  one: Secret,
+  other: Secret,
+  combinations: [Combination],
+) {
+  require one.values == other.values and one.stride == other.stride
+  claim values_left(one, combinations).size == values_left(other, combinations).size
+
+  prove every each in combinations { one.value_in(each) == other.value_in(each) }
+
+  weaker_filter_keeps_more(
+    one.values,
+    value => combinations.any(combination => one.value_in(combination) == value),
+    value => combinations.any(combination => other.value_in(combination) == value),
+  )
+  weaker_filter_keeps_more(
+    one.values,
+    value => combinations.any(combination => other.value_in(combination) == value),
+    value => combinations.any(combination => one.value_in(combination) == value),
+  )
+}
+
 internal proof fn new_value_counts(secret: Secret, earlier: [Combination], added: Combination) {
   claim if every each in earlier { secret.position_in(each) != secret.position_in(added) } {
     values_left(secret, earlier).size < values_left(secret, earlier + [added]).size
