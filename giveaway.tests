@@ -152,6 +152,32 @@ fn draw_alternatives(edit rng: random.Rng, all_fields: [Field]) -> List<List<Con
   alternatives
 }
 
+// Raises some minimums, adds up to three facts among those that are there, and may replace the
+// public fields.
+fn draw_stricter(edit rng: random.Rng, scene: Scene) -> Scene {
+  var all_fields = List<Field>()
+  for field in scene.fields {
+    if field.privacy is :private(wanted) and wanted < field.values.size and rng.below(3) == 0 {
+      all_fields.push(Field.private(field.name, field.values, wanted + 1))
+    } else {
+      all_fields.push(field)
+    }
+  }
+
+  if rng.below(2) == 0 {
+    all_fields.retain(field => field.privacy is :private(_))
+    all_fields.insert(rng.below(all_fields.size + 1), Field.public("office", amounts))
+  }
+
+  var kept = copy scene.facts
+  for fact in draw_facts(edit rng, all_fields) {
+    if rng.below(2) == 0 { kept.push(Fact { ..fact, name: "later fact {kept.size}" }) }
+  }
+
+  rng.shuffle(edit kept)
+  Scene { ..scene, fields: all_fields, facts: kept }
+}
+
 fn everyone(all_fields: [Field]) -> List<Person> {
   var people: List<Person> = [[]]
   for field in all_fields {
@@ -199,14 +225,14 @@ fn exposed_among(people: [Person], scene: Scene) -> List<Text> {
   exposed_fields.map(field => field.name) + exposed_facts.map(fact => fact.name)
 }
 
-// The fields, the ledgers' facts, and the table that the latest request was put to.
+// The ledgers' fields and facts, and the table that the latest request was put to.
 data Scene { fields: List<Field>, facts: List<Fact>, rows: List<Rule> }
 
 // Someone whom the recipient can't yet rule out, and what they get for the latest request.
 data Suspect { person: Person, rule: Rule, answer: Answer }
 
 // What a scenario has besides fields and tables.
-type Extras = nothing_more | with_facts | with_facts_and_statements
+type Extras = nothing_more | with_facts | with_facts_and_statements | with_moves_too
 
 // Asks the same questions about every possible subject, and calls `check` for each question and
 // each set of subjects whose earlier answers and statements were all the same. It also checks that
@@ -227,20 +253,29 @@ fn interrogate<E>(
   }
 
   schema = Schema.new(scenario.fields, facts: kept)
-
-  // The tables list only some of the ledgers' facts, and in another order.
-  table_schema =
-    Schema.new(scenario.fields, facts: kept.reversed().filter(fact => fact.name != "fact 0"))
   people = everyone(scenario.fields)
   var ledgers = people.map(person => Ledger.new(schema, person))
   var look_alikes: List<List<Int>> = [List.filled_by(people.size, at => at)]
+  var scene = Scene { fields: scenario.fields, facts: kept, rows: [] }
 
   for _ in 0..3 {
     rows = scenario.tables[rng.below(2)]
     request = draw_request(edit rng, scenario.fields)
-    rule_table = Table.new(table_schema, rows)
-    scene = Scene { fields: scenario.fields, facts: kept, rows }
-    if extras is :with_facts_and_statements and rng.below(2) == 0 {
+    scene.rows = rows
+    if extras is :with_moves_too and rng.below(2) == 0 {
+      scene = draw_stricter(edit rng, scene)
+      stricter = Schema.new(scene.fields, facts: scene.facts)
+      for group in look_alikes {
+        peers = group.map(at => people[at])
+        for at in group {
+          expect ledgers[at].move_to(stricter) == exposed_among(peers, scene)
+          expect_plausible(ledgers[at].knowledge, scene, peers)
+        }
+      }
+    }
+
+    rule_table = Table.new(table_schema(scenario, scene), rows)
+    if extras is :with_facts_and_statements | :with_moves_too and rng.below(2) == 0 {
       statement = draw_alternatives(edit rng, scenario.fields)
       look_alikes = look_alikes.flat_map(group => {
         group.group_by(at => is_true(statement, people[at])).values()
@@ -267,6 +302,17 @@ fn interrogate<E>(
       }
     }
   }
+}
+
+// The tables keep their own public fields. They list only some of the ledgers' facts, and in
+// another order.
+fn table_schema(scenario: Scenario, scene: Scene) -> Schema {
+  all_fields = scenario.fields.map(field => {
+    if field.privacy is :public { return field }
+    scene.fields.first_where(each => each.name == field.name) else panic("no private field is lost")
+  })
+
+  Schema.new(all_fields, facts: scene.facts.reversed().filter(fact => fact.name != "fact 0"))
 }
 
 // Records a statement, which may be false of the subject. `peers` are those whom that should leave
@@ -546,53 +592,6 @@ test "two statements leave the same people plausible in either order, even if fa
   })
 
   expect_plausible(ledger.knowledge, scene, left)
-}
-
-// Raises some minimums, adds up to three facts among those that are there, and may replace the
-// public fields.
-fn draw_stricter(edit rng: random.Rng, scene: Scene) -> Scene {
-  var all_fields = List<Field>()
-  for field in scene.fields {
-    if field.privacy is :private(wanted) and wanted < field.values.size and rng.below(3) == 0 {
-      all_fields.push(Field.private(field.name, field.values, wanted + 1))
-    } else {
-      all_fields.push(field)
-    }
-  }
-
-  if rng.below(2) == 0 {
-    all_fields.retain(field => field.privacy is :private(_))
-    all_fields.insert(rng.below(all_fields.size + 1), Field.public("office", amounts))
-  }
-
-  var kept = copy scene.facts
-  for fact in draw_facts(edit rng, all_fields) {
-    if rng.below(2) == 0 { kept.push(Fact { ..fact, name: "later fact {kept.size}" }) }
-  }
-
-  rng.shuffle(edit kept)
-  Scene { ..scene, fields: all_fields, facts: kept }
-}
-
-test "on a stricter schema, just those who heard the same are still plausible" (seed: u64) {
-  var rng = random.new(seed)
-  scenario = draw_scenario(edit rng, each(Scale.all), are_nested: false)
-  scene = Scene { fields: scenario.fields, facts: [], rows: scenario.tables[0] }
-  (schema, request) = (Schema.new(scene.fields), draw_request(edit rng, scene.fields))
-  stricter = draw_stricter(edit rng, scene)
-
-  groups = everyone(scene.fields).group_by(person => {
-    var ledger = Ledger.new(schema, person)
-    ledger.answer(Table.new(schema, scene.rows), request)
-  })
-
-  for _, peers in groups {
-    var ledger = Ledger.new(schema, peers[0])
-    _ = ledger.answer(Table.new(schema, scene.rows), request)
-    expect ledger.move_to(Schema.new(stricter.fields, facts: stricter.facts))
-      == exposed_among(peers, stricter)
-    expect_plausible(ledger.knowledge, stricter, peers)
-  }
 }
 
 test "the larger tables give full and vaguer reasons from rules past the tenth" {
