@@ -257,5 +257,6 @@ The claims are in core/ledger.stet, core/ledger_laws.stet and core/knowledge.ste
 - That a Knowledge's `combination_count`, and a fact's `true_of`, count each combination just once.
 - Which error a bad input, fact, table or move gets, which condition a bad statement's error gives, and that more than `max_combinations` is refused.
 - That `Field.public`, `Field.private`, `Fact.deniable`, `Fact.hidden_both_ways` and `Condition` hold what they're given, and that the message for a bad fact, a refused or false statement or a subject's bad input shows no value.
+- That each example here runs as shown, in a new program that adds the package (test/readme.sh).
 
 giveaway.tests compares the package with a slow recipient who tries every subject, on up to four private fields, three facts and 60 rules, with and without statements and moves. On tables of up to 24 rules, that recipient also tries every choice of reasons.

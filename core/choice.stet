@@ -23,6 +23,28 @@ pub type Explanation =
 
 pub data Answer { outcome: Text, explanation: Explanation }
 
+// These two print as they would by default, but a program that adds the package can only print a
+// type that holds text if it has such a line.
+pub Explanation is Shown {
+  fn text(self) -> Text {
+    match self {
+      :full(reason) => "full({quoted(reason)})"
+      :general(reason) => "general({quoted(reason)})"
+      :outcome_only => "outcome_only"
+      :tells_too_much(names) => "tells_too_much({names})"
+    }
+  }
+}
+
+pub Answer is Shown {
+  fn text(self) -> Text {
+    "Answer \{ outcome: {quoted(@outcome)}, explanation: {@explanation} }"
+  }
+}
+
+// A list quotes and escapes the text in it.
+fn quoted(text: Str) -> Text { "{[text]}".trim_prefix("[").trim_suffix("]") }
+
 pub fn Answer.is_warning(self) -> Bool { @explanation is :tells_too_much(_) }
 
 // Returns an answer for each rule.

@@ -149,3 +149,16 @@ test "a full reason stops being cover once the one that it covered for is told" 
     ("money", "income", 2),
   ])[..3] == [:full("debt"), :full("debt"), :full("late")]
 }
+
+test "an answer prints with its text quoted, so that no reason can pass for more of it" {
+  printed: List<(Explanation, Text)> = [
+    (:full("a \"debt\"\n"), `full("a \"debt\"\n")`),
+    (:general("[money]"), `general("[money]")`),
+    (:outcome_only, "outcome_only"),
+    (:tells_too_much(["record", "bad credit"]), `tells_too_much(["record", "bad credit"])`),
+  ]
+
+  (explanation, text) = each(printed)
+  expect "{Answer { outcome: "refused", explanation }}"
+    == `Answer { outcome: "refused", explanation: ` + text + " }"
+}
