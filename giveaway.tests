@@ -594,6 +594,25 @@ test "two statements leave the same people plausible in either order, even if fa
   expect_plausible(ledger.knowledge, scene, left)
 }
 
+test "statements of many alternatives, broad and narrow, leave just those who agree" (seed: u64) {
+  var rng = random.new(seed)
+  scene = Scene { fields: draw_fields(edit rng), facts: [], rows: [] }
+  var people = everyone(scene.fields)
+  subject = people[rng.below(people.size)]
+  private = scene.fields.filter(field => field.privacy is :private(_))
+
+  var ledger = Ledger.new(Schema.new(scene.fields), subject)
+  for _ in 0..3 {
+    statement = List.filled_by(rng.below(20), _ => {
+      broad = draw_alternatives(edit rng, private)[0]
+      if rng.below(4) == 0 { broad } else { broad + draw_narrow_conditions(edit rng, private) }
+    })
+
+    people.retain(person => is_true(statement, person) == is_true(statement, subject))
+    learn_whether(statement, edit ledger, scene, people)
+  }
+}
+
 test "the larger tables give full and vaguer reasons from rules past the tenth" {
   (scale, extras) = (each(Scale.large, Scale.huge), each(Extras.all))
   var counts = [0; 2]

@@ -34,22 +34,6 @@ internal fn Test.passes(self, combination: Combination) -> Bool {
   }
 }
 
-// Some alternatives with their conditions' names looked up.
-internal type AlternativesTest { rows: List<List<Test>> }
-
-internal fn test_of(alternatives: [List<Condition>], secrets: [Secret]) -> AlternativesTest {
-  claim every combination: Combination {
-    result.passes(combination) == one_holds(alternatives, secrets, combination)
-  }
-
-  rows = alternatives.map(conditions => conditions.map(each => each.test(secrets, [])))
-  AlternativesTest { rows }
-}
-
-internal fn AlternativesTest.passes(self, combination: Combination) -> Bool {
-  @rows.any(row => row.all(test => test.passes(combination)))
-}
-
 // What conditions mean, in terms of the names that their author wrote.
 
 // The condition's field is one of these, and lists each of its values.

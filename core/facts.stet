@@ -1,6 +1,7 @@
 // Named facts about the private fields, and which combinations each one is true of.
 
-import ./conditions { Condition, are_about, one_holds, test_of }
+import ./alternatives { Positions, are_positions_of, positions_of, truth_table }
+import ./conditions { Condition, are_about, one_holds }
 import ./fields { Combination, Field, Schema, SchemaError, Secret, private_fields }
 
 pub type FactKind = deniable | hidden_both_ways
@@ -66,7 +67,8 @@ internal fn check_facts(schema: Schema, facts: [Fact]) -> List<SecretFact> fails
 
   // Listing a wide field's values takes a while, so a schema with no facts is spared it.
   if facts.is_empty() { return [] }
-  listed = listed_values(schema)
+  positions = positions_of(schema.secrets)
+  everyone = List.filled_by(schema.combination_count, combination => Combination(combination))
 
   var checked = List<SecretFact>(), names = Set<Text>()
   for done, fact in facts {
@@ -80,11 +82,11 @@ internal fn check_facts(schema: Schema, facts: [Fact]) -> List<SecretFact> fails
 
     if schema.field(fact.name) is not none { fail :bad_fact(fact.name, :name_of_a_field) }
     if not names.add(fact.name) { fail :bad_fact(fact.name, :name_of_another_fact) }
-    if bad_condition(fact.alternatives, schema, listed) is some(problem) {
+    if bad_condition(fact.alternatives, schema, positions) is some(problem) {
       fail :bad_fact(fact.name, problem)
     }
 
-    truth = fact.truth_table(schema)
+    truth = truth_table(fact.alternatives, schema, positions, everyone)
     if not truth.has(false) { fail :bad_fact(fact.name, :always_true) }
     if not truth.has(true) { fail :bad_fact(fact.name, :never_true) }
     checked.push(SecretFact { name: fact.name, kind: fact.kind, truth: Frozen.of(truth) })
@@ -93,47 +95,33 @@ internal fn check_facts(schema: Schema, facts: [Fact]) -> List<SecretFact> fails
   checked
 }
 
-// Returns each field's values as a set. A public field's are never looked up, so they're left out.
-internal fn listed_values(schema: Schema) -> List<Set<Text>> {
-  schema.fields.map(field => if field.privacy is :public { Set() } else { Set.of(field.values) })
-}
-
 // Says what's wrong with the first condition that isn't on listed values of a private field.
 internal fn bad_condition(
   alternatives: [List<Condition>],
   schema: Schema,
-  listed: [Set<Text>],
+  positions: [Positions],
 ) -> FactError? {
-  proved require listed.size == schema.fields.size and every at, field in schema.fields {
-    if field.privacy is :private(_) {
-      every value: Text { listed[at].has(value) == field.values.has(value) }
-    }
-  }
-
+  proved require are_positions_of(positions, schema.secrets)
   claim (result is none) == are_about(alternatives, private_fields(schema.fields))
   claim if result is some(problem) { problem.holds_no_input(schema.fields) }
 
   for alternative, conditions in alternatives {
     for at, condition in conditions {
-      position = schema.fields.find_where(field => field.name == condition.field)
-        else return :unknown_field(alternative, at)
+      if schema.field(condition.field) is none { return :unknown_field(alternative, at) }
+      place = schema.secrets.find_where(secret => secret.name == condition.field)
+        else return :public_field(condition.field)
 
-      if schema.fields[position].privacy is :public { return :public_field(condition.field) }
-      if condition.values.find_where(value => not listed[position].has(value)) is some(value) {
+      if condition.values.find_where(value => not positions[place].has(value)) is some(value) {
         return :unknown_value(alternative, at, value)
       }
+
+      prove every value in condition.values { schema.secrets[place].values.has(value) }
+      prove private_fields(schema.fields)[place].name == condition.field
+      prove condition.is_about(private_fields(schema.fields))
     }
   }
 
   none
-}
-
-fn Fact.truth_table(self, schema: Schema) -> List<Bool> {
-  claim result.size == schema.combination_count
-  claim every combination, is_true in result { is_true == @is_true_of(schema.secrets, combination) }
-
-  test = test_of(@alternatives, schema.secrets)
-  List.filled_by(schema.combination_count, combination => test.passes(Combination(combination)))
 }
 
 // Whether the only text that an error holds is the name of one of the schema's fields.

@@ -241,3 +241,9 @@ internal proof fn secrets_follow_fields(one: Schema, other: Schema) {
     prove every at in 0..one.secrets.size { one.secrets[at].stride == other.secrets[at].stride }
   }
 }
+
+internal proof fn secrets_have_distinct_names(schema: Schema) {
+  claim schema.secrets.all_distinct(secret => secret.name)
+
+  prove private_fields(schema.fields).all_distinct(field => field.name)
+}

@@ -171,7 +171,7 @@ proof fn digits_settle_a_number(secrets: [Secret], count: Int, places: Int, one:
 }
 
 // A number is its highest digit's share, plus a remainder that has all of its other digits.
-proof fn top_digit_splits_off(secrets: [Secret], count: Int, top: Int, number: Int) {
+internal proof fn top_digit_splits_off(secrets: [Secret], count: Int, top: Int, number: Int) {
   require is_numbered(secrets, count), 0 <= top < secrets.size
   require 0 <= number < combinations_of_first(secrets, top + 1)
 
@@ -185,7 +185,7 @@ proof fn top_digit_splits_off(secrets: [Secret], count: Int, top: Int, number: I
   }
 }
 
-proof fn higher_digits_are_ignored(
+internal proof fn higher_digits_are_ignored(
   secrets: [Secret],
   count: Int,
   low: Int,

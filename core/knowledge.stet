@@ -3,7 +3,6 @@
 import ./choice {
   Answer, choose_answers, full_answer, getting, holds_back_only_cover, is_most_detailed,
 }
-import ./conditions { one_holds, test_of }
 import ./facts { Fact }
 import ./fields { Combination, Schema, Secret, private_fields, secret_named, secrets_follow_fields }
 import ./inputs {
@@ -11,7 +10,6 @@ import ./inputs {
 }
 import ./moves { are_numbered_alike, is_as_strict, moves_keep_numbering }
 import ./rules { Case, Table }
-import ./statements { Statement }
 import ./uncertainty { exposed_names, keeps_secrets, values_left }
 
 // The combinations of private values that a recipient can't rule out.
@@ -112,19 +110,15 @@ pub fn Knowledge.is_plausible(self, values: [Input]) -> Bool fails InputError {
   @plausible.has(combination)
 }
 
-// Returns whether a statement is true of the subject, and what's known once that is.
-internal fn Knowledge.given(self, statement: Statement, subject: Combination) -> (Bool, Knowledge) {
-  spec is_so = one_holds(statement, @schema.secrets, subject)
+// Returns what's known once it's known whether a statement is true. `truth` says which combinations
+// it's true of, by their numbers.
+internal fn Knowledge.given(self, truth: [Bool], is_true: Bool) -> Knowledge {
+  proved require truth.size == @schema.combination_count
+  proved require any each in @plausible { truth[each] == is_true }
+  claim result.schema == @schema
+  claim result.plausible == @plausible.filter(each => truth[each] == is_true)
 
-  proved require @plausible.has(subject)
-  claim result.0 == is_so and result.1.schema == @schema
-  claim result.1.plausible
-    == @plausible.filter(each => one_holds(statement, @schema.secrets, each) == is_so)
-
-  test = test_of(statement, @schema.secrets)
-  is_true = test.passes(subject)
-  plausible = @plausible.filter(combination => test.passes(combination) == is_true)
-  (is_true, Knowledge { schema: @schema, plausible })
+  Knowledge { schema: @schema, plausible: @plausible.filter(each => truth[each] == is_true) }
 }
 
 // Has the same combinations judged by a stricter schema.

@@ -112,9 +112,9 @@ pub fn Ledger.record_statement(edit self, statement: Statement) -> List<Text> fa
     }
   }
 
-  check_statement(@knowledge.schema, statement)
-  (is_true, known) = @knowledge.given(statement, @subject)
-  @knowledge = known
+  truth = check_statement(@knowledge.schema, statement, @knowledge.plausible)
+  is_true = truth[@subject]
+  @knowledge = @knowledge.given(truth, is_true)
 
   exposed = exposed_names(@knowledge.schema.all_secrets(), @knowledge.plausible)
   if not is_true { fail :false_of_subject(exposed) }

@@ -1,8 +1,9 @@
 // What a recipient has learned elsewhere about the private fields.
 
-import ./conditions { Condition, are_about }
-import ./facts { FactError, bad_condition, listed_values }
-import ./fields { Schema, private_fields }
+import ./alternatives { positions_of, truth_table }
+import ./conditions { Condition, are_about, one_holds }
+import ./facts { FactError, bad_condition }
+import ./fields { Combination, Schema, private_fields }
 
 // A list of alternatives. It's true if all the conditions of one of them hold.
 pub type Statement = List<List<Condition>>
@@ -24,13 +25,25 @@ pub StatementError is Shown {
   }
 }
 
-// Fails on the first condition that isn't on listed values of a private field.
-internal fn check_statement(schema: Schema, statement: Statement) fails StatementError {
+// Returns whether a statement is true of each plausible combination, by its number. Fails on the
+// first condition that isn't on listed values of a private field.
+internal fn check_statement(
+  schema: Schema,
+  statement: Statement,
+  plausible: [Combination],
+) -> List<Bool> fails StatementError {
+  proved require every each in plausible { each < schema.combination_count }
   claim succeeds == are_about(statement, private_fields(schema.fields))
   claim if fails error {
     error is :bad_condition(problem) and problem.holds_no_input(schema.fields)
   }
 
-  listed = listed_values(schema)
-  if bad_condition(statement, schema, listed) is some(problem) { fail :bad_condition(problem) }
+  claim if succeeds {
+    result.size == schema.combination_count
+      and every each in plausible { result[each] == one_holds(statement, schema.secrets, each) }
+  }
+
+  positions = positions_of(schema.secrets)
+  if bad_condition(statement, schema, positions) is some(problem) { fail :bad_condition(problem) }
+  truth_table(statement, schema, positions, plausible)
 }

@@ -1,0 +1,233 @@
+// Works out which combinations a fact's or a statement's alternatives are true of.
+//
+// Trying each alternative on each combination is slow for many narrow ones, such as the rows of a
+// register. Listing what each one is true of is slow for many broad ones. So alternatives are
+// listed until that has cost as much as trying one would, and then one is tried.
+
+part alternatives_proofs
+
+import ./conditions { Condition, are_about, one_holds }
+import ./fields {
+  Combination, Schema, Secret, combinations_of_first, private_fields, secret_named,
+  secrets_have_distinct_names,
+}
+import ./inputs { higher_digits_are_ignored, top_digit_splits_off }
+
+// Where each of a field's values is in its list.
+internal type Positions = Map<Text, Size>
+
+// Returns the positions for each private field.
+internal fn positions_of(secrets: [Secret]) -> List<Positions> {
+  claim are_positions_of(result, secrets)
+
+  secrets.map(positions_in)
+}
+
+fn positions_in(secret: Secret) -> Positions {
+  claim are_positions_in(result, secret)
+
+  var positions = Positions()
+  positions.reserve(secret.values.size)
+  for at, value in secret.values { positions[value] = at }
+  positions
+}
+
+// Returns whether the alternatives are true of each combination, by its number. Only the entries
+// for the wanted ones can be relied on.
+internal fn truth_table(
+  alternatives: [List<Condition>],
+  schema: Schema,
+  positions: [Positions],
+  wanted: [Combination],
+) -> List<Bool> {
+  proved require are_about(alternatives, private_fields(schema.fields))
+  proved require are_positions_of(positions, schema.secrets)
+  proved require every each in wanted { each < schema.combination_count }
+  claim never panics
+  claim terminates
+  claim result.size == schema.combination_count
+  claim every each in wanted {
+    result[each] == one_holds(alternatives, schema.secrets, each)
+  }
+
+  var truth = List.filled(schema.combination_count, false)
+  var undecided = copy wanted, budget: Size = wanted.size
+  for done, conditions in alternatives {
+    invariant every each in undecided { each < truth.size }
+    invariant every each in wanted { truth[each] or undecided.has(each) }
+    invariant every each in wanted {
+      truth[each] == one_holds(alternatives[..done], schema.secrets, each)
+    }
+
+    if undecided.is_empty() { break }
+
+    spec before = truth
+    region = region_of(conditions, schema, positions)
+    if region.members(schema, budget) is some(members) {
+      mark(members, edit truth)
+      budget -= members.size
+    } else {
+      region.try_on(edit undecided, schema.secrets, edit truth)
+      budget = undecided.size
+    }
+
+    prove every each in wanted {
+      truth[each]
+        == (before[each] or region.allows_first(schema.secrets.size, schema.secrets, each))
+    }
+
+    prove every each in wanted {
+      truth[each] == one_holds(alternatives[..done + 1], schema.secrets, each)
+    } by {
+      one_more_alternative(alternatives, done, schema.secrets, each)
+    }
+  }
+
+  truth
+}
+
+fn mark(combinations: [Combination], edit truth: List<Bool>) {
+  proved require every each in combinations { each < truth.size }
+  claim truth.size == (old truth).size
+  claim every each, is_true in truth { is_true == ((old truth)[each] or combinations.has(each)) }
+
+  for each in combinations { truth[each] = true }
+}
+
+// What one alternative is true of. For each private field, it has the positions of the values that
+// are allowed, or none if the field isn't tested.
+type Region { allowed: List<Set<Size>?> }
+
+fn region_of(conditions: [Condition], schema: Schema, positions: [Positions]) -> Region {
+  proved require every condition in conditions { condition.is_about(private_fields(schema.fields)) }
+  proved require are_positions_of(positions, schema.secrets)
+  claim result.suits(schema.secrets)
+  claim every combination: Combination {
+    result.allows_first(schema.secrets.size, schema.secrets, combination)
+      == every condition in conditions { condition.holds(schema.secrets, [], combination) }
+  }
+
+  secrets = schema.secrets
+  allowed = List.filled_by(secrets.size, at => allowed_by(conditions, secrets[at], positions[at]))
+  region = Region { allowed }
+  prove every combination: Combination {
+    region.allows_first(secrets.size, secrets, combination)
+      == every condition in conditions { condition.holds(secrets, [], combination) }
+  } by {
+    conditions_go_by_field(conditions, schema, combination)
+    prove every at, secret in secrets {
+      allows(region.allowed[at], secret.position_in(combination))
+        == all_list(conditions, secret.name, secret.value_in(combination))
+    }
+  }
+
+  region
+}
+
+fn allowed_by(conditions: [Condition], secret: Secret, positions: Positions) -> Set<Size>? {
+  proved require are_positions_in(positions, secret)
+  claim is_allowed_by(result, conditions, secret)
+
+  var allowed: Set<Size>? = none
+  for done, condition in conditions {
+    invariant is_allowed_by(allowed, conditions[..done], secret)
+
+    if condition.field != secret.name { continue }
+    listed = Set.of(condition.values.filter_map(value => positions.get(value)))
+    prove every at, value in secret.values { listed.has(at) == condition.values.has(value) }
+    allowed = if allowed is some(earlier) { listed.intersection(earlier) } else { listed }
+  }
+
+  allowed
+}
+
+// Marks the undecided combinations that are in the region, and keeps just those that aren't marked.
+fn Region.try_on(
+  self,
+  edit undecided: List<Combination>,
+  secrets: [Secret],
+  edit truth: List<Bool>,
+) {
+  proved require @suits(secrets) and every each in undecided { each < truth.size }
+  claim truth.size == (old truth).size
+  claim every each, is_true in truth {
+    is_true
+      == ((old truth)[each]
+        or ((old undecided).has(each) and @allows_first(secrets.size, secrets, each)))
+  }
+
+  claim undecided == (old undecided).filter(each => not truth[each])
+
+  var members = List<Combination>()
+  for done, combination in undecided {
+    invariant every each: Combination {
+      members.has(each)
+        == (undecided[..done].has(each) and @allows_first(secrets.size, secrets, each))
+    }
+
+    if @has(secrets, combination) { members.push(combination) }
+  }
+
+  mark(members, edit truth)
+  undecided.retain(each => not truth[each])
+}
+
+fn Region.has(self, secrets: [Secret], combination: Combination) -> Bool {
+  proved require @suits(secrets)
+  claim result == @allows_first(secrets.size, secrets, combination)
+
+  for at, allowed in @allowed {
+    if allowed is some(set) and not set.has(secrets[at].position_in(combination)) { return false }
+  }
+
+  true
+}
+
+// Lists a region's combinations, or returns none if there are more than the limit.
+fn Region.members(self, schema: Schema, limit: Size) -> List<Combination>? {
+  proved require @suits(schema.secrets)
+  claim if result is some(members) {
+    members.size <= limit and @are_listed(members, schema.secrets.size, schema.secrets)
+  }
+
+  if @allowed.any(allowed => allowed is some(set) and set.is_empty()) { return [] }
+  if limit == 0 { return none }
+
+  var members: List<Combination> = [0]
+  for at, secret in schema.secrets {
+    invariant members.size <= limit and @are_listed(members, at, schema.secrets)
+
+    digits = if @allowed[at] is some(set) {
+      set.keys()
+    } else {
+      List.filled_by(secret.values.size, position => Size(position))
+    }
+
+    if members.size > limit / digits.size { return none }
+
+    spec shorter = members
+    members = with_each_digit(members, digits, secret)
+    proof one_more_field_is_listed(self, schema, at, digits, shorter, members)
+  }
+
+  members
+}
+
+// Gives some combinations of the earlier fields each of these positions in one more field.
+fn with_each_digit(shorter: [Combination], digits: [Size], secret: Secret) -> List<Combination> {
+  proved require every each in shorter { each < secret.stride }
+  proved require every digit in digits { digit < secret.values.size }
+  proved require secret.stride * secret.values.size <= 1 << 56
+  claim result.size == shorter.size * digits.size
+  claim are_extended(result, shorter, digits, secret.stride)
+
+  var longer = List<Combination>()
+  for done, digit in digits {
+    invariant longer.size == shorter.size * done
+    invariant are_extended(longer, shorter, digits[..done], secret.stride)
+
+    longer.append(shorter.map(each => Combination(each + digit * secret.stride)))
+  }
+
+  longer
+}
