@@ -1,30 +1,71 @@
-// Times an answer from a lookup table with a rule for each of 40,000 postcodes, at six
-// combinations.
+// Times answers from lookup tables with rules for each of 40,000 postcodes, at six combinations.
+// However the rules share their words, no answer may take time that grows with their square.
 
-import giveaway { Answer, Condition, Field, Ledger, Rule, Schema, Table }
+import giveaway { Answer, Condition, Fact, Field, Ledger, Rule, Schema, Table }
+import tasks
 
 const postcode_count = 40_000
 const records: List<Text> = ["excellent", "clean", "thin", "late", "default", "bankrupt"]
+const limits = tasks.Limits { cpu: :total(1s) }
+
+// Which postcodes have the same outcome, full reason or general reason.
+type Sharing = everywhere | pairs | each_alone
+
+data Shape { outcomes: Sharing, reasons: Sharing, general_reasons: Sharing }
 
 fn main() -> u8 {
   postcodes = List.filled_by(postcode_count, number => "{number}")
-  schema = Schema.new([Field.private("record", records, 2), Field.public("postcode", postcodes)])
-  refusals = postcodes.map(postcode => Rule {
-    when: [Condition("postcode", [postcode]), Condition("record", ["default", "bankrupt"])],
-    outcome: "refused",
-    reason: "arrears in area {postcode}",
-    general_reason: "credit history",
+  fields: List<Field> = [Field.private("record", records, 2), Field.public("postcode", postcodes)]
+  schema = Schema.new(fields)
+  with_fact = Schema.new(fields, facts: [Fact.deniable("bad credit", [[in_arrears()]])])
+
+  for outcomes in Sharing.all {
+    for reasons in Sharing.all {
+      for general_reasons in Sharing.all {
+        shape = Shape { outcomes, reasons, general_reasons }
+        Console.print("{shape}")
+        if not are_answers_right(shape, schema, with_fact) { return 1 }
+      }
+    }
+  }
+
+  0
+}
+
+fn are_answers_right(shape: Shape, schema: Schema, with_fact: Schema) -> Bool {
+  refusals = List.filled_by(postcode_count, postcode => Rule {
+    when: [Condition("postcode", ["{postcode}"]), in_arrears()],
+    outcome: "refused" + suffix(shape.outcomes, postcode),
+    reason: "arrears" + suffix(shape.reasons, postcode),
+    general_reason: "credit history" + suffix(shape.general_reasons, postcode),
   })
 
   approval = Rule { when: [], outcome: "approved", reason: "passed", general_reason: "fine" }
   lookup = Table.new(schema, refusals + [approval])
-  var ledger = Ledger.new(schema, [("record", "bankrupt")])
-  start = Clock.monotonic()
-  answer = ledger.answer(lookup, [("postcode", "0")])
-  elapsed = Clock.monotonic() - start
-
-  Console.print("{answer} in {elapsed}")
-  is_right = answer == Answer { outcome: "refused", explanation: :full("arrears in area 0") }
-    and ledger.knowledge.plausible_values("record") == ["default", "bankrupt"]
-  if is_right and elapsed < 1s { 0 } else { 1 }
+  [0, postcode_count - 1].all(postcode => {
+    Rule { outcome, reason, .. } = refusals[postcode]
+    is_answered(schema, lookup, postcode, Answer { outcome, explanation: :full(reason) })
+      and is_answered(with_fact, lookup, postcode, Answer {
+        outcome,
+        explanation: :tells_too_much(["bad credit"]),
+      })
+  })
 }
+
+fn is_answered(schema: Schema, lookup: Table, postcode: Int, expected: Answer) -> Bool {
+  tasks.isolated(limits, () => {
+    var ledger = Ledger.new(schema, [("record", "bankrupt")])
+    ledger.answer(lookup, [("postcode", "{postcode}")]) == expected
+      and ledger.knowledge.plausible_values("record") == ["default", "bankrupt"]
+  })
+}
+
+fn suffix(sharing: Sharing, postcode: Int) -> Text {
+  match sharing {
+    :everywhere => ""
+    :pairs => " in district {postcode / 2}"
+    :each_alone => " in area {postcode}"
+  }
+}
+
+fn in_arrears() -> Condition { Condition("record", ["default", "bankrupt"]) }
