@@ -209,7 +209,7 @@ Any other schema is refused, and changes nothing. The `MoveError` is `:different
 - Ten facts usually add up to a third to that time, and can about double it if all the values are in one field (test/facts.stet times the usual case). `Schema.new` works out what each fact is true of, which for ten facts takes about 50 ms, or 0.5 s in one field. It keeps a byte for each fact and combination, which all copies of the schema share.
 - At a million combinations, a statement of a few conditions takes 10 to 40 ms, or up to about 0.2 s if they're all values of one field. That's less than an answer from 100 rules (test/statements.stet).
 - Each alternative of a statement or a fact costs about as much as the combinations that it's true of. So a register of 30,000 rows takes about 0.1 s or less (test/registers.stet), but 30,000 overlapping alternatives that are each true of a tenth of a million can take 15 s.
-- Ten times the rules usually take about ten times as long. The exception is hundreds of general reasons that each share a full reason with the next: such a chain can take 4 s with 1,000 rules, and 35 s with 2,000.
+- Ten times the rules usually take about ten times as long. At six combinations, a lookup table of 40,000 rules takes under 0.1 s (test/lookups.stet). The exception is hundreds of general reasons that each share a full reason with the next: such a chain can take 4 s with 1,000 rules, and 35 s with 2,000.
 
 ## What's proved
 These hold for every table, and every series of requests, statements and moves.

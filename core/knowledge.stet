@@ -230,6 +230,8 @@ fn divide(schema: Frozen<Schema>, cases: [Case], answers: [Answer]) -> List<Disc
       and any case in cases { answers[case.rule] == each.answer }
   }
 
+  // Most rules of a long table may decide nothing, and each search below visits every rule.
+  given = answers_given(answers, cases)
   var disclosures = List<Disclosure>()
   for done, answer in answers {
     invariant every case in cases {
@@ -247,20 +249,40 @@ fn divide(schema: Frozen<Schema>, cases: [Case], answers: [Answer]) -> List<Disc
         and any case in cases { answers[case.rule] == each.answer }
     }
 
-    if disclosures.any(each => each.answer == answer) { continue }
+    if not given.has(answer) or disclosures.any(each => each.answer == answer) { continue }
     plausible = leading_to(answer, answers, cases)
-    if plausible.is_empty() { continue }
     disclosures.push(Disclosure { answer, knowledge: Knowledge { schema, plausible } })
   }
 
   disclosures
 }
 
+fn answers_given(answers: [Answer], cases: [Case]) -> Set<Answer> {
+  proved require every case in cases { case.rule < answers.size }
+  claim every case in cases { result.has(answers[case.rule]) }
+  claim every answer in result {
+    any case in cases { answers[case.rule] == answer }
+  }
+
+  var given = Set<Answer>(), is_seen = List.filled(answers.size, false)
+  for done, case in cases {
+    invariant every rule, seen in is_seen {
+      if seen { given.has(answers[rule]) }
+    }
+
+    invariant every earlier in cases[..done] { given.has(answers[earlier.rule]) }
+
+    if not replace(edit is_seen[case.rule], true) { given.add(answers[case.rule]) }
+  }
+
+  given
+}
+
 fn leading_to(answer: Answer, answers: [Answer], cases: [Case]) -> List<Combination> {
   proved require every case in cases { case.rule < answers.size }
   claim result == getting(cases, answers, answer).map(case => case.combination)
 
-  // There are far fewer rules than cases, so answers are compared once for each rule.
+  // There may be far fewer rules than cases, so answers are compared once for each rule.
   gives_it = answers.map(each => each == answer)
   cases.filter(case => gives_it[case.rule]).map(case => case.combination)
 }
