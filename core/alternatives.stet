@@ -53,7 +53,6 @@ internal fn truth_table(
   var truth = List.filled(schema.combination_count, false)
   var undecided = copy wanted, budget: Size = wanted.size
   for done, conditions in alternatives {
-    invariant every each in undecided { each < truth.size }
     invariant every each in wanted { truth[each] or undecided.has(each) }
     invariant every each in wanted {
       truth[each] == one_holds(alternatives[..done], schema.secrets, each)
@@ -115,10 +114,6 @@ fn region_of(conditions: [Condition], schema: Schema, positions: [Positions]) ->
       == every condition in conditions { condition.holds(secrets, [], combination) }
   } by {
     conditions_go_by_field(conditions, schema, combination)
-    prove every at, secret in secrets {
-      allows(region.allowed[at], secret.position_in(combination))
-        == all_list(conditions, secret.name, secret.value_in(combination))
-    }
   }
 
   region
@@ -222,10 +217,7 @@ fn with_each_digit(shorter: [Combination], digits: [Size], secret: Secret) -> Li
   claim are_extended(result, shorter, digits, secret.stride)
 
   var longer = List<Combination>()
-  for done, digit in digits {
-    invariant longer.size == shorter.size * done
-    invariant are_extended(longer, shorter, digits[..done], secret.stride)
-
+  for digit in digits {
     longer.append(shorter.map(each => Combination(each + digit * secret.stride)))
   }
 

@@ -89,8 +89,6 @@ proof fn one_more_field_is_listed(
       == (each < combinations_of_first(secrets, at + 1)
         and region.allows_first(at + 1, secrets, each))
   } by {
-    prove (each < combinations_of_first(secrets, at + 1))
-      == (each / stride < secrets[at].values.size)
     if each < combinations_of_first(secrets, at + 1) {
       top_digit_splits_off(secrets, schema.combination_count, at, each)
       prove secrets[at].position_in(each) == each / stride
@@ -117,7 +115,6 @@ proof fn conditions_go_by_field(conditions: [Condition], schema: Schema, each: C
   claim (every condition in conditions { condition.holds(schema.secrets, [], each) })
     == every secret in schema.secrets { all_list(conditions, secret.name, secret.value_in(each)) }
 
-  prove every condition in conditions { secret_named(schema.secrets, condition.field) is not none }
   prove every secret in schema.secrets {
     every other in schema.secrets {
       if secret.name == other.name { secret == other }

@@ -244,6 +244,4 @@ internal proof fn secrets_follow_fields(one: Schema, other: Schema) {
 
 internal proof fn secrets_have_distinct_names(schema: Schema) {
   claim schema.secrets.all_distinct(secret => secret.name)
-
-  prove private_fields(schema.fields).all_distinct(field => field.name)
 }

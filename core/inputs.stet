@@ -179,7 +179,6 @@ internal proof fn top_digit_splits_off(secrets: [Secret], count: Int, top: Int, 
   claim number == rest + digit(number, secrets[top]) * stride
   claim every at in 0..top { digit(rest, secrets[at]) == digit(number, secrets[at]) }
 
-  prove digit(number, secrets[top]) == number / stride
   prove every at in 0..top { digit(rest, secrets[at]) == digit(number, secrets[at]) } by {
     higher_digits_are_ignored(secrets, count, at, top, rest, number / stride)
   }

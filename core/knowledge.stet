@@ -265,12 +265,10 @@ fn answers_given(answers: [Answer], cases: [Case]) -> Set<Answer> {
   }
 
   var given = Set<Answer>(), is_seen = List.filled(answers.size, false)
-  for done, case in cases {
+  for case in cases {
     invariant every rule, seen in is_seen {
       if seen { given.has(answers[rule]) }
     }
-
-    invariant every earlier in cases[..done] { given.has(answers[earlier.rule]) }
 
     if not replace(edit is_seen[case.rule], true) { given.add(answers[case.rule]) }
   }

@@ -118,8 +118,6 @@ internal fn true_statements_are_reported_so(
 
   var ledger = ledger_after(schema, values, events)
   spec last = ledger.knowledge.schema
-  prove are_about(statement, private_fields(last.fields))
-    == are_about(statement, private_fields(schema.fields))
   prove if are_about(statement, private_fields(last.fields)) {
     one_holds(statement, last.secrets, ledger.subject) == is_so(statement, values)
   } by {
@@ -182,8 +180,6 @@ internal fn plausible_means_same_answers(
 
   var my = Ledger.new(schema, mine), their = Ledger.new(schema, theirs), are_same = true
   for event in events {
-    invariant my.knowledge.schema == their.knowledge.schema
-    invariant is_as_strict(my.knowledge.schema, schema)
     invariant if are_same {
       identical(my.knowledge, their.knowledge)
     } else {

@@ -113,8 +113,6 @@ internal proof fn same_digits_leave_as_many(
   require one.values == other.values and one.stride == other.stride
   claim values_left(one, combinations).size == values_left(other, combinations).size
 
-  prove every each in combinations { one.value_in(each) == other.value_in(each) }
-
   weaker_filter_keeps_more(
     one.values,
     value => combinations.any(combination => one.value_in(combination) == value),
