@@ -197,7 +197,7 @@ Any other schema is refused, and changes nothing. The `MoveError` is `:different
 | `knowledge.fact(name)` | Says whether a fact is `:known_true`, `:known_false` or `:open`, and how many plausible combinations it's true of. It's none for any other name. |
 | `knowledge.forecast(table, request)` | Lists each answer that a request could get, with what would be known after it. It needs no subject, so it can also audit a table. |
 
-**To avoid a leak, and not just be warned of it,** decline a request if any answer in its forecast is a warning, as demo/main.stet does. Hiding an answer only after it came with a warning tells the recipient which kind it was. A forecast starts from what's known, so declining hides nothing that's exposed already.
+**To avoid a leak, and not just be warned of it,** decline a request if any answer in its forecast is a warning, as demo/main.stet does. Hiding an answer only after it came with a warning tells the recipient which kind it was. Declining can't protect what's exposed already, as it may be after a statement or a move.
 
 - Use one ledger for all recipients who may compare notes, and for all the tables that they hear from.
 - A ledger lives in memory. To rebuild one, **start from its original schema,** and replay its requests, its statements, true or false, and its moves, each in its place. Check that each answer is the one that was given. That check can't prove a replay right: on another schema, or with another version of this package, the same answer can leave other values plausible, and the ledger then isn't what the recipient knows.
@@ -209,7 +209,7 @@ Any other schema is refused, and changes nothing. The `MoveError` is `:different
 - Ten facts usually add up to a third to that time, and can about double it if all the values are in one field (test/facts.stet times the usual case). `Schema.new` works out what each fact is true of, which for ten facts takes about 50 ms, or 0.5 s in one field. It keeps a byte for each fact and combination, which all copies of the schema share.
 - At a million combinations, a statement of a few conditions takes 10 to 40 ms, or up to about 0.2 s if they're all values of one field. That's less than an answer from 100 rules (test/statements.stet).
 - Each alternative of a statement or a fact costs about as much as the combinations that it's true of. So a register of 30,000 rows takes about 0.1 s or less (test/registers.stet), but 30,000 overlapping alternatives that are each true of a tenth of a million can take 15 s.
-- Ten times the rules usually take about ten times as long. At six combinations, a lookup table of 40,000 rules takes under 0.1 s (test/lookups.stet). The exception is hundreds of general reasons that each share a full reason with the next: such a chain can take 4 s with 1,000 rules, and 35 s with 2,000.
+- Ten times the rules usually take about ten times as long, for the same combinations: at six, a lookup table of 40,000 rules takes under 0.1 s (test/lookups.stet). The exception is hundreds of general reasons that each share a full reason with the next: such a chain can take 4 s with 1,000 rules, and 35 s with 2,000.
 
 ## What's proved
 These hold for every table, and every series of requests, statements and moves.
@@ -244,7 +244,7 @@ These hold for every table, and every series of requests, statements and moves.
 - `Table.new` accepts rules exactly if they test only listed values and end with a catch-all.
 - `answer`, `forecast`, `record_statement` and `move_to` never panic, and always end.
 
-The claims are in core/ledger.stet, core/ledger_laws.stet and core/knowledge.stet, and on `Schema`, `Schema.new` and `Table.new`. `is_most_detailed` and `holds_back_only_cover` in core/choice.stet define the two about detail.
+The claims are in core/ledger.stet, core/ledger_laws.stet and core/knowledge.stet, and on `Schema`, `Schema.new` and `Table.new`. `is_as_strict` in core/moves.stet defines a stricter schema. `is_most_detailed` and `holds_back_only_cover` in core/choice.stet define the two about detail.
 
 ### Where the proofs stop
 - More detail could sometimes be given by telling a reason to only some of those whom it fits, or by telling one subject less so that others can be told more. The proofs don't rule that out, and the package doesn't look for every such choice.

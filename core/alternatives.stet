@@ -8,8 +8,7 @@ part alternatives_proofs
 
 import ./conditions { Condition, are_about, one_holds }
 import ./fields {
-  Combination, Schema, Secret, combinations_of_first, private_fields, secret_named,
-  secrets_have_distinct_names,
+  Combination, Schema, Secret, combinations_of_first, private_fields, secrets_have_distinct_names,
 }
 import ./inputs { higher_digits_are_ignored, top_digit_splits_off }
 

@@ -131,8 +131,9 @@ internal fn Knowledge.move_to(edit self, take schema: Schema) {
   @schema = Frozen.of(schema)
 }
 
-// Lists each answer that a request may get, in the order of the table's rules. It doesn't depend on
-// the subject's values, so acting on it, as by turning the request away, gives nothing away.
+// Lists each answer that a request may get, in the order of the table's rules. It's the same for
+// all who are still plausible, so acting on it, as by turning the request away, gives away nothing
+// that isn't counted already.
 pub fn Knowledge.forecast(self, table: Table, request: [Input]) -> List<Disclosure>
     fails InputError | DifferentPrivateFields | UntrackedFact {
   claim never panics
