@@ -205,11 +205,11 @@ Any other schema is refused, and changes nothing. The `MoveError` is `:different
 - The recipient is taken to know your facts, as they know your rules. So don't choose a ledger's facts, or when it moves, by its subject's values: keeping "bankrupt" deniable only for those who are bankrupt gives it away.
 - Record only what the recipient does know. A statement changes which reasons are chosen, so one that's news to them could be worked out from the answers.
 - The words of a reason are yours. The package gives them only for their rule, but can't check that they describe it.
-- Every combination of private values is visited. With a million of them and 100 rules, an answer takes under a second and about 60 MB (test/largest.stet), or up to 2 s and 400 MB if they're all values of one field (test/shapes.stet). `Schema.new` refuses more than a million unless you raise its `max_combinations`.
-- Ten facts usually add up to a third to that time, and can about double it if all the values are in one field (test/facts.stet times the usual case). `Schema.new` works out what each fact is true of, which for ten facts takes about 50 ms, or 0.5 s in one field. It keeps a byte for each fact and combination, which all copies of the schema share.
-- At a million combinations, a statement of a few conditions takes 10 to 40 ms, or up to about 0.2 s if they're all values of one field. That's less than an answer from 100 rules (test/statements.stet).
-- Each alternative of a statement or a fact costs about as much as the combinations that it's true of. So a register of 30,000 rows takes about 0.1 s or less (test/registers.stet), but 30,000 overlapping alternatives that are each true of a tenth of a million can take 15 s.
-- Ten times the rules usually take about ten times as long, for the same combinations: at six, a lookup table of 40,000 rules takes under 0.1 s (test/lookups.stet). The exception is hundreds of general reasons that each share a full reason with the next: such a chain can take 4 s with 1,000 rules, and 35 s with 2,000.
+- Every combination of private values is visited. With a million of them and 100 rules, an answer takes under a second and about 60 MB (test/largest.stet), or up to 2 s and 400 MB if they're all values of one field (test/time_shapes.stet). `Schema.new` refuses more than a million unless you raise its `max_combinations`.
+- Ten facts usually add up to a third to that time, and can about double it if all the values are in one field (test/time_facts.stet times the usual case). `Schema.new` works out what each fact is true of, which for ten facts takes about 50 ms, or 0.5 s in one field. It keeps a byte for each fact and combination, which all copies of the schema share.
+- At a million combinations, a statement of a few conditions takes 10 to 40 ms, or up to about 0.2 s if they're all values of one field. That's less than an answer from 100 rules (test/time_statements.stet).
+- Each alternative of a statement or a fact costs about as much as the combinations that it's true of. So a register of 30,000 rows takes about 0.1 s or less (test/time_registers.stet), but 30,000 overlapping alternatives that are each true of a tenth of a million can take 15 s.
+- Ten times the rules usually take about ten times as long, for the same combinations: at six, a lookup table of 40,000 rules takes under 0.1 s (test/time_lookups.stet). The exception is hundreds of general reasons that each share a full reason with the next: such a chain can take 4 s with 1,000 rules, and 35 s with 2,000.
 
 ## What's proved
 These hold for every table, and every series of requests, statements and moves.
