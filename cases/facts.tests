@@ -1,47 +1,19 @@
 // Worked cases of keeping a fact from a recipient, through the calls that a user has.
 
 import giveaway {
-  Answer, Certainty, Condition, DifferentPrivateFields, Explanation, Fact, FactKind, FactStatus,
-  Field, InputError, Knowledge, Ledger, Rule, Schema, Table, UntrackedFact,
+  Answer, Certainty, Condition, DifferentPrivateFields, Fact, FactKind, FactStatus, Field,
+  InputError, Knowledge, Ledger, Rule, Schema, Table, UntrackedFact,
 }
-
-const records: List<Text> = ["excellent", "clean", "thin", "late", "default", "bankrupt"]
-
-fn schema_with(facts: [Fact]) -> Schema {
-  Schema.new([Field.private("record", records, keep_plausible: 2)], facts: facts)
+import /fixtures/building { approval, approved, refusal, refused }
+import /fixtures/credit {
+  bad_credit, credit_rules, credit_table, ledger_with, record_is, records, schema_with,
 }
-
-fn record_is(take values: List<Text>) -> Condition { Condition("record", values) }
-
-fn bad_credit(kind: FactKind = :deniable) -> Fact {
-  Fact { name: "bad credit", kind, alternatives: [[record_is(["default", "bankrupt"])]] }
-}
-
-fn refusal(take when: List<Condition>, reason: Str, general_reason: Str) -> Rule {
-  Rule { when, outcome: "refused", reason, general_reason }
-}
-
-fn approval() -> Rule {
-  Rule { when: [], outcome: "approved", reason: "passed", general_reason: "fine" }
-}
-
-fn credit_rules() -> List<Rule> {
-  [
-    refusal([record_is(["default", "bankrupt"])], "serious arrears", "credit history"),
-    refusal([record_is(["thin", "late"])], "weak file", "credit history"),
-    approval(),
-  ]
-}
-
-fn refused(take explanation: Explanation) -> Answer { Answer { outcome: "refused", explanation } }
-
-fn approved(take explanation: Explanation) -> Answer { Answer { outcome: "approved", explanation } }
 
 fn status(certainty: Certainty, true_of: Size) -> FactStatus { FactStatus { certainty, true_of } }
 
 // Returns a subject's first answer, and what's known after it.
 fn ask(facts: [Fact], record: Str, rules: [Rule] = credit_rules()) -> (Answer, Knowledge) {
-  var ledger = Ledger.new(schema_with(facts), [("record", record)])
+  var ledger = ledger_with(facts, record)
   answer = ledger.answer(Table.new(schema_with(facts), rules), [])
   (answer, ledger.knowledge)
 }
@@ -132,9 +104,8 @@ test "a fact may span fields, and the smallest safe reason covers for it" {
 
 test "the ledger's facts apply to a table that has none" {
   record = each(records)
-  var ledger = Ledger.new(schema_with([bad_credit()]), [("record", record)])
-  expect (ledger.answer(Table.new(schema_with([]), credit_rules()), []), ledger.knowledge)
-    == ask([bad_credit()], record)
+  var ledger = ledger_with([bad_credit()], record)
+  expect (ledger.answer(credit_table(), []), ledger.knowledge) == ask([bad_credit()], record)
 }
 
 test "a table is refused, whoever the subject is, unless its fact is written as the ledger's is" {
@@ -147,8 +118,8 @@ test "a table is refused, whoever the subject is, unless its fact is written as 
     [Fact.deniable("bad credit", [[record_is(["default"])], [record_is(["bankrupt"])]])],
   ]
 
-  loans = Table.new(schema_with([bad_credit()]), credit_rules())
-  var ledger = Ledger.new(schema_with(each(near_misses)), [("record", each(records))])
+  loans = credit_table([bad_credit()])
+  var ledger = ledger_with(each(near_misses), each(records))
   expect ledger.answer(loans, []) fails UntrackedFact { name: "bad credit" }
   expect ledger.knowledge.forecast(loans, []) fails UntrackedFact { name: "bad credit" }
   expect ledger.knowledge.combination_count() == 6
@@ -159,7 +130,7 @@ fn hidden(record: Str) -> Fact {
 }
 
 test "a table may list facts in any order, and a warning follows the ledger's" {
-  loans = Table.new(schema_with([hidden("late"), hidden("thin")]), credit_rules())
+  loans = credit_table([hidden("late"), hidden("thin")])
   tracked = schema_with([hidden("thin"), hidden("default"), hidden("clean"), hidden("late")])
   var ledger = Ledger.new(tracked, [("record", "clean")])
   expect ledger.answer(loans, []) == approved(:tells_too_much(["is thin", "is default", "is late"]))
@@ -167,10 +138,10 @@ test "a table may list facts in any order, and a warning follows the ledger's" {
 
 test "different fields are reported first, then the first untracked fact, and then a bad request" {
   table_facts: List<Fact> = [bad_credit(), hidden("thin"), hidden("late")]
-  loans = Table.new(schema_with(table_facts), credit_rules())
+  loans = credit_table(table_facts)
   bad_request: List<(Text, Text)> = [("loan", "large")]
 
-  other_fields = Knowledge.new(Schema.new([Field.private("record", records, keep_plausible: 1)]))
+  other_fields = Knowledge.new(schema_with([], keep_plausible: 1))
   expect other_fields.forecast(loans, bad_request) fails DifferentPrivateFields {}
 
   fewer_facts = Knowledge.new(schema_with([bad_credit()]))

@@ -1,51 +1,28 @@
 // Worked cases of taking a ledger to a stricter schema, through the calls that a user has.
 
 import giveaway {
-  Answer, Condition, DifferentPrivateFields, Explanation, Fact, FactStatus, Field, Ledger,
-  MoveError, Rule, Schema, Table,
+  Condition, DifferentPrivateFields, Fact, FactStatus, Field, Ledger, MoveError, Schema, Table,
 }
-
-const records: List<Text> = ["excellent", "clean", "thin", "late", "default", "bankrupt"]
-
-fn schema_with(facts: [Fact], keep_plausible: Int = 2) -> Schema {
-  Schema.new([Field.private("record", records, keep_plausible)], facts: facts)
-}
-
-fn record_is(take values: List<Text>) -> Condition { Condition("record", values) }
-
-fn bad_credit() -> Fact {
-  Fact.deniable("bad credit", [[record_is(["default", "bankrupt"])]])
-}
-
-fn records_left(ledger: Ledger) -> List<Text> {
-  ledger.knowledge.plausible_values("record") else panic("record is a private field")
-}
-
-fn refusal(take values: List<Text>, reason: Str, general_reason: Str = "credit history") -> Rule {
-  Rule { when: [record_is(values)], outcome: "refused", reason, general_reason }
-}
-
-fn table_of(schema: Schema, refusals: [Rule]) -> Table {
-  approval = Rule { when: [], outcome: "approved", reason: "passed", general_reason: "fine" }
-  Table.new(schema, refusals + [approval])
+import /fixtures/building { refusal, refused, table_of }
+import /fixtures/credit {
+  bad_credit, credit_table, ledger_with, record_field, record_is, records, records_left,
+  schema_with,
 }
 
 fn itemized() -> Table {
   table_of(schema_with([]), [
-    refusal(["bankrupt"], "bankruptcy"),
-    refusal(["default"], "a default"),
-    refusal(["thin", "late"], "weak file"),
+    refusal([record_is(["bankrupt"])], "bankruptcy", "credit history"),
+    refusal([record_is(["default"])], "a default", "credit history"),
+    refusal([record_is(["thin", "late"])], "weak file", "credit history"),
   ])
 }
 
 fn register(schema: Schema) -> Table {
-  table_of(schema, [refusal(["late", "bankrupt"], "on the register", "listed")])
+  table_of(schema, [refusal([record_is(["late", "bankrupt"])], "on the register", "listed")])
 }
 
-fn refused(take explanation: Explanation) -> Answer { Answer { outcome: "refused", explanation } }
-
 fn after_itemized() -> Ledger {
-  var ledger = Ledger.new(schema_with([]), [("record", "bankrupt")])
+  var ledger = ledger_with([])
   expect ledger.answer(itemized(), []) == refused(:general("credit history"))
   expect records_left(ledger) == ["default", "bankrupt"]
   ledger
@@ -74,7 +51,7 @@ test "nor does a higher minimum, which tables then have to have too" {
 }
 
 test "a move keeps a statement, and later answers go by the new fact, which can't be dropped" {
-  var ledger = Ledger.new(schema_with([]), [("record", "bankrupt")])
+  var ledger = ledger_with([])
   expect ledger.record_statement([[record_is(copy records[1..])]]) == []
 
   stricter = schema_with([bad_credit()])
@@ -86,11 +63,7 @@ test "a move keeps a statement, and later answers go by the new fact, which can'
   expect ledger.move_to(stricter) == []
   expect ledger.knowledge == moved
 
-  loans = table_of(each(stricter, schema_with([])), [
-    refusal(["default", "bankrupt"], "serious arrears"),
-    refusal(["thin", "late"], "weak file"),
-  ])
-
+  loans = each(credit_table([bad_credit()]), credit_table())
   expect ledger.answer(loans, []) == refused(:general("credit history"))
   expect records_left(ledger) == ["thin", "late", "default", "bankrupt"]
 
@@ -103,8 +76,8 @@ test "a move keeps a statement, and later answers go by the new fact, which can'
 }
 
 test "a schema that's nearly stricter is refused by its first fault, whoever the subject is" {
-  (record, ill) = (Field.private("record", records, 2), Field.private("ill", ["yes", "no"], 1))
-  (lower, fact) = (Field.private("record", records, 1), bad_credit())
+  (record, ill) = (record_field(), Field.private("ill", ["yes", "no"], 1))
+  (lower, fact) = (record_field(keep_plausible: 1), bad_credit())
   reworded = Fact.deniable("bad credit", [[record_is(["bankrupt", "default"])]])
   near_misses: List<(List<Field>, List<Fact>, MoveError)> = [
     ([ill, record], [fact], :different_private_fields),
@@ -129,10 +102,10 @@ test "a schema that's nearly stricter is refused by its first fault, whoever the
 
 test "after a move, names come in the new schema's order, and its public fields are the ones" {
   bankrupt = Fact.deniable("is bankrupt", [[record_is(["bankrupt"])]])
-  var ledger = Ledger.new(schema_with([bad_credit()]), [("record", "bankrupt")])
+  var ledger = ledger_with([bad_credit()])
   expect ledger.record_statement([[record_is(["bankrupt"])]]) == ["record", "bad credit"]
 
-  fields = [Field.public("loan", ["small", "large"]), Field.private("record", records, 2)]
+  fields = [Field.public("loan", ["small", "large"]), record_field()]
   expect ledger.move_to(Schema.new(fields, facts: [bankrupt, bad_credit()]))
     == ["record", "is bankrupt", "bad credit"]
   expect ledger.record_statement([[Condition("loan", ["small"])]]) fails :bad_condition(

@@ -2,54 +2,21 @@
 // has.
 
 import giveaway {
-  Answer, Condition, Explanation, Fact, FactError, FactKind, FactStatus, Field, Ledger, Rule,
-  Schema, Statement, StatementError, Table,
+  Condition, FactError, FactStatus, Field, Ledger, Schema, Statement, StatementError, Table,
 }
-
-const records: List<Text> = ["excellent", "clean", "thin", "late", "default", "bankrupt"]
-
-fn record_field() -> Field { Field.private("record", records, keep_plausible: 2) }
-
-fn record_is(take values: List<Text>) -> Condition { Condition("record", values) }
-
-fn bad_credit(kind: FactKind = :deniable) -> Fact {
-  Fact { name: "bad credit", kind, alternatives: [[record_is(["default", "bankrupt"])]] }
+import /fixtures/building { approval, approved, refusal, refused }
+import /fixtures/credit {
+  bad_credit, credit_table, ledger_with, record_field, record_is, records, records_left,
 }
-
-fn ledger_with(facts: [Fact], record: Str = "bankrupt") -> Ledger {
-  Ledger.new(Schema.new([record_field()], facts: facts), [("record", record)])
-}
-
-fn records_left(ledger: Ledger) -> List<Text> {
-  ledger.knowledge.plausible_values("record") else panic("record is a private field")
-}
-
-fn refusal(take condition: Condition, reason: Str, general_reason: Str) -> Rule {
-  Rule { when: [condition], outcome: "refused", reason, general_reason }
-}
-
-fn approval() -> Rule {
-  Rule { when: [], outcome: "approved", reason: "passed", general_reason: "fine" }
-}
-
-fn loans() -> Table {
-  Table.new(Schema.new([record_field()]), [
-    refusal(record_is(["default", "bankrupt"]), "serious arrears", "credit history"),
-    refusal(record_is(["thin", "late"]), "weak file", "credit history"),
-    approval(),
-  ])
-}
-
-fn refused(take explanation: Explanation) -> Answer { Answer { outcome: "refused", explanation } }
 
 test "a value that the recipient has ruled out is no longer cover" {
   var uninformed = ledger_with([]), informed = ledger_with([])
-  expect uninformed.answer(loans(), []) == refused(:full("serious arrears"))
+  expect uninformed.answer(credit_table(), []) == refused(:full("serious arrears"))
 
   not_default: List<Text> = ["excellent", "clean", "thin", "late", "bankrupt"]
   expect informed.record_statement([[record_is(not_default)]]) == []
   expect records_left(informed) == not_default
-  expect informed.answer(loans(), []) == refused(:general("credit history"))
+  expect informed.answer(credit_table(), []) == refused(:general("credit history"))
   expect records_left(informed) == ["thin", "late", "bankrupt"]
 }
 
@@ -59,16 +26,14 @@ test "a fact's status and a forecast start from what a statement leaves" {
   expect ledger.knowledge.fact("bad credit") == FactStatus { certainty: :open, true_of: 2 }
   expect ledger.knowledge.combination_count() == 4
 
-  forecast = ledger.knowledge.forecast(loans(), [])
-  expect forecast.map(entry => (entry.answer, entry.knowledge.combination_count())) == [
-    (refused(:tells_too_much(["bad credit"])), 2),
-    (Answer { outcome: "approved", explanation: :full("passed") }, 2),
-  ]
+  forecast = ledger.knowledge.forecast(credit_table(), [])
+  expect forecast.map(entry => (entry.answer, entry.knowledge.combination_count()))
+    == [(refused(:tells_too_much(["bad credit"])), 2), (approved(:full("passed")), 2)]
 }
 
 test "a statement adds to earlier answers, and counts even if it exposes something" {
   var ledger = ledger_with([bad_credit()])
-  expect ledger.answer(loans(), []) == refused(:general("credit history"))
+  expect ledger.answer(credit_table(), []) == refused(:general("credit history"))
 
   expect ledger.record_statement([[record_is(["clean", "default", "bankrupt"])]]) == ["bad credit"]
   expect records_left(ledger) == ["default", "bankrupt"]
@@ -76,7 +41,7 @@ test "a statement adds to earlier answers, and counts even if it exposes somethi
 
   expect ledger.record_statement([[record_is(["thin", "bankrupt"])]]) == ["record", "bad credit"]
   expect records_left(ledger) == ["bankrupt"]
-  expect ledger.answer(loans(), []) == refused(:tells_too_much(["record", "bad credit"]))
+  expect ledger.answer(credit_table(), []) == refused(:tells_too_much(["record", "bad credit"]))
 }
 
 test "a statement that rules out a fact that's hidden both ways exposes it" {
@@ -95,8 +60,8 @@ fn age_and_job() -> Schema {
 
 fn means_test() -> Table {
   Table.new(age_and_job(), [
-    refusal(Condition("job", ["retired"]), "retired", "means"),
-    refusal(Condition("job", ["none"]), "no job", "means"),
+    refusal([Condition("job", ["retired"])], "retired", "means"),
+    refusal([Condition("job", ["none"])], "no job", "means"),
     approval(),
   ])
 }
@@ -128,7 +93,7 @@ test "a statement that's true of everyone is accepted, and changes nothing" {
 
 test "a statement that rules out nothing still returns what an answer exposed" {
   var ledger = ledger_with([bad_credit(:hidden_both_ways)], "clean")
-  expect ledger.answer(loans(), []).explanation == :tells_too_much(["bad credit"])
+  expect ledger.answer(credit_table(), []).explanation == :tells_too_much(["bad credit"])
   expect ledger.record_statement([[]]) == ["bad credit"]
   expect records_left(ledger) == ["excellent", "clean"]
 }
@@ -167,7 +132,7 @@ test "a statement that's false of the subject leaves just those whom it's false 
   ]
 
   var ledger = ledger_with([bad_credit()])
-  expect ledger.answer(loans(), []) == refused(:general("credit history"))
+  expect ledger.answer(credit_table(), []) == refused(:general("credit history"))
 
   (statement, exposed, left) = each(untrue)
   error = error_from(edit ledger, statement)
@@ -186,7 +151,7 @@ test "the one subject whom a statement is false of is warned that their answer i
   not_default: List<Text> = ["excellent", "clean", "thin", "late", "bankrupt"]
   expect error_from(edit ledger, [[record_is(not_default)]]) == :false_of_subject(["record"])
   expect records_left(ledger) == ["default"]
-  expect ledger.answer(loans(), []) == refused(:tells_too_much(["record"]))
+  expect ledger.answer(credit_table(), []) == refused(:tells_too_much(["record"]))
   expect records_left(ledger) == ["default"]
 }
 

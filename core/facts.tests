@@ -1,20 +1,15 @@
+import /fixtures/credit { bad_credit, record_field, record_is }
 import ./fields { Field }
 
-fn schema_with(facts: [Fact]) -> Schema {
+fn three_fields_with(facts: [Fact]) -> Schema {
   Schema.new(
     [
-      Field.private("record", ["excellent", "clean", "thin", "late", "default", "bankrupt"], 2),
+      record_field(),
       Field.public("loan", ["small", "large"]),
       Field.private("job", ["working", "sick"], keep_plausible: 1),
     ],
     facts: facts,
   )
-}
-
-fn record_is(take values: List<Text>) -> Condition { Condition("record", values) }
-
-fn bad_credit() -> Fact {
-  Fact.deniable("bad credit", [[record_is(["default", "bankrupt"])]])
 }
 
 test "a fact is true where all the conditions of some alternative hold" {
@@ -25,7 +20,7 @@ test "a fact is true where all the conditions of some alternative hold" {
   ])
 
   // The combinations are each record while working, and then each one while sick.
-  schema = schema_with([bad_credit(), at_risk])
+  schema = three_fields_with([bad_credit(), at_risk])
   everyone = List.filled_by(12, at => Combination(at))
   expect schema.facts == [bad_credit(), at_risk]
   expect schema.secret_facts.map(fact => everyone.filter(each => fact.is_true_of(each)))
@@ -40,7 +35,7 @@ test "a fact can't have the name of a field, or of another fact" {
   )
 
   second = Fact.deniable(name, [[record_is(["thin"])]])
-  expect refusal_of([bad_credit(), second]) == :bad_fact(name, problem)
+  expect error_from([bad_credit(), second]) == :bad_fact(name, problem)
 }
 
 test "a fact can only test listed values of private fields" {
@@ -53,7 +48,7 @@ test "a fact can only test listed values of private fields" {
   )
 
   odd = Fact.deniable("odd", [[record_is(["thin"])], [condition]])
-  expect refusal_of([bad_credit(), odd]) == :bad_fact("odd", problem)
+  expect error_from([bad_credit(), odd]) == :bad_fact("odd", problem)
 }
 
 test "a fact of either kind can't be true of everyone, or of nobody" {
@@ -69,14 +64,14 @@ test "a fact of either kind can't be true of everyone, or of nobody" {
   ]
 
   (alternatives, problem) = each(constants)
-  expect refusal_of([Fact { name: "odd", kind: each(FactKind.all), alternatives }])
+  expect error_from([Fact { name: "odd", kind: each(FactKind.all), alternatives }])
     == :bad_fact("odd", problem)
 }
 
 test "a bad field is reported before a bad fact, and an earlier fact before a later one" {
   (first, second) = (Fact.deniable("first", []), Fact.deniable("record", [[]]))
   expect Schema.new([Field.public("a", [])], facts: [first]) fails :no_values("a")
-  expect refusal_of([first, second]) == :bad_fact("first", :never_true)
+  expect error_from([first, second]) == :bad_fact("first", :never_true)
 }
 
 test "the message for a bad fact names it and says what's wrong, but shows no value" {
@@ -87,11 +82,11 @@ test "the message for a bad fact names it and says what's wrong, but shows no va
     (record_is([]), "it's true of no combination"),
   )
 
-  expect "{refusal_of([Fact.deniable("odd", [[condition]])])}"
+  expect "{error_from([Fact.deniable("odd", [[condition]])])}"
     == "the fact odd can't be used, since {message}"
 }
 
-fn refusal_of(facts: [Fact]) -> SchemaError {
-  _ = schema_with(facts) catch problem { return problem }
+fn error_from(facts: [Fact]) -> SchemaError {
+  _ = three_fields_with(facts) catch problem { return problem }
   panic("the schema was accepted")
 }
