@@ -2,6 +2,7 @@
 // with names, and tries every subject and every choice of reasons.
 
 import random
+import ./fixtures/building { refusal, table_of }
 
 type Person = List<Input>
 
@@ -507,11 +508,12 @@ fn draw_shared_reasons(edit rng: random.Rng) -> Table {
   for at in 0..2 + rng.below(12) {
     decided = List.filled_by(1 + rng.below(2), each => "cause {at}.{each}")
     causes.extend(decided)
-    rows.push(refusal(decided, "full {rng.below(6)}", "general {rng.below(4)}"))
+    rows.push(
+      refusal([Condition("cause", decided)], "full {rng.below(6)}", "general {rng.below(4)}")
+    )
   }
 
-  rows.push(Rule { when: [], outcome: "approved", reason: "passed", general_reason: "fine" })
-  Table.new(Schema.new([Field.private("cause", causes, keep_plausible: 2)]), rows)
+  table_of(Schema.new([Field.private("cause", causes, keep_plausible: 2)]), rows)
 }
 
 test "the drawn scenarios reach every kind of explanation" {
@@ -626,26 +628,4 @@ test "the larger tables give full and vaguer reasons from rules past the tenth" 
   }
 
   expect counts.all(count => count >= 50)
-}
-
-test "a full reason that two general reasons share is told, and so are those that covered for it" {
-  causes: List<Text> = ["a", "b", "c", "d", "e", "f", "g", "h"]
-  schema = Schema.new([Field.private("cause", causes, keep_plausible: 2)])
-  refusals = Table.new(schema, [
-    refusal(["a"], "debt", "money"),
-    refusal(["b"], "debt", "history"),
-    refusal(["c", "d"], "income", "money"),
-    refusal(["e", "f"], "late", "history"),
-    Rule { when: [], outcome: "approved", reason: "passed", general_reason: "fine" },
-  ])
-
-  at = each(0..8)
-  var ledger = Ledger.new(schema, [("cause", causes[at])])
-  expect ledger.answer(refusals, []).explanation
-    == :full(["debt", "income", "late", "passed"][at / 2])
-  expect ledger.knowledge.combination_count() == 2
-}
-
-fn refusal(take causes: List<Text>, reason: Str, general_reason: Str) -> Rule {
-  Rule { when: [Condition("cause", causes)], outcome: "refused", reason, general_reason }
 }

@@ -35,7 +35,7 @@ test "a fact can't have the name of a field, or of another fact" {
   )
 
   second = Fact.deniable(name, [[record_is(["thin"])]])
-  expect error_from([bad_credit(), second]) == :bad_fact(name, problem)
+  expect schema_error([bad_credit(), second]) == :bad_fact(name, problem)
 }
 
 test "a fact can only test listed values of private fields" {
@@ -48,7 +48,7 @@ test "a fact can only test listed values of private fields" {
   )
 
   odd = Fact.deniable("odd", [[record_is(["thin"])], [condition]])
-  expect error_from([bad_credit(), odd]) == :bad_fact("odd", problem)
+  expect schema_error([bad_credit(), odd]) == :bad_fact("odd", problem)
 }
 
 test "a fact of either kind can't be true of everyone, or of nobody" {
@@ -64,14 +64,14 @@ test "a fact of either kind can't be true of everyone, or of nobody" {
   ]
 
   (alternatives, problem) = each(constants)
-  expect error_from([Fact { name: "odd", kind: each(FactKind.all), alternatives }])
+  expect schema_error([Fact { name: "odd", kind: each(FactKind.all), alternatives }])
     == :bad_fact("odd", problem)
 }
 
 test "a bad field is reported before a bad fact, and an earlier fact before a later one" {
   (first, second) = (Fact.deniable("first", []), Fact.deniable("record", [[]]))
   expect Schema.new([Field.public("a", [])], facts: [first]) fails :no_values("a")
-  expect error_from([first, second]) == :bad_fact("first", :never_true)
+  expect schema_error([first, second]) == :bad_fact("first", :never_true)
 }
 
 test "the message for a bad fact names it and says what's wrong, but shows no value" {
@@ -82,11 +82,11 @@ test "the message for a bad fact names it and says what's wrong, but shows no va
     (record_is([]), "it's true of no combination"),
   )
 
-  expect "{error_from([Fact.deniable("odd", [[condition]])])}"
+  expect "{schema_error([Fact.deniable("odd", [[condition]])])}"
     == "the fact odd can't be used, since {message}"
 }
 
-fn error_from(facts: [Fact]) -> SchemaError {
+fn schema_error(facts: [Fact]) -> SchemaError {
   _ = three_fields_with(facts) catch problem { return problem }
   panic("the schema was accepted")
 }

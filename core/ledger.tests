@@ -1,31 +1,11 @@
 import tasks
+import /fixtures/building { numbers, plain_rule, refusal, table_of }
+import /fixtures/income { income_schema, incomes, loans }
 import ./conditions { Condition }
 import ./fields { Field }
-import ./rules { Rule }
-
-const incomes: List<Text> = ["none", "low", "middle", "high"]
-
-fn schema() -> Schema {
-  Schema.new([
-    Field.public("amount", ["small", "large"]),
-    Field.private("income", incomes, keep_plausible: 2),
-  ])
-}
-
-fn rule(take when: List<Condition>, outcome: Str) -> Rule {
-  Rule { when, outcome, reason: "full", general_reason: "general" }
-}
-
-fn loans() -> Table {
-  Table.new(schema(), [
-    rule([Condition("income", ["none"])], "refused"),
-    rule([Condition("amount", ["large"]), Condition("income", ["low"])], "refused"),
-    rule([], "approved"),
-  ])
-}
 
 test "two answers that are each harmless can tell too much together" {
-  var ledger = Ledger.new(schema(), [("income", "low")])
+  var ledger = Ledger.new(income_schema(), [("income", "low")])
   expect not ledger.answer(loans(), [("amount", "small")]).is_warning()
   expect ledger.knowledge.plausible_values("income") == ["low", "middle", "high"]
 
@@ -40,18 +20,18 @@ test "two answers that are each harmless can tell too much together" {
 
 test "answers from different tables add up" {
   discounts = Table.new(Schema.new([Field.private("income", incomes, keep_plausible: 2)]), [
-    rule([Condition("income", ["high"])], "full price"),
-    rule([], "discount"),
+    plain_rule([Condition("income", ["high"])], "full price"),
+    plain_rule([], "discount"),
   ])
 
-  var ledger = Ledger.new(schema(), [("income", "middle")])
+  var ledger = Ledger.new(income_schema(), [("income", "middle")])
   expect ledger.answer(loans(), [("amount", "small")]).outcome == "approved"
   expect ledger.answer(discounts, []).outcome == "discount"
   expect ledger.knowledge.plausible_values("income") == ["low", "middle"]
 }
 
 test "a bad request tells nothing" {
-  var ledger = Ledger.new(schema(), [("income", each(incomes))])
+  var ledger = Ledger.new(income_schema(), [("income", each(incomes))])
   expect ledger.answer(loans(), [("amount", "huge")]) fails InputError.unknown_value("amount")
   expect ledger.knowledge.combination_count() == 4
 }
@@ -68,30 +48,20 @@ test "a table is refused unless its private fields are exactly the ledger's" {
     [income, Field.private("ill", ill.values, 2)],
   ]
 
-  other = Table.new(Schema.new(each(near_misses)), [rule([], "approved")])
+  other = Table.new(Schema.new(each(near_misses)), [plain_rule([], "approved")])
   var ledger = Ledger.new(Schema.new([income, ill]), [("income", each(incomes)), ("ill", "no")])
   expect ledger.answer(other, []) fails DifferentPrivateFields {}
   expect ledger.knowledge.combination_count() == 8
 }
 
 test "the choice of a vaguer explanation counts as information" {
-  refusals = Table.new(schema(), [
-    Rule {
-      when: [Condition("income", ["none"])],
-      outcome: "refused",
-      reason: "no income",
-      general_reason: "policy",
-    },
-    Rule {
-      when: [Condition("income", ["high"])],
-      outcome: "refused",
-      reason: "too rich",
-      general_reason: "policy",
-    },
-    Rule { when: [], outcome: "refused", reason: "no funds left", general_reason: "policy" },
+  refusals = Table.new(income_schema(), [
+    refusal([Condition("income", ["none"])], "no income", "policy"),
+    refusal([Condition("income", ["high"])], "too rich", "policy"),
+    refusal([], "no funds left", "policy"),
   ])
 
-  var ledger = Ledger.new(schema(), [("income", "none")])
+  var ledger = Ledger.new(income_schema(), [("income", "none")])
   expect ledger.answer(refusals, [("amount", "small")]).explanation == :general("policy")
 
   // The general reason is true of every income, but the others would have got the full one.
@@ -100,17 +70,15 @@ test "the choice of a vaguer explanation counts as information" {
 
 // Refuses `count` postcodes, with a rule for each region of `region_size`, and asks about the last.
 fn ask_by_postcode(count: Size, region_size: Size) -> Answer {
-  postcodes = List.filled_by(count, at => at.zero_pad(5))
+  postcodes = numbers(count)
   by_postcode = Schema.new([Field.private("postcode", postcodes, keep_plausible: 2)])
-  regions = List.filled_by(count / region_size, at => Rule {
-    when: [Condition("postcode", postcodes[at * region_size..][..region_size])],
-    outcome: "refused",
-    reason: "region {at}",
-    general_reason: "not served",
+  regions = List.filled_by(count / region_size, at => {
+    in_region = Condition("postcode", postcodes[at * region_size..][..region_size])
+    refusal([in_region], "region {at}", "not served")
   })
 
   var ledger = Ledger.new(by_postcode, [("postcode", postcodes[count - 1])])
-  ledger.answer(Table.new(by_postcode, regions + [rule([], "approved")]), [])
+  ledger.answer(table_of(by_postcode, regions), [])
 }
 
 test "rules that list 60,000 postcodes are checked and answered in seconds" {

@@ -1,3 +1,4 @@
+import /fixtures/building { plain_rule }
 import ./fields { Field }
 
 fn schema() -> Schema {
@@ -8,15 +9,11 @@ fn schema() -> Schema {
   ])
 }
 
-fn rule(take when: List<Condition>) -> Rule {
-  Rule { when, outcome: "refused", reason: "full", general_reason: "general" }
-}
-
 test "the first rule whose conditions all hold decides" {
   loans = Table.new(schema(), [
-    rule([Condition("amount", ["large"]), Condition("income", ["low", "middle"])]),
-    rule([Condition("ill", ["yes"])]),
-    rule([]),
+    plain_rule([Condition("amount", ["large"]), Condition("income", ["low", "middle"])]),
+    plain_rule([Condition("ill", ["yes"])]),
+    plain_rule([]),
   ])
 
   // The combinations are ill and well on a low income, then on a middle one, then on a high one.
@@ -27,26 +24,26 @@ test "the first rule whose conditions all hold decides" {
 
 test "two conditions on one field both have to hold, and one with no values never does" {
   loans = Table.new(schema(), [
-    rule([Condition("ill", [])]),
-    rule([Condition("income", ["low", "middle"]), Condition("income", ["middle", "high"])]),
-    rule([]),
+    plain_rule([Condition("ill", [])]),
+    plain_rule([Condition("income", ["low", "middle"]), Condition("income", ["middle", "high"])]),
+    plain_rule([]),
   ])
 
   expect loans.decide([("amount", "small")], [0, 2, 4]).map(case => case.rule) == [2, 1, 2]
 }
 
 test "a misspelled condition is refused" {
-  expect Table.new(schema(), [rule([]), rule([Condition("age", ["old"])])]) fails :unknown_field(
-    1,
-    "age",
-  )
   expect Table.new(schema(), [
-    rule([Condition("ill", ["no", "maybe"])]),
-    rule([]),
+    plain_rule([]),
+    plain_rule([Condition("age", ["old"])]),
+  ]) fails :unknown_field(1, "age")
+  expect Table.new(schema(), [
+    plain_rule([Condition("ill", ["no", "maybe"])]),
+    plain_rule([]),
   ]) fails :unknown_value(0, "ill", "maybe")
 }
 
 test "a table has to end with a rule that matches everything" {
   expect Table.new(schema(), []) fails :no_catch_all
-  expect Table.new(schema(), [rule([Condition("ill", ["yes"])])]) fails :no_catch_all
+  expect Table.new(schema(), [plain_rule([Condition("ill", ["yes"])])]) fails :no_catch_all
 }

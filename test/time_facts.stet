@@ -1,12 +1,15 @@
 // Times an answer with and without ten facts, at a million combinations and 100 rules.
 
-import giveaway { Condition, Explanation, Fact, Field, Ledger, Rule, Schema, Table }
+import giveaway { Condition, Fact, Field, Ledger, Rule, Schema, Table }
+import /fixtures/building { refusal, table_of }
 
 const digits: List<Text> = ["0", "1", "2", "3", "4", "5", "6", "7", "8", "9"]
 
 fn main() -> u8 {
   // Each rule decides a hundredth, and shares its full reason with one from each general reason.
-  even = List.filled_by(100, at => refusal(at, [digit(1, at / 10), digit(2, at % 10)]))
+  even = List.filled_by(100, at => {
+    refusal([digit(1, at / 10), digit(2, at % 10)], "column {at % 10}", "row {at / 10}")
+  })
 
   // The first rule decides nearly everything, so the table costs little and the facts stand out.
   var lopsided = copy even
@@ -20,8 +23,7 @@ fn main() -> u8 {
 fn is_at_most_twice_as_slow(name: Str, refusals: [Rule]) -> Bool {
   fields = List.filled_by(6, at => Field.private("digit {at}", digits, keep_plausible: 1))
   (plain, with_facts) = (Schema.new(fields), Schema.new(fields, facts: rare_facts()))
-  approval = Rule { when: [], outcome: "approved", reason: "passed", general_reason: "fine" }
-  rule_table = Table.new(plain, refusals + [approval])
+  rule_table = table_of(plain, refusals)
 
   // The best of a few turns leaves out most of the noise from other work on the machine.
   var without = 1h, including = 1h
@@ -51,7 +53,3 @@ fn time_answer(schema: Schema, rule_table: Table) -> Duration {
 }
 
 fn digit(place: Int, value: Int) -> Condition { Condition("digit {place}", [digits[value]]) }
-
-fn refusal(at: Int, take when: List<Condition>) -> Rule {
-  Rule { when, outcome: "refused", reason: "column {at % 10}", general_reason: "row {at / 10}" }
-}

@@ -1,11 +1,12 @@
 // Times answers from lookup tables with rules for each of 40,000 postcodes, at six combinations.
 // However the rules share their words, no answer may take time that grows with their square.
 
-import giveaway { Answer, Condition, Fact, Field, Ledger, Rule, Schema, Table }
+import giveaway { Answer, Condition, Field, Ledger, Rule, Schema, Table }
 import tasks
+import /fixtures/building { numbers, table_of }
+import /fixtures/credit { bad_credit, in_arrears, record_field, records_left }
 
-const postcode_count = 40_000
-const records: List<Text> = ["excellent", "clean", "thin", "late", "default", "bankrupt"]
+const postcodes = numbers(40_000)
 const limits = tasks.Limits { cpu: :total(1s) }
 
 // Which postcodes have the same outcome, full reason or general reason.
@@ -14,10 +15,9 @@ type Sharing = everywhere | pairs | each_alone
 data Shape { outcomes: Sharing, reasons: Sharing, general_reasons: Sharing }
 
 fn main() -> u8 {
-  postcodes = List.filled_by(postcode_count, number => "{number}")
-  fields: List<Field> = [Field.private("record", records, 2), Field.public("postcode", postcodes)]
+  fields: List<Field> = [record_field(), Field.public("postcode", postcodes)]
   schema = Schema.new(fields)
-  with_fact = Schema.new(fields, facts: [Fact.deniable("bad credit", [[in_arrears()]])])
+  with_fact = Schema.new(fields, facts: [bad_credit()])
 
   for outcomes in Sharing.all {
     for reasons in Sharing.all {
@@ -33,16 +33,15 @@ fn main() -> u8 {
 }
 
 fn are_answers_right(shape: Shape, schema: Schema, with_fact: Schema) -> Bool {
-  refusals = List.filled_by(postcode_count, postcode => Rule {
-    when: [Condition("postcode", ["{postcode}"]), in_arrears()],
+  refusals = List.filled_by(postcodes.size, postcode => Rule {
+    when: [Condition("postcode", [postcodes[postcode]]), in_arrears()],
     outcome: "refused" + suffix(shape.outcomes, postcode),
     reason: "arrears" + suffix(shape.reasons, postcode),
     general_reason: "credit history" + suffix(shape.general_reasons, postcode),
   })
 
-  approval = Rule { when: [], outcome: "approved", reason: "passed", general_reason: "fine" }
-  lookup = Table.new(schema, refusals + [approval])
-  [0, postcode_count - 1].all(postcode => {
+  lookup = table_of(schema, refusals)
+  [0, postcodes.size - 1].all(postcode => {
     Rule { outcome, reason, .. } = refusals[postcode]
     is_answered(schema, lookup, postcode, Answer { outcome, explanation: :full(reason) })
       and is_answered(with_fact, lookup, postcode, Answer {
@@ -55,8 +54,8 @@ fn are_answers_right(shape: Shape, schema: Schema, with_fact: Schema) -> Bool {
 fn is_answered(schema: Schema, lookup: Table, postcode: Int, expected: Answer) -> Bool {
   tasks.isolated(limits, () => {
     var ledger = Ledger.new(schema, [("record", "bankrupt")])
-    ledger.answer(lookup, [("postcode", "{postcode}")]) == expected
-      and ledger.knowledge.plausible_values("record") == ["default", "bankrupt"]
+    ledger.answer(lookup, [("postcode", postcodes[postcode])]) == expected
+      and records_left(ledger) == ["default", "bankrupt"]
   })
 }
 
@@ -67,5 +66,3 @@ fn suffix(sharing: Sharing, postcode: Int) -> Text {
     :each_alone => " in area {postcode}"
   }
 }
-
-fn in_arrears() -> Condition { Condition("record", ["default", "bankrupt"]) }

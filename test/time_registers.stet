@@ -4,6 +4,7 @@
 import giveaway { Condition, Fact, Field, Input, Knowledge, Ledger, Schema, Statement }
 import random
 import tasks
+import /fixtures/building { numbers }
 
 const row_count = 30_000
 const limits = tasks.Limits { cpu: :total(10s), memory: 1 << 30 }
@@ -44,7 +45,7 @@ fn leaves_just_its_pairs() -> Bool {
     Condition("b", [values[(row / 1_000 + 7 * row) % 1_000]]),
   ])
 
-  var ledger = Ledger.new(schema, [("a", "0"), ("b", "0")])
+  var ledger = Ledger.new(schema, [("a", values[0]), ("b", values[0])])
   ledger.record_statement(register).is_empty() and ledger.knowledge.combination_count() == row_count
 }
 
@@ -96,5 +97,3 @@ fn subject_numbered(number: Int, fields: [Field]) -> List<Input> {
 
   subject
 }
-
-fn numbers(count: Size) -> List<Text> { List.filled_by(count, number => "{number}") }

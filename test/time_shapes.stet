@@ -1,8 +1,9 @@
 // Answers a request for each way of spreading a million values or combinations over fields, with
 // 100 rules that between them list every value of a field. No shape may cost far more than another.
 
-import giveaway { Condition, Field, Input, Ledger, Rule, Schema, Table }
+import giveaway { Condition, Field, Input, Ledger, Rule, Schema }
 import tasks
+import /fixtures/building { numbers, refusal, table_of }
 
 // The costliest shape takes under a tenth of this time, and under half of this memory.
 const limits = tasks.Limits { cpu: :total(40s), memory: 1 << 30 }
@@ -35,22 +36,17 @@ fn is_answered(public_size: Size, private_sizes: [Size]) -> Bool {
 
   // Each rule takes a hundredth of the first private field, once the last office is let through.
   band = private_sizes[0] / 100
-  var rules: List<Rule> = [rule(Condition("office", offices[..public_size - 1]), "closed")]
+  var rules: List<Rule> = [
+    refusal([Condition("office", offices[..public_size - 1])], "closed", "policy"),
+  ]
   for at in 0..100 {
-    rules.push(rule(Condition("secret 0", secrets[0].values[at * band..][..band]), "band {at}"))
+    in_band = Condition("secret 0", secrets[0].values[at * band..][..band])
+    rules.push(refusal([in_band], "band {at}", "policy"))
   }
-
-  rules.push(Rule { when: [], outcome: "approved", reason: "passed", general_reason: "fine" })
 
   subject: List<Input> = secrets.map(field => (field.name, field.values[field.values.size - 1]))
   var ledger = Ledger.new(schema, subject)
-  answer = ledger.answer(Table.new(schema, rules), [("office", offices[public_size - 1])])
+  answer = ledger.answer(table_of(schema, rules), [("office", offices[public_size - 1])])
   answer.explanation == :full("band 99")
     and ledger.knowledge.combination_count() == schema.combination_count / 100
-}
-
-fn numbers(count: Size) -> List<Text> { List.filled_by(count, number => number.zero_pad(6)) }
-
-fn rule(take condition: Condition, reason: Str) -> Rule {
-  Rule { when: [condition], outcome: "refused", reason, general_reason: "policy" }
 }

@@ -1,7 +1,8 @@
 // Times a statement of a few conditions against an answer from 100 rules, for several ways of
 // spreading a million combinations over fields.
 
-import giveaway { Condition, Field, Input, Ledger, Rule, Schema, Statement, Table }
+import giveaway { Condition, Field, Input, Ledger, Schema, Statement, Table }
+import /fixtures/building { numbers, refusal }
 
 fn main() -> u8 {
   // The sizes of a public field, and of the private ones.
@@ -32,8 +33,11 @@ fn is_faster_than_an_answer(public_size: Size, private_sizes: [Size]) -> Bool {
   (first, last) = (secrets[0], secrets[secrets.size - 1])
 
   // The table is a cheap one, since each rule tests just one value of the narrowest field.
-  rules = List.filled_by(99, at => rule([value_of(last, at % last.values.size)], "rule {at}"))
-  rule_table = Table.new(schema, rules + [rule([], "none of them")])
+  rules = List.filled_by(99, at => {
+    refusal([value_of(last, at % last.values.size)], "rule {at}", "policy")
+  })
+
+  rule_table = Table.new(schema, rules + [refusal([], "none of them", "policy")])
 
   // The statement is a costly one, since it tests the widest field and then rules nothing out.
   statement: Statement = [
@@ -62,10 +66,4 @@ fn is_faster_than_an_answer(public_size: Size, private_sizes: [Size]) -> Bool {
   recording < answering
 }
 
-fn numbers(count: Size) -> List<Text> { List.filled_by(count, number => number.zero_pad(6)) }
-
 fn value_of(field: Field, at: Int) -> Condition { Condition(field.name, [field.values[at]]) }
-
-fn rule(take when: List<Condition>, reason: Str) -> Rule {
-  Rule { when, outcome: "refused", reason, general_reason: "policy" }
-}
