@@ -3,7 +3,7 @@
 import giveaway {
   Condition, DifferentPrivateFields, Fact, FactStatus, Field, Ledger, MoveError, Schema, Table,
 }
-import /fixtures/building { refusal, refused, table_of }
+import /fixtures/building { approved, refusal, refused, table_of }
 import /fixtures/credit {
   bad_credit, credit_table, ledger_with, record_field, record_is, records, records_left,
   schema_with,
@@ -111,6 +111,41 @@ test "after a move, names come in the new schema's order, and its public fields 
   expect ledger.record_statement([[Condition("loan", ["small"])]]) fails :bad_condition(
     :public_field("loan")
   )
+}
+
+test "a move may add a deniable fact again under another name, hidden both ways" {
+  var ledger = ledger_with([bad_credit()], "clean")
+  expect ledger.answer(credit_table(), []) == approved(:full("passed"))
+
+  either_way = Fact.hidden_both_ways("credit either way", bad_credit().alternatives)
+  expect ledger.move_to(schema_with([bad_credit(), either_way])) == ["credit either way"]
+  expect records_left(ledger) == ["excellent", "clean"]
+  expect ledger.answer(credit_table(), []) == approved(:tells_too_much(["credit either way"]))
+}
+
+fn job_field(keep_plausible: Int = 2) -> Field {
+  Field.private("job", ["working", "retired", "none"], keep_plausible)
+}
+
+test "the message for a refused move gives its first fault" {
+  facts: List<Fact> = [bad_credit(), Fact.deniable("thin file", [[record_is(["thin"])]])]
+  (next, ending) = each(
+    (Schema.new([record_field(1), job_field(1)]), "its keep_plausible for record is lower"),
+    (
+      Schema.new([record_field(), job_field()]),
+      "it lacks the fact bad credit, or writes it differently",
+    ),
+    (
+      Schema.new([job_field(), record_field()], facts: facts),
+      "its private fields aren't the ones that are being tracked",
+    ),
+  )
+
+  schema = Schema.new([record_field(), job_field()], facts: facts)
+  var ledger = Ledger.new(schema, [("record", each(records)), ("job", "working")])
+  expect ledger.move_to(next) fails error
+    and "{error}" == "the ledger can't move to that schema, since {ending}"
+  expect ledger.knowledge.combination_count() == 18
 }
 
 expect "{MoveError.lower_minimum("record")}"
