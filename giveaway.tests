@@ -156,7 +156,7 @@ test "the drawn facts cause warnings, and hold back full reasons that the fields
 test "the drawn statements come before reasons, and before warnings" {
   scale = each(Scale.all)
   var reasons = 0, warnings = 0
-  for seed in 0..40 {
+  for seed in 0..160 {
     var is_first = true
     interrogate(
       u64(seed),
@@ -175,7 +175,7 @@ test "the drawn statements come before reasons, and before warnings" {
     )
   }
 
-  expect reasons >= 20 and warnings >= 20
+  expect reasons >= 80 and warnings >= 80
 }
 
 test "two statements leave the same people plausible in either order, even if false" (seed: u64) {

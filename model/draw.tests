@@ -11,32 +11,88 @@ pub data Scenario { fields: List<Field>, tables: List<List<Rule>> }
 
 // Small tables have a few broad rules over one schema. Large ones have many narrow rules over any
 // schema, and huge ones also have too many reasons to try every choice of them.
-pub type Scale = small | large | huge
+pub table Scale | rule_limit: Int | full_reasons: Int | general_reasons: Int {
+  small         | 6               | 6                 | 2
+  large         | 24              | 6                 | 3
+  huge          | 60              | 30                | 6
+}
 
 // If reasons are `nested`, each full reason belongs to one general reason.
 pub fn draw_scenario(edit rng: random.Rng, scale: Scale, are_nested: Bool) -> Scenario {
-  if scale is :small { return draw_small_scenario(edit rng, are_nested) }
+  fields = if scale is :small { draw_small_fields(edit rng) } else { draw_fields(edit rng) }
+  tables = List.filled_by(2, _ => draw_rules(edit rng, fields, scale, are_nested))
+  Scenario { fields, tables }
+}
 
-  fields = draw_fields(edit rng)
-  (rule_limit, reasons, generals) = if scale is :large { (24, 6, 3) } else { (60, 30, 6) }
-  var tables = List<List<Rule>>()
-  for _ in 0..2 {
-    var drawn = List<Rule>()
-    for left in reverse 0..1 + rng.below(rule_limit) {
-      reason = rng.below(reasons)
-      general = if are_nested { reason % generals } else { rng.below(generals) }
-      drawn.push(Rule {
-        when: if left == 0 { [] } else { draw_narrow_conditions(edit rng, fields) },
-        outcome: if rng.below(5) > 0 { "refused" } else { ["approved", "referred"][rng.below(2)] },
-        reason: "full {reason}",
-        general_reason: "general {general}",
-      })
+fn draw_rules(edit rng: random.Rng, fields: [Field], scale: Scale, are_nested: Bool) -> List<Rule> {
+  var rules = List<Rule>()
+  for left in reverse 0..1 + rng.below(scale.rule_limit) {
+    reason = rng.below(scale.full_reasons)
+    general = if are_nested {
+      reason % scale.general_reasons
+    } else {
+      rng.below(scale.general_reasons)
     }
 
-    tables.push(drawn)
+    rules.push(Rule {
+      when: if left == 0 { [] } else { draw_conditions(edit rng, fields, scale) },
+      outcome: draw_outcome(edit rng, scale),
+      reason: "full {reason}",
+      general_reason: "general {general}",
+    })
   }
 
-  Scenario { fields, tables }
+  rules
+}
+
+// Most rules refuse, so that there are many reasons to choose among for one outcome.
+fn draw_outcome(edit rng: random.Rng, scale: Scale) -> Text {
+  if scale is :small {
+    return if rng.below(4) == 0 { "approved" } else { "refused" }
+  }
+
+  if rng.below(5) > 0 { "refused" } else { ["approved", "referred"][rng.below(2)] }
+}
+
+fn draw_conditions(edit rng: random.Rng, fields: [Field], scale: Scale) -> List<Condition> {
+  match scale {
+    :small => draw_broad_conditions(edit rng, fields, left_out_one_in: 2)
+    :large | :huge => draw_narrow_conditions(edit rng, fields)
+  }
+}
+
+// One or two conditions, which each list most of a field's values, or about half.
+fn draw_broad_conditions(
+  edit rng: random.Rng,
+  fields: [Field],
+  left_out_one_in: Int,
+) -> List<Condition> {
+  List.filled_by(1 + rng.below(2), _ => {
+    field = fields[rng.below(fields.size)]
+    Condition(field.name, field.values.filter(_ => rng.below(left_out_one_in) > 0))
+  })
+}
+
+// Each rule takes few subjects, so that there are some left for the later ones.
+pub fn draw_narrow_conditions(edit rng: random.Rng, fields: [Field]) -> List<Condition> {
+  var when = List<Condition>()
+  for field in fields {
+    if field.values.size <= 4 and rng.below(2) == 0 { continue }
+    var values = List<Text>()
+    for _ in 0..1 + rng.below(2) { values.push(field.values[rng.below(field.values.size)]) }
+    when.push(Condition(field.name, values))
+  }
+
+  when
+}
+
+fn draw_small_fields(edit rng: random.Rng) -> List<Field> {
+  [
+    Field.private("income", ["none", "low", "middle", "high"], 1 + rng.below(3)),
+    Field.public("amount", amounts),
+    Field.private("health", ["good", "fair", "poor"], 1 + rng.below(2)),
+    Field.private("debt", ["yes", "no"], 1 + rng.below(2)),
+  ]
 }
 
 // Up to four private fields with at most 48 combinations, and up to two public fields.
@@ -55,22 +111,9 @@ pub fn draw_fields(edit rng: random.Rng) -> List<Field> {
   drawn
 }
 
-// Each rule takes few subjects, so that there are some left for the later ones.
-pub fn draw_narrow_conditions(edit rng: random.Rng, all_fields: [Field]) -> List<Condition> {
-  var when = List<Condition>()
-  for field in all_fields {
-    if field.values.size <= 4 and rng.below(2) == 0 { continue }
-    var values = List<Text>()
-    for _ in 0..1 + rng.below(2) { values.push(field.values[rng.below(field.values.size)]) }
-    when.push(Condition(field.name, values))
-  }
-
-  when
-}
-
-pub fn draw_request(edit rng: random.Rng, all_fields: [Field]) -> List<Input> {
+pub fn draw_request(edit rng: random.Rng, fields: [Field]) -> List<Input> {
   var request = List<Input>()
-  for field in all_fields {
+  for field in fields {
     if field.privacy is :public {
       request.push((field.name, field.values[rng.below(field.values.size)]))
     }
@@ -79,103 +122,60 @@ pub fn draw_request(edit rng: random.Rng, all_fields: [Field]) -> List<Input> {
   request
 }
 
-fn draw_small_scenario(edit rng: random.Rng, are_nested: Bool) -> Scenario {
-  fields: List<Field> = [
-    Field.private("income", ["none", "low", "middle", "high"], 1 + rng.below(3)),
-    Field.public("amount", amounts),
-    Field.private("health", ["good", "fair", "poor"], 1 + rng.below(2)),
-    Field.private("debt", ["yes", "no"], 1 + rng.below(2)),
-  ]
-
-  var tables = List<List<Rule>>()
-  for _ in 0..2 {
-    var drawn = List<Rule>()
-    for left in reverse 0..1 + rng.below(6) {
-      var when = List<Condition>()
-      for _ in 0..if left == 0 { 0 } else { 1 + rng.below(2) } {
-        field = fields[rng.below(fields.size)]
-        when.push(Condition(field.name, field.values.filter(_ => rng.below(2) == 0)))
-      }
-
-      reason = rng.below(6)
-      general = if are_nested { reason % 2 } else { rng.below(2) }
-      outcome = if rng.below(4) == 0 { "approved" } else { "refused" }
-      drawn.push(Rule {
-        when,
-        outcome,
-        reason: "full {reason}",
-        general_reason: "general {general}",
-      })
-    }
-
-    tables.push(drawn)
-  }
-
-  Scenario { fields, tables }
-}
-
 // Up to three facts, without those that turn out to be true of everyone or of nobody.
-pub fn draw_facts(edit rng: random.Rng, all_fields: [Field]) -> List<Fact> {
-  if all_fields.all(field => field.privacy is :public) { return [] }
+pub fn draw_facts(edit rng: random.Rng, fields: [Field]) -> List<Fact> {
+  if fields.all(field => field.privacy is :public) { return [] }
 
-  people = everyone(all_fields)
+  people = everyone(fields)
   var drawn = List<Fact>()
   for at in 0..1 + rng.below(3) {
-    alternatives = draw_alternatives(edit rng, all_fields)
+    alternatives = draw_alternatives(edit rng, fields)
     kind: FactKind = if rng.below(3) == 0 { :hidden_both_ways } else { :deniable }
     fact = Fact { name: "fact {at}", kind, alternatives }
     match status_among(people, fact).certainty {
       :open => drawn.push(fact)
-      :known_true => expect Schema.new(all_fields, facts: [fact]) fails :bad_fact(_, :always_true)
-      :known_false => expect Schema.new(all_fields, facts: [fact]) fails :bad_fact(_, :never_true)
+      :known_true => expect Schema.new(fields, facts: [fact]) fails :bad_fact(_, :always_true)
+      :known_false => expect Schema.new(fields, facts: [fact]) fails :bad_fact(_, :never_true)
     }
   }
 
   drawn
 }
 
-pub fn draw_alternatives(edit rng: random.Rng, all_fields: [Field]) -> List<List<Condition>> {
-  private = all_fields.filter(field => field.privacy is :private(_))
+pub fn draw_alternatives(edit rng: random.Rng, fields: [Field]) -> List<List<Condition>> {
+  private = fields.filter(field => field.privacy is :private(_))
   if private.is_empty() { return [[]] }
 
-  var alternatives = List<List<Condition>>()
-  for _ in 0..1 + rng.below(2) {
-    var when = List<Condition>()
-    for _ in 0..1 + rng.below(2) {
-      field = private[rng.below(private.size)]
-      when.push(Condition(field.name, field.values.filter(_ => rng.below(3) > 0)))
-    }
-
-    alternatives.push(when)
-  }
-
-  alternatives
+  List.filled_by(
+    1 + rng.below(2),
+    _ => draw_broad_conditions(edit rng, private, left_out_one_in: 3),
+  )
 }
 
 // Raises some minimums, adds up to three facts among those that are there, and may replace the
 // public fields.
 pub fn draw_stricter(edit rng: random.Rng, scene: Scene) -> Scene {
-  var all_fields = List<Field>()
+  var fields = List<Field>()
   for field in scene.fields {
     if field.privacy is :private(wanted) and wanted < field.values.size and rng.below(3) == 0 {
-      all_fields.push(Field.private(field.name, field.values, wanted + 1))
+      fields.push(Field.private(field.name, field.values, wanted + 1))
     } else {
-      all_fields.push(field)
+      fields.push(field)
     }
   }
 
   if rng.below(2) == 0 {
-    all_fields.retain(field => field.privacy is :private(_))
-    all_fields.insert(rng.below(all_fields.size + 1), Field.public("office", amounts))
+    fields.retain(field => field.privacy is :private(_))
+    fields.insert(rng.below(fields.size + 1), Field.public("office", amounts))
   }
 
   var kept = copy scene.facts
-  for fact in draw_facts(edit rng, all_fields) {
+  for fact in draw_facts(edit rng, fields) {
     if rng.below(2) == 0 { kept.push(Fact { ..fact, name: "later fact {kept.size}" }) }
   }
 
   rng.shuffle(edit kept)
-  Scene { ..scene, fields: all_fields, facts: kept }
+  Scene { ..scene, fields: fields, facts: kept }
 }
 
 // Each rule decides one or two values, and most full reasons come under several general ones.
