@@ -1,13 +1,11 @@
-// Draws random inputs for the package.
+// Draws random fields, rules, facts, statements and requests.
 
 import giveaway { Condition, Fact, FactKind, Field, Input, Rule, Schema, Table }
 import random
 import /fixtures/building { refusal, table_of }
-import ./recipient { Scene, everyone, status_among }
+import ./recipient { everyone, status_among }
 
 const amounts: List<Text> = ["small", "large"]
-
-pub data Scenario { fields: List<Field>, tables: List<List<Rule>> }
 
 // Small tables have a few broad rules over one schema. Large ones have many narrow rules over any
 // schema, and huge ones also have too many reasons to try every choice of them.
@@ -17,14 +15,12 @@ pub table Scale | rule_limit: Int | full_reasons: Int | general_reasons: Int {
   huge          | 60              | 30                | 6
 }
 
-// If reasons are `nested`, each full reason belongs to one general reason.
-pub fn draw_scenario(edit rng: random.Rng, scale: Scale, are_nested: Bool) -> Scenario {
-  fields = if scale is :small { draw_small_fields(edit rng) } else { draw_fields(edit rng) }
-  tables = List.filled_by(2, _ => draw_rules(edit rng, fields, scale, are_nested))
-  Scenario { fields, tables }
-}
-
-fn draw_rules(edit rng: random.Rng, fields: [Field], scale: Scale, are_nested: Bool) -> List<Rule> {
+pub fn draw_rules(
+  edit rng: random.Rng,
+  fields: [Field],
+  scale: Scale,
+  are_nested: Bool,
+) -> List<Rule> {
   var rules = List<Rule>()
   for left in reverse 0..1 + rng.below(scale.rule_limit) {
     reason = rng.below(scale.full_reasons)
@@ -86,6 +82,10 @@ pub fn draw_narrow_conditions(edit rng: random.Rng, fields: [Field]) -> List<Con
   when
 }
 
+pub fn draw_fields_at(edit rng: random.Rng, scale: Scale) -> List<Field> {
+  if scale is :small { draw_small_fields(edit rng) } else { draw_fields(edit rng) }
+}
+
 fn draw_small_fields(edit rng: random.Rng) -> List<Field> {
   [
     Field.private("income", ["none", "low", "middle", "high"], 1 + rng.below(3)),
@@ -111,6 +111,22 @@ pub fn draw_fields(edit rng: random.Rng) -> List<Field> {
   drawn
 }
 
+pub fn draw_higher_minimums(edit rng: random.Rng, fields: [Field]) -> List<Field> {
+  fields.map(field => {
+    if field.privacy is :private(wanted) and wanted < field.values.size and rng.below(3) == 0 {
+      Field.private(field.name, field.values, wanted + 1)
+    } else {
+      field
+    }
+  })
+}
+
+pub fn draw_other_public_fields(edit rng: random.Rng, fields: [Field]) -> List<Field> {
+  var drawn = fields.filter(field => field.privacy is :private(_))
+  drawn.insert(rng.below(drawn.size + 1), Field.public("office", amounts))
+  drawn
+}
+
 pub fn draw_request(edit rng: random.Rng, fields: [Field]) -> List<Input> {
   var request = List<Input>()
   for field in fields {
@@ -127,19 +143,36 @@ pub fn draw_facts(edit rng: random.Rng, fields: [Field]) -> List<Fact> {
   if fields.all(field => field.privacy is :public) { return [] }
 
   people = everyone(fields)
-  var drawn = List<Fact>()
-  for at in 0..1 + rng.below(3) {
-    alternatives = draw_alternatives(edit rng, fields)
-    kind: FactKind = if rng.below(3) == 0 { :hidden_both_ways } else { :deniable }
-    fact = Fact { name: "fact {at}", kind, alternatives }
-    match status_among(people, fact).certainty {
-      :open => drawn.push(fact)
-      :known_true => expect Schema.new(fields, facts: [fact]) fails :bad_fact(_, :always_true)
-      :known_false => expect Schema.new(fields, facts: [fact]) fails :bad_fact(_, :never_true)
-    }
+  List
+    .filled_by(1 + rng.below(3), at => draw_fact(edit rng, fields, "fact {at}"))
+    .filter(fact => status_among(people, fact).certainty is :open)
+}
+
+pub fn draw_fact(edit rng: random.Rng, fields: [Field], name: Str) -> Fact {
+  alternatives = draw_alternatives(edit rng, fields)
+  kind: FactKind = if rng.below(3) == 0 { :hidden_both_ways } else { :deniable }
+  Fact { name, kind, alternatives }
+}
+
+// Adds up to three facts among those that are there.
+pub fn draw_more_facts(
+  edit rng: random.Rng,
+  fields: [Field],
+  take facts: List<Fact>,
+) -> List<Fact> {
+  for fact in draw_facts(edit rng, fields) {
+    if rng.below(2) == 0 { facts.push(Fact { ..fact, name: "later fact {facts.size}" }) }
   }
 
-  drawn
+  rng.shuffle(edit facts)
+  facts
+}
+
+// Most of the facts, in any order.
+pub fn draw_some_of(edit rng: random.Rng, facts: [Fact]) -> List<Fact> {
+  var kept = facts.filter(_ => rng.below(3) > 0)
+  rng.shuffle(edit kept)
+  kept
 }
 
 pub fn draw_alternatives(edit rng: random.Rng, fields: [Field]) -> List<List<Condition>> {
@@ -150,32 +183,6 @@ pub fn draw_alternatives(edit rng: random.Rng, fields: [Field]) -> List<List<Con
     1 + rng.below(2),
     _ => draw_broad_conditions(edit rng, private, left_out_one_in: 3),
   )
-}
-
-// Raises some minimums, adds up to three facts among those that are there, and may replace the
-// public fields.
-pub fn draw_stricter(edit rng: random.Rng, scene: Scene) -> Scene {
-  var fields = List<Field>()
-  for field in scene.fields {
-    if field.privacy is :private(wanted) and wanted < field.values.size and rng.below(3) == 0 {
-      fields.push(Field.private(field.name, field.values, wanted + 1))
-    } else {
-      fields.push(field)
-    }
-  }
-
-  if rng.below(2) == 0 {
-    fields.retain(field => field.privacy is :private(_))
-    fields.insert(rng.below(fields.size + 1), Field.public("office", amounts))
-  }
-
-  var kept = copy scene.facts
-  for fact in draw_facts(edit rng, fields) {
-    if rng.below(2) == 0 { kept.push(Fact { ..fact, name: "later fact {kept.size}" }) }
-  }
-
-  rng.shuffle(edit kept)
-  Scene { ..scene, fields: fields, facts: kept }
 }
 
 // Each rule decides one or two values, and most full reasons come under several general ones.

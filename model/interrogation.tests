@@ -1,116 +1,118 @@
-// Takes a ledger for every possible subject through the same calls, beside the slow recipient.
+// Takes a ledger for every possible subject through a scenario, beside the slow recipient.
 
-import giveaway { Fact, Knowledge, Ledger, Schema, Statement, Table }
-import random
-import ./draw {
-  Scale, Scenario, draw_alternatives, draw_facts, draw_request, draw_scenario, draw_stricter,
-}
+import giveaway { Knowledge, Ledger, Schema, Statement, Table }
 import ./recipient {
-  Person, Scene, Suspect, everyone, exposed_among, first_match, is_true, status_among, values_among,
+  Hearing, Person, Policy, Suspect, everyone, exposed_among, first_match, is_true, status_among,
+  values_among,
+}
+import ./scenario { Question, Scenario }
+
+// Calls `check` for each question and each set of subjects whom the recipient can't yet tell apart.
+// After each step, it also checks that their ledgers count just that set as plausible.
+pub fn interrogate<E>(scenario: Scenario, check: fn(Hearing) fails E) {
+  var crowd = Crowd.new(scenario.first_policy)
+  for step in scenario.steps {
+    match step {
+      :move(policy) => crowd.move_to(policy)
+      :statement(statement) => crowd.learn_whether(statement)
+      :question(question) => for hearing in crowd.ask(question) { check(hearing) }
+    }
+
+    crowd.expect_look_alikes_plausible()
+  }
 }
 
-// What a scenario has besides fields and tables.
-pub type Extras = nothing_more | with_facts | with_facts_and_statements | with_moves_too
+// Every possible subject, each with a ledger at the same position.
+type Crowd {
+  policy: Policy,
+  people: List<Person>,
+  ledgers: List<Ledger>,
+  // The positions of those who have so far had all the same answers and statements.
+  look_alikes: List<List<Int>>,
+}
 
-// Asks the same questions about every possible subject, and calls `check` for each question and
-// each set of subjects whose earlier answers and statements were all the same. It also checks that
-// their ledgers count just that set as plausible.
-pub fn interrogate<E>(
-  seed: u64,
-  scale: Scale,
-  are_nested: Bool,
-  extras: Extras,
-  check: fn(Scene, [Suspect]) fails E,
-) {
-  var rng = random.new(seed)
-  scenario = draw_scenario(edit rng, scale, are_nested)
-  kept: List<Fact> = if extras is :nothing_more {
-    []
-  } else {
-    draw_facts(edit rng, scenario.fields)
+fn Crowd.new(policy: Policy) -> Crowd {
+  (schema, people) = (schema_of(policy), everyone(policy.fields))
+  Crowd {
+    policy,
+    people,
+    ledgers: people.map(person => Ledger.new(schema, person)),
+    look_alikes: [List.filled_by(people.size, at => at)],
   }
+}
 
-  schema = Schema.new(scenario.fields, facts: kept)
-  people = everyone(scenario.fields)
-  var ledgers = people.map(person => Ledger.new(schema, person))
-  var look_alikes: List<List<Int>> = [List.filled_by(people.size, at => at)]
-  var scene = Scene { fields: scenario.fields, facts: kept, rows: [] }
+fn Crowd.people_in(self, group: [Int]) -> List<Person> { group.map(at => @people[at]) }
 
-  for _ in 0..3 {
-    rows = scenario.tables[rng.below(2)]
-    request = draw_request(edit rng, scenario.fields)
-    scene.rows = rows
-    if extras is :with_moves_too and rng.below(2) == 0 {
-      scene = draw_stricter(edit rng, scene)
-      stricter = Schema.new(scene.fields, facts: scene.facts)
-      for group in look_alikes {
-        peers = group.map(at => people[at])
-        for at in group {
-          expect ledgers[at].move_to(stricter) == exposed_among(peers, scene)
-          expect_plausible(ledgers[at].knowledge, scene, peers)
-        }
-      }
-    }
+fn Crowd.move_to(edit self, policy: Policy) {
+  @policy = policy
+  schema = schema_of(policy)
+  for group in @look_alikes {
+    exposed = exposed_among(@people_in(group), policy)
+    for at in group { expect @ledgers[at].move_to(schema) == exposed }
+  }
+}
 
-    rule_table = Table.new(table_schema(scenario, scene), rows)
-    if extras is :with_facts_and_statements | :with_moves_too and rng.below(2) == 0 {
-      statement = draw_alternatives(edit rng, scenario.fields)
-      look_alikes = look_alikes.flat_map(group => {
-        group.group_by(at => is_true(statement, people[at])).values()
-      })
-
-      for group in look_alikes {
-        peers = group.map(at => people[at])
-        for at in group { learn_whether(statement, edit ledgers[at], scene, peers) }
-      }
-    }
-
-    var suspects = List<Suspect>()
-    for at, person in people {
-      answer = ledgers[at].answer(rule_table, request)
-      suspects.push(Suspect { person, rule: first_match(rows, person + request), answer })
-    }
-
-    for group in look_alikes { check(scene, group.map(at => suspects[at])) }
-
-    look_alikes = look_alikes.flat_map(group => group.group_by(at => suspects[at].answer).values())
-    for group in look_alikes {
-      for at in group {
-        expect_plausible(ledgers[at].knowledge, scene, group.map(other => people[other]))
-      }
+fn Crowd.learn_whether(edit self, statement: Statement) {
+  truths = @people.map(person => is_true(statement, person))
+  @look_alikes = split_by(@look_alikes, truths)
+  for group in @look_alikes {
+    exposed = exposed_among(@people_in(group), @policy)
+    for at in group {
+      expect_recorded(edit @ledgers[at], statement, truths[at], exposed)
     }
   }
 }
 
-// The tables keep their own public fields. They list only some of the ledgers' facts, and in
-// another order.
-fn table_schema(scenario: Scenario, scene: Scene) -> Schema {
-  all_fields = scenario.fields.map(field => {
-    if field.privacy is :public { return field }
-    scene.fields.first_where(each => each.name == field.name) else panic("no private field is lost")
+fn Crowd.ask(edit self, question: Question) -> List<Hearing> {
+  Question { table_policy, rules, request } = question
+  rule_table = Table.new(schema_of(table_policy), rules)
+  var suspects = List<Suspect>()
+  for at, person in @people {
+    answer = @ledgers[at].answer(rule_table, request)
+    suspects.push(Suspect { person, rule: first_match(rules, person + request), answer })
+  }
+
+  hearings = @look_alikes.map(group => Hearing {
+    policy: @policy,
+    rules,
+    suspects: group.map(at => suspects[at]),
   })
 
-  Schema.new(all_fields, facts: scene.facts.reversed().filter(fact => fact.name != "fact 0"))
+  @look_alikes = split_by(@look_alikes, suspects.map(suspect => suspect.answer))
+  hearings
 }
 
-// Records a statement, which may be false of the subject. `peers` are those whom that should leave
-// plausible.
-pub fn learn_whether(statement: Statement, edit ledger: Ledger, scene: Scene, peers: [Person]) {
-  exposed = exposed_among(peers, scene)
-  if is_true(statement, peers[0]) {
+fn Crowd.expect_look_alikes_plausible(self) {
+  for group in @look_alikes {
+    // One ledger is compared with the slow recipient, and the others have to know just what it
+    // does.
+    known = @ledgers[group[0]].knowledge
+    expect_plausible(known, @policy, @people_in(group))
+    for at in group { expect @ledgers[at].knowledge == known }
+  }
+}
+
+// Keeps together only those who have the same key at their position.
+fn split_by<K: Key + Copy>(groups: [List<Int>], keys: [K]) -> List<List<Int>> {
+  groups.flat_map(group => group.group_by(at => keys[at]).values())
+}
+
+pub fn schema_of(policy: Policy) -> Schema { Schema.new(policy.fields, facts: policy.facts) }
+
+// Records a statement, which has to give the exposed names whether or not it's true of the subject.
+pub fn expect_recorded(edit ledger: Ledger, statement: Statement, is_so: Bool, exposed: [Text]) {
+  if is_so {
     expect ledger.record_statement(statement) == exposed
   } else {
     expect ledger.record_statement(statement) fails :false_of_subject(names) and names == exposed
   }
-
-  expect_plausible(ledger.knowledge, scene, peers)
 }
 
-pub fn expect_plausible(known: Knowledge, scene: Scene, people: [Person]) {
+pub fn expect_plausible(known: Knowledge, policy: Policy, people: [Person]) {
   expect known.combination_count() == people.size
   for person in people { expect known.is_plausible(person) }
-  for fact in scene.facts { expect known.fact(fact.name) == status_among(people, fact) }
-  for field in scene.fields {
+  for fact in policy.facts { expect known.fact(fact.name) == status_among(people, fact) }
+  for field in policy.fields {
     if field.privacy is :private(_) {
       expect known.plausible_values(field.name) == values_among(people, field)
     }

@@ -6,15 +6,18 @@ import giveaway { Answer, Condition, Explanation, Fact, FactStatus, Field, Input
 
 pub type Person = List<Input>
 
-// The ledgers' fields and facts, and the table that the latest request was put to.
-pub data Scene { fields: List<Field>, facts: List<Fact>, rows: List<Rule> }
+// The fields and facts that a schema is made from.
+pub data Policy { fields: List<Field>, facts: List<Fact> }
 
 // Someone whom the recipient can't yet rule out, and what they get for the latest request.
 pub data Suspect { person: Person, rule: Rule, answer: Answer }
 
-pub fn everyone(all_fields: [Field]) -> List<Person> {
+// One request, as it went for some suspects whom the recipient couldn't tell apart before it.
+pub data Hearing { policy: Policy, rules: List<Rule>, suspects: List<Suspect> }
+
+pub fn everyone(fields: [Field]) -> List<Person> {
   var people: List<Person> = [[]]
-  for field in all_fields {
+  for field in fields {
     if field.privacy is :public { continue }
     people = people.flat_map(person => field.values.map(value => person + [(field.name, value)]))
   }
@@ -30,8 +33,8 @@ pub fn is_true(alternatives: [List<Condition>], person: Person) -> Bool {
   alternatives.any(when => all_hold(when, person))
 }
 
-pub fn first_match(rows: [Rule], inputs: [Input]) -> Rule {
-  rows.first_where(rule => all_hold(rule.when, inputs)) else panic("no rule matches")
+pub fn first_match(rules: [Rule], inputs: [Input]) -> Rule {
+  rules.first_where(rule => all_hold(rule.when, inputs)) else panic("no rule matches")
 }
 
 pub fn status_among(people: [Person], fact: Fact) -> FactStatus {
@@ -45,12 +48,12 @@ pub fn values_among(people: [Person], field: Field) -> List<Text> {
   field.values.filter(value => people.any(person => person.has((field.name, value))))
 }
 
-pub fn exposed_among(people: [Person], scene: Scene) -> List<Text> {
-  exposed_fields = scene.fields.filter(
+pub fn exposed_among(people: [Person], policy: Policy) -> List<Text> {
+  exposed_fields = policy.fields.filter(
     field => field.privacy is :private(wanted) and values_among(people, field).size < wanted
   )
 
-  exposed_facts = scene.facts.filter(fact => match status_among(people, fact).certainty {
+  exposed_facts = policy.facts.filter(fact => match status_among(people, fact).certainty {
     :known_true => true
     :known_false => fact.kind is :hidden_both_ways
     :open => false
@@ -59,8 +62,8 @@ pub fn exposed_among(people: [Person], scene: Scene) -> List<Text> {
   exposed_fields.map(field => field.name) + exposed_facts.map(fact => fact.name)
 }
 
-pub fn is_harmless(suspects: [Suspect], scene: Scene) -> Bool {
-  exposed_among(suspects.map(suspect => suspect.person), scene).is_empty()
+pub fn is_harmless(suspects: [Suspect], policy: Policy) -> Bool {
+  exposed_among(suspects.map(suspect => suspect.person), policy).is_empty()
 }
 
 pub fn detail(explanation: Explanation) -> Int {
@@ -83,26 +86,27 @@ pub fn explained(rule: Rule, told: [Text]) -> Explanation {
 }
 
 // The reasons that NOTES.md says are told at one step, to those who so far get the same answer.
-fn told_at_step(peers: [Suspect], scene: Scene, reason_of: fn(Rule) -> Text) -> List<Text> {
+fn told_at_step(peers: [Suspect], hearing: Hearing, reason_of: fn(Rule) -> Text) -> List<Text> {
+  Hearing { policy, rules, .. } = hearing
   groups = peers.group_by(peer => reason_of(peer.rule))
-  safe = Set.of(scene.rows.filter(rule => rule.outcome == peers[0].rule.outcome).map(reason_of))
+  safe = Set.of(rules.filter(rule => rule.outcome == peers[0].rule.outcome).map(reason_of))
     .keys()
-    .filter(reason => groups.get(reason) is some(group) and is_harmless(group, scene))
+    .filter(reason => groups.get(reason) is some(group) and is_harmless(group, policy))
   rest = peers.filter(peer => not safe.has(reason_of(peer.rule)))
-  if rest.is_empty() or is_harmless(rest, scene) { return safe }
+  if rest.is_empty() or is_harmless(rest, policy) { return safe }
 
   cover = safe.sorted_by(reason => groups[reason].size).first() else return []
   safe.filter(reason => reason != cover)
 }
 
 // Pairs each answer with the explanation that settling general reasons and then full ones gives.
-pub fn settle(suspects: [Suspect], scene: Scene) -> List<(Answer, Explanation)> {
+pub fn settle(hearing: Hearing) -> List<(Answer, Explanation)> {
   var pairs = List<(Answer, Explanation)>()
-  for _, peers in suspects.group_by(suspect => suspect.rule.outcome) {
-    if not is_harmless(peers, scene) { continue }
-    generals = told_at_step(peers, scene, rule => rule.general_reason)
+  for _, peers in hearing.suspects.group_by(suspect => suspect.rule.outcome) {
+    if not is_harmless(peers, hearing.policy) { continue }
+    generals = told_at_step(peers, hearing, rule => rule.general_reason)
     for _, group in peers.group_by(peer => explained(peer.rule, generals)) {
-      fulls = told_at_step(group, scene, rule => rule.reason)
+      fulls = told_at_step(group, hearing, rule => rule.reason)
       for peer in group {
         pairs.push((peer.answer, explained(peer.rule, generals + fulls)))
       }
