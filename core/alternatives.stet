@@ -8,26 +8,27 @@ part alternatives_proofs
 
 import ./conditions { Condition, are_about, one_holds }
 import ./fields {
-  Combination, Schema, Secret, combinations_of_first, private_fields, secrets_have_distinct_names,
+  Combination, PrivateField, Schema, combinations_of_first, private_among,
+  private_names_are_distinct,
 }
-import ./inputs { higher_digits_are_ignored, top_digit_splits_off }
+import ./inputs { top_digit_splits_off }
 
 // Where each of a field's values is in its list.
 internal type Positions = Map<Text, Size>
 
 // Returns the positions for each private field.
-internal fn positions_of(secrets: [Secret]) -> List<Positions> {
-  claim are_positions_of(result, secrets)
+internal fn positions_of(fields: [PrivateField]) -> List<Positions> {
+  claim are_positions_of(result, fields)
 
-  secrets.map(positions_in)
+  fields.map(positions_in)
 }
 
-fn positions_in(secret: Secret) -> Positions {
-  claim are_positions_in(result, secret)
+fn positions_in(field: PrivateField) -> Positions {
+  claim are_positions_in(result, field)
 
   var positions = Positions()
-  positions.reserve(secret.values.size)
-  for at, value in secret.values { positions[value] = at }
+  positions.reserve(field.values.size)
+  for at, value in field.values { positions[value] = at }
   positions
 }
 
@@ -39,14 +40,14 @@ internal fn truth_table(
   positions: [Positions],
   wanted: [Combination],
 ) -> List<Bool> {
-  proved require are_about(alternatives, private_fields(schema.fields))
-  proved require are_positions_of(positions, schema.secrets)
+  proved require are_about(alternatives, private_among(schema.fields))
+  proved require are_positions_of(positions, schema.private_fields)
   proved require every each in wanted { each < schema.combination_count }
   claim never panics
   claim terminates
   claim result.size == schema.combination_count
   claim every each in wanted {
-    result[each] == one_holds(alternatives, schema.secrets, each)
+    result[each] == one_holds(alternatives, schema.private_fields, each)
   }
 
   var truth = List.filled(schema.combination_count, false)
@@ -54,7 +55,7 @@ internal fn truth_table(
   for done, conditions in alternatives {
     invariant every each in wanted { truth[each] or undecided.has(each) }
     invariant every each in wanted {
-      truth[each] == one_holds(alternatives[..done], schema.secrets, each)
+      truth[each] == one_holds(alternatives[..done], schema.private_fields, each)
     }
 
     if undecided.is_empty() { break }
@@ -65,19 +66,20 @@ internal fn truth_table(
       mark(members, edit truth)
       budget -= members.size
     } else {
-      region.try_on(edit undecided, schema.secrets, edit truth)
+      region.try_on(edit undecided, schema.private_fields, edit truth)
       budget = undecided.size
     }
 
     prove every each in wanted {
       truth[each]
-        == (before[each] or region.allows_first(schema.secrets.size, schema.secrets, each))
+        == (before[each]
+          or region.allows_first(schema.private_fields.size, schema.private_fields, each))
     }
 
     prove every each in wanted {
-      truth[each] == one_holds(alternatives[..done + 1], schema.secrets, each)
+      truth[each] == one_holds(alternatives[..done + 1], schema.private_fields, each)
     } by {
-      one_more_alternative(alternatives, done, schema.secrets, each)
+      one_more_alternative(alternatives, done, schema.private_fields, each)
     }
   }
 
@@ -97,20 +99,20 @@ fn mark(combinations: [Combination], edit truth: List<Bool>) {
 type Region { allowed: List<Set<Size>?> }
 
 fn region_of(conditions: [Condition], schema: Schema, positions: [Positions]) -> Region {
-  proved require every condition in conditions { condition.is_about(private_fields(schema.fields)) }
-  proved require are_positions_of(positions, schema.secrets)
-  claim result.suits(schema.secrets)
+  proved require every condition in conditions { condition.is_about(private_among(schema.fields)) }
+  proved require are_positions_of(positions, schema.private_fields)
+  claim result.suits(schema.private_fields)
   claim every combination: Combination {
-    result.allows_first(schema.secrets.size, schema.secrets, combination)
-      == every condition in conditions { condition.holds(schema.secrets, [], combination) }
+    result.allows_first(schema.private_fields.size, schema.private_fields, combination)
+      == every condition in conditions { condition.holds(schema.private_fields, [], combination) }
   }
 
-  secrets = schema.secrets
-  allowed = List.filled_by(secrets.size, at => allowed_by(conditions, secrets[at], positions[at]))
+  fields = schema.private_fields
+  allowed = List.filled_by(fields.size, at => allowed_by(conditions, fields[at], positions[at]))
   region = Region { allowed }
   prove every combination: Combination {
-    region.allows_first(secrets.size, secrets, combination)
-      == every condition in conditions { condition.holds(secrets, [], combination) }
+    region.allows_first(fields.size, fields, combination)
+      == every condition in conditions { condition.holds(fields, [], combination) }
   } by {
     conditions_go_by_field(conditions, schema, combination)
   }
@@ -118,17 +120,17 @@ fn region_of(conditions: [Condition], schema: Schema, positions: [Positions]) ->
   region
 }
 
-fn allowed_by(conditions: [Condition], secret: Secret, positions: Positions) -> Set<Size>? {
-  proved require are_positions_in(positions, secret)
-  claim is_allowed_by(result, conditions, secret)
+fn allowed_by(conditions: [Condition], field: PrivateField, positions: Positions) -> Set<Size>? {
+  proved require are_positions_in(positions, field)
+  claim is_allowed_by(result, conditions, field)
 
   var allowed: Set<Size>? = none
   for done, condition in conditions {
-    invariant is_allowed_by(allowed, conditions[..done], secret)
+    invariant is_allowed_by(allowed, conditions[..done], field)
 
-    if condition.field != secret.name { continue }
+    if condition.field != field.name { continue }
     listed = Set.of(condition.values.filter_map(value => positions.get(value)))
-    prove every at, value in secret.values { listed.has(at) == condition.values.has(value) }
+    prove every at, value in field.values { listed.has(at) == condition.values.has(value) }
     allowed = if allowed is some(earlier) { listed.intersection(earlier) } else { listed }
   }
 
@@ -139,15 +141,15 @@ fn allowed_by(conditions: [Condition], secret: Secret, positions: Positions) -> 
 fn Region.try_on(
   self,
   edit undecided: List<Combination>,
-  secrets: [Secret],
+  fields: [PrivateField],
   edit truth: List<Bool>,
 ) {
-  proved require @suits(secrets) and every each in undecided { each < truth.size }
+  proved require @suits(fields) and every each in undecided { each < truth.size }
   claim truth.size == (old truth).size
   claim every each, is_true in truth {
     is_true
       == ((old truth)[each]
-        or ((old undecided).has(each) and @allows_first(secrets.size, secrets, each)))
+        or ((old undecided).has(each) and @allows_first(fields.size, fields, each)))
   }
 
   claim undecided == (old undecided).filter(each => not truth[each])
@@ -156,22 +158,22 @@ fn Region.try_on(
   for done, combination in undecided {
     invariant every each: Combination {
       members.has(each)
-        == (undecided[..done].has(each) and @allows_first(secrets.size, secrets, each))
+        == (undecided[..done].has(each) and @allows_first(fields.size, fields, each))
     }
 
-    if @has(secrets, combination) { members.push(combination) }
+    if @has(fields, combination) { members.push(combination) }
   }
 
   mark(members, edit truth)
   undecided.retain(each => not truth[each])
 }
 
-fn Region.has(self, secrets: [Secret], combination: Combination) -> Bool {
-  proved require @suits(secrets)
-  claim result == @allows_first(secrets.size, secrets, combination)
+fn Region.has(self, fields: [PrivateField], combination: Combination) -> Bool {
+  proved require @suits(fields)
+  claim result == @allows_first(fields.size, fields, combination)
 
   for at, allowed in @allowed {
-    if allowed is some(set) and not set.has(secrets[at].position_in(combination)) { return false }
+    if allowed is some(set) and not set.has(fields[at].position_in(combination)) { return false }
   }
 
   true
@@ -179,28 +181,29 @@ fn Region.has(self, secrets: [Secret], combination: Combination) -> Bool {
 
 // Lists a region's combinations, or returns none if there are more than the limit.
 fn Region.members(self, schema: Schema, limit: Size) -> List<Combination>? {
-  proved require @suits(schema.secrets)
+  proved require @suits(schema.private_fields)
   claim if result is some(members) {
-    members.size <= limit and @are_listed(members, schema.secrets.size, schema.secrets)
+    members.size <= limit
+      and @are_listed(members, schema.private_fields.size, schema.private_fields)
   }
 
   if @allowed.any(allowed => allowed is some(set) and set.is_empty()) { return [] }
   if limit == 0 { return none }
 
   var members: List<Combination> = [0]
-  for at, secret in schema.secrets {
-    invariant members.size <= limit and @are_listed(members, at, schema.secrets)
+  for at, field in schema.private_fields {
+    invariant members.size <= limit and @are_listed(members, at, schema.private_fields)
 
     digits = if @allowed[at] is some(set) {
       set.keys()
     } else {
-      List.filled_by(secret.values.size, position => Size(position))
+      List.filled_by(field.values.size, position => Size(position))
     }
 
     if members.size > limit / digits.size { return none }
 
     spec shorter = members
-    members = with_each_digit(members, digits, secret)
+    members = with_each_digit(members, digits, field)
     proof one_more_field_is_listed(self, schema, at, digits, shorter, members)
   }
 
@@ -208,16 +211,20 @@ fn Region.members(self, schema: Schema, limit: Size) -> List<Combination>? {
 }
 
 // Gives some combinations of the earlier fields each of these positions in one more field.
-fn with_each_digit(shorter: [Combination], digits: [Size], secret: Secret) -> List<Combination> {
-  proved require every each in shorter { each < secret.stride }
-  proved require every digit in digits { digit < secret.values.size }
-  proved require secret.stride * secret.values.size <= 1 << 56
+fn with_each_digit(
+  shorter: [Combination],
+  digits: [Size],
+  field: PrivateField,
+) -> List<Combination> {
+  proved require every each in shorter { each < field.stride }
+  proved require every digit in digits { digit < field.values.size }
+  proved require field.stride * field.values.size <= 1 << 56
   claim result.size == shorter.size * digits.size
-  claim are_extended(result, shorter, digits, secret.stride)
+  claim are_extended(result, shorter, digits, field.stride)
 
   var longer = List<Combination>()
   for digit in digits {
-    longer.append(shorter.map(each => Combination(each + digit * secret.stride)))
+    longer.append(shorter.map(each => Combination(each + digit * field.stride)))
   }
 
   longer

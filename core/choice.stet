@@ -7,7 +7,7 @@
 
 part choice_search, choice_proofs, choice_search_proofs
 
-import ./fields { Combination, Secrets }
+import ./fields { Secrets }
 import ./rules { Case, Rule }
 import ./sample { is_sample, sample_keeps_secrets, sample_of }
 import ./uncertainty { exposed_names, keeps_secrets, more_is_safer }

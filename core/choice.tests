@@ -11,7 +11,7 @@ fn explain(rows: [(Str, Str, Size)], keep_plausible: Int = 2) -> List<Explanatio
 
   schema =
     Schema.new([Field.private("cause", cases.map(case => "{case.combination}"), keep_plausible)])
-  choose_answers(schema.all_secrets(), rules, cases).map(answer => answer.explanation)
+  choose_answers(schema.secrets(), rules, cases).map(answer => answer.explanation)
 }
 
 test "full reasons are given when each leaves enough values" {

@@ -1,6 +1,6 @@
 // Conditions on fields, and whether they hold of a combination of private values.
 
-import ./fields { Combination, Field, Secret, secret_named }
+import ./fields { Combination, Field, PrivateField, private_field_named }
 import ./inputs { Input }
 
 // Holds if the field has one of these values.
@@ -11,26 +11,26 @@ pub fn Condition.new(field: Str, take values: List<Text>) -> Condition {
 }
 
 // A condition with its names looked up once, since it's then tried on every combination.
-internal type Test = settled(Bool) | on_secret(SecretTest)
+internal type Test = settled(Bool) | on_field(FieldTest)
 
-internal type SecretTest { secret: read Secret, allowed: List<Bool> }
-  where allowed.size == secret.values.size
+internal type FieldTest { field: read PrivateField, allowed: List<Bool> }
+  where allowed.size == field.values.size
 
-internal fn Condition.test(self, secrets: [Secret], request: [Input]) -> Test {
+internal fn Condition.test(self, fields: [PrivateField], request: [Input]) -> Test {
   claim every combination: Combination {
-    result.passes(combination) == @holds(secrets, request, combination)
+    result.passes(combination) == @holds(fields, request, combination)
   }
 
-  secret = secret_named(secrets, @field)
+  field = private_field_named(fields, @field)
     else return :settled(@values.any(value => request.has((@field, value))))
   listed = Set.of(@values)
-  :on_secret(SecretTest { secret, allowed: secret.values.map(value => listed.has(value)) })
+  :on_field(FieldTest { field, allowed: field.values.map(value => listed.has(value)) })
 }
 
 internal fn Test.passes(self, combination: Combination) -> Bool {
   match self {
     :settled(holds) => holds
-    :on_secret(test) => test.allowed[test.secret.position_in(combination)]
+    :on_field(test) => test.allowed[test.field.position_in(combination)]
   }
 }
 
@@ -45,12 +45,12 @@ internal spec fn Condition.is_about(self, fields: [Field]) -> Bool {
 
 internal spec fn Condition.holds(
   self,
-  secrets: [Secret],
+  fields: [PrivateField],
   request: [Input],
   combination: Combination,
 ) -> Bool {
-  if secret_named(secrets, @field) is some(secret) {
-    @values.has(secret.value_in(combination))
+  if private_field_named(fields, @field) is some(field) {
+    @values.has(field.value_in(combination))
   } else {
     any value in @values { request.has((@field, value)) }
   }
@@ -65,10 +65,10 @@ internal spec fn are_about(alternatives: [List<Condition>], fields: [Field]) -> 
 // All the conditions of some alternative hold.
 internal spec fn one_holds(
   alternatives: [List<Condition>],
-  secrets: [Secret],
+  fields: [PrivateField],
   combination: Combination,
 ) -> Bool {
   any conditions in alternatives {
-    every condition in conditions { condition.holds(secrets, [], combination) }
+    every condition in conditions { condition.holds(fields, [], combination) }
   }
 }

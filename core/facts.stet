@@ -2,7 +2,7 @@
 
 import ./alternatives { Positions, are_positions_of, positions_of, truth_table }
 import ./conditions { Condition, are_about, one_holds }
-import ./fields { Combination, Field, Schema, SchemaError, Secret, private_fields }
+import ./fields { Combination, Field, PrivateField, Schema, SchemaError, private_among }
 
 pub type FactKind = deniable | hidden_both_ways
 
@@ -60,21 +60,21 @@ internal fn SecretFact.is_true_of(self, combination: Combination) -> Bool {
 
 // Checks some facts against a schema's fields, and fails on the first that doesn't suit them.
 internal fn check_facts(schema: Schema, facts: [Fact]) -> List<SecretFact> fails SchemaError {
-  claim succeeds == suit(facts, schema.fields, schema.secrets, schema.combination_count)
+  claim succeeds == suit(facts, schema.fields, schema.private_fields, schema.combination_count)
   claim if succeeds {
-    are_tables_of(result, facts, schema.secrets, schema.combination_count)
+    are_tables_of(result, facts, schema.private_fields, schema.combination_count)
   }
 
   // Listing a wide field's values takes a while, so a schema with no facts is spared it.
   if facts.is_empty() { return [] }
-  positions = positions_of(schema.secrets)
+  positions = positions_of(schema.private_fields)
   everyone = List.filled_by(schema.combination_count, combination => Combination(combination))
 
   var checked = List<SecretFact>(), names = Set<Text>()
   for done, fact in facts {
     // The facts so far have passed each test, and `names` holds just their names.
-    invariant suit(facts[..done], schema.fields, schema.secrets, schema.combination_count)
-    invariant are_tables_of(checked, facts[..done], schema.secrets, schema.combination_count)
+    invariant suit(facts[..done], schema.fields, schema.private_fields, schema.combination_count)
+    invariant are_tables_of(checked, facts[..done], schema.private_fields, schema.combination_count)
     invariant every earlier in facts[..done] { names.has(earlier.name) }
     invariant every name in names {
       any earlier in facts[..done] { earlier.name == name }
@@ -101,23 +101,23 @@ internal fn bad_condition(
   schema: Schema,
   positions: [Positions],
 ) -> FactError? {
-  proved require are_positions_of(positions, schema.secrets)
-  claim (result is none) == are_about(alternatives, private_fields(schema.fields))
+  proved require are_positions_of(positions, schema.private_fields)
+  claim (result is none) == are_about(alternatives, private_among(schema.fields))
   claim if result is some(problem) { problem.holds_no_input(schema.fields) }
 
   for alternative, conditions in alternatives {
     for at, condition in conditions {
       if schema.field(condition.field) is none { return :unknown_field(alternative, at) }
-      place = schema.secrets.find_where(secret => secret.name == condition.field)
+      place = schema.private_fields.find_where(field => field.name == condition.field)
         else return :public_field(condition.field)
 
       if condition.values.find_where(value => not positions[place].has(value)) is some(value) {
         return :unknown_value(alternative, at, value)
       }
 
-      prove every value in condition.values { schema.secrets[place].values.has(value) }
-      prove private_fields(schema.fields)[place].name == condition.field
-      prove condition.is_about(private_fields(schema.fields))
+      prove every value in condition.values { schema.private_fields[place].values.has(value) }
+      prove private_among(schema.fields)[place].name == condition.field
+      prove condition.is_about(private_among(schema.fields))
     }
   }
 
@@ -133,32 +133,41 @@ internal spec fn FactError.holds_no_input(self, fields: [Field]) -> Bool {
 
 // What a fact means, in terms of the names that its author wrote.
 
-internal spec fn Fact.is_true_of(self, secrets: [Secret], combination: Combination) -> Bool {
-  one_holds(@alternatives, secrets, combination)
+internal spec fn Fact.is_true_of(
+  self,
+  private_fields: [PrivateField],
+  combination: Combination,
+) -> Bool {
+  one_holds(@alternatives, private_fields, combination)
 }
 
 // Each fact has a name of its own, tests only listed values of private fields, and is true of some
 // combinations but not of all.
-internal spec fn suit(facts: [Fact], fields: [Field], secrets: [Secret], count: Size) -> Bool {
+internal spec fn suit(
+  facts: [Fact],
+  fields: [Field],
+  private_fields: [PrivateField],
+  count: Size,
+) -> Bool {
   facts.all_distinct(fact => fact.name) and every fact in facts {
     (every field in fields { field.name != fact.name })
-      and are_about(fact.alternatives, private_fields(fields))
-      and (any combination in 0..count { fact.is_true_of(secrets, combination) })
-      and any combination in 0..count { not fact.is_true_of(secrets, combination) }
+      and are_about(fact.alternatives, private_among(fields))
+      and (any combination in 0..count { fact.is_true_of(private_fields, combination) })
+      and any combination in 0..count { not fact.is_true_of(private_fields, combination) }
   }
 }
 
 internal spec fn are_tables_of(
   checked: [SecretFact],
   facts: [Fact],
-  secrets: [Secret],
+  private_fields: [PrivateField],
   count: Size,
 ) -> Bool {
   checked.size == facts.size and every at, fact in facts {
     checked[at].name == fact.name
       and checked[at].kind == fact.kind
       and every combination in 0..count {
-        checked[at].is_true_of(combination) == fact.is_true_of(secrets, combination)
+        checked[at].is_true_of(combination) == fact.is_true_of(private_fields, combination)
       }
   }
 }

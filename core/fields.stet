@@ -26,7 +26,7 @@ pub fn Field.private(name: Str, take values: List<Text>, keep_plausible: Int) ->
 internal type Combination = Size
 
 // A private field, with the place value of its digit in a Combination.
-internal type Secret {
+internal type PrivateField {
   internal readonly name: Text,
   internal readonly values: List<Text>,
   internal readonly keep_plausible: Int,
@@ -35,13 +35,13 @@ internal type Secret {
   // Otherwise one value could be counted as two.
   claim @values.all_distinct(value => value)
 
-internal fn Secret.position_in(self, combination: Combination) -> Size {
+internal fn PrivateField.position_in(self, combination: Combination) -> Size {
   claim result < @values.size
 
   combination / @stride % @values.size
 }
 
-internal fn Secret.value_in(self, combination: Combination) -> Str {
+internal fn PrivateField.value_in(self, combination: Combination) -> Str {
   @values[@position_in(combination)]
 }
 
@@ -72,51 +72,58 @@ pub SchemaError is Shown {
 // `combination_count`.
 pub type Schema {
   pub readonly fields: List<Field>,
-  internal readonly secrets: List<Secret>,
+  internal readonly private_fields: List<PrivateField>,
   pub readonly combination_count: Size,
   pub readonly facts: List<Fact>,
   internal readonly secret_facts: List<SecretFact>,
 }
-  claim is_numbered(@secrets, @combination_count)
+  claim is_numbered(@private_fields, @combination_count)
   claim @fields.all_distinct(field => field.name)
-  claim every secret in @secrets { secret.is_declared_in(@fields) }
-  claim are_secrets_of(@secrets, private_fields(@fields))
-  claim suit(@facts, @fields, @secrets, @combination_count)
-  claim are_tables_of(@secret_facts, @facts, @secrets, @combination_count)
+  claim every private in @private_fields { private.is_declared_in(@fields) }
+  claim are_declared_as(@private_fields, private_among(@fields))
+  claim suit(@facts, @fields, @private_fields, @combination_count)
+  claim are_tables_of(@secret_facts, @facts, @private_fields, @combination_count)
 
-// All that's being kept from a recipient.
-internal data Secrets { fields: [Secret], facts: [SecretFact] }
+// All that's being kept from a recipient: the private fields' values, and the facts about them.
+internal data Secrets { fields: [PrivateField], facts: [SecretFact] }
 
-internal fn Schema.all_secrets(self) -> Secrets {
-  Secrets { fields: @secrets, facts: @secret_facts }
+internal fn Schema.secrets(self) -> Secrets {
+  Secrets { fields: @private_fields, facts: @secret_facts }
 }
 
-internal spec fn private_fields(fields: [Field]) -> [Field] {
+internal spec fn private_among(fields: [Field]) -> [Field] {
   fields.filter(field => field.privacy is :private(_))
 }
 
-spec fn are_secrets_of(secrets: [Secret], fields: [Field]) -> Bool {
-  secrets.size == fields.size and every at, secret in secrets { secret.is_declared_as(fields[at]) }
+spec fn are_declared_as(private_fields: [PrivateField], fields: [Field]) -> Bool {
+  private_fields.size == fields.size
+    and every at, private in private_fields { private.is_declared_as(fields[at]) }
 }
 
-spec fn Secret.is_declared_as(self, field: Field) -> Bool {
+spec fn PrivateField.is_declared_as(self, field: Field) -> Bool {
   field.name == @name and field.values == @values and field.privacy == :private(@keep_plausible)
 }
 
-internal spec fn Secret.is_declared_in(self, fields: [Field]) -> Bool {
+internal spec fn PrivateField.is_declared_in(self, fields: [Field]) -> Bool {
   any field in fields { @is_declared_as(field) }
 }
 
 // Each digit's place value is the number of combinations of the fields before it.
-internal spec fn is_numbered(secrets: [Secret], count: Int) -> Bool {
-  count == combinations_of_first(secrets, secrets.size)
-    and every at, secret in secrets { secret.stride == combinations_of_first(secrets, at) }
+internal spec fn is_numbered(private_fields: [PrivateField], count: Int) -> Bool {
+  count == combinations_of_first(private_fields, private_fields.size)
+    and every at, private in private_fields {
+      private.stride == combinations_of_first(private_fields, at)
+    }
 }
 
-internal spec fn combinations_of_first(secrets: [Secret], count: Int) -> Int {
-  require 0 <= count <= secrets.size
+internal spec fn combinations_of_first(private_fields: [PrivateField], count: Int) -> Int {
+  require 0 <= count <= private_fields.size
 
-  if count == 0 { 1 } else { secrets[count - 1].stride * secrets[count - 1].values.size }
+  if count == 0 {
+    1
+  } else {
+    private_fields[count - 1].stride * private_fields[count - 1].values.size
+  }
 }
 
 pub fn Schema.new(
@@ -127,7 +134,7 @@ pub fn Schema.new(
   // The fields settle how combinations are numbered, so any schema that has them will do here.
   spec facts_suit = every schema: Schema {
     if schema.fields == fields {
-      suit(facts, fields, schema.secrets, schema.combination_count)
+      suit(facts, fields, schema.private_fields, schema.combination_count)
     }
   }
 
@@ -149,10 +156,10 @@ pub fn Schema.new(
   claim if succeeds {
     every field in fields {
       if field.privacy is :private(wanted) {
-        any secret in result.secrets {
-          secret.name == field.name
-            and secret.values == field.values
-            and secret.keep_plausible == wanted
+        any private in result.private_fields {
+          private.name == field.name
+            and private.values == field.values
+            and private.keep_plausible == wanted
         }
       }
     }
@@ -160,16 +167,16 @@ pub fn Schema.new(
 
   // Nothing else is treated as private.
   claim if succeeds {
-    every secret in result.secrets {
+    every private in result.private_fields {
       any field in fields {
-        field.name == secret.name
-          and field.values == secret.values
-          and field.privacy == :private(secret.keep_plausible)
+        field.name == private.name
+          and field.values == private.values
+          and field.privacy == :private(private.keep_plausible)
       }
     }
   }
 
-  var names = Set<Text>(), secrets = List<Secret>(), count: Size = 1
+  var names = Set<Text>(), private_fields = List<PrivateField>(), count: Size = 1
   for done, field in fields {
     // The fields so far have passed each test, and `names` holds just their names.
     invariant are_well_formed(fields[..done])
@@ -189,11 +196,11 @@ pub fn Schema.new(
     :private(keep_plausible) = field.privacy else continue
     if not 1 <= keep_plausible <= values.size { fail :keep_plausible_out_of_range(name) }
     if count > max_combinations / values.size { fail :too_many_combinations(max_combinations) }
-    secrets.push(Secret { name, values, keep_plausible, stride: count })
+    private_fields.push(PrivateField { name, values, keep_plausible, stride: count })
     count *= values.size
   }
 
-  plain = Schema { fields, secrets, combination_count: count, facts: [], secret_facts: [] }
+  plain = Schema { fields, private_fields, combination_count: count, facts: [], secret_facts: [] }
   secret_facts = check_facts(plain, facts)
   Schema { ..plain, facts, secret_facts }
 }
@@ -225,23 +232,25 @@ internal fn Schema.field(self, name: Str) -> read Field? {
   @fields.first_where(field => field.name == name)
 }
 
-internal fn secret_named(secrets: [Secret], name: Str) -> read Secret? {
-  claim (result is not none) == secrets.any(secret => secret.name == name)
-  claim if result is some(secret) { secret.name == name and secrets.has(secret) }
+internal fn private_field_named(private_fields: [PrivateField], name: Str) -> read PrivateField? {
+  claim (result is not none) == private_fields.any(private => private.name == name)
+  claim if result is some(private) { private.name == name and private_fields.has(private) }
 
-  secrets.first_where(secret => secret.name == name)
+  private_fields.first_where(private => private.name == name)
 }
 
 // Two schemas number their combinations alike just if they have the same private fields.
-internal proof fn secrets_follow_fields(one: Schema, other: Schema) {
-  claim (one.secrets == other.secrets)
-    == (private_fields(one.fields) == private_fields(other.fields))
+internal proof fn numbering_follows_fields(one: Schema, other: Schema) {
+  claim (one.private_fields == other.private_fields)
+    == (private_among(one.fields) == private_among(other.fields))
 
-  if private_fields(one.fields) == private_fields(other.fields) {
-    prove every at in 0..one.secrets.size { one.secrets[at].stride == other.secrets[at].stride }
+  if private_among(one.fields) == private_among(other.fields) {
+    prove every at in 0..one.private_fields.size {
+      one.private_fields[at].stride == other.private_fields[at].stride
+    }
   }
 }
 
-internal proof fn secrets_have_distinct_names(schema: Schema) {
-  claim schema.secrets.all_distinct(secret => secret.name)
+internal proof fn private_names_are_distinct(schema: Schema) {
+  claim schema.private_fields.all_distinct(private => private.name)
 }

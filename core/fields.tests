@@ -8,7 +8,7 @@ test "each combination of private values has one number" {
   ])
 
   combinations = List.filled_by(schema.combination_count, combination => {
-    schema.secrets.map(secret => secret.value_in(combination)).join(" ")
+    schema.private_fields.map(field => field.value_in(combination)).join(" ")
   })
 
   expect combinations == ["yes low", "no low", "yes middle", "no middle", "yes high", "no high"]

@@ -1,6 +1,6 @@
 // Reads the values that a caller gives for a request's public fields or a subject's private ones.
 
-import ./fields { Combination, Field, Schema, Secret, combinations_of_first, is_numbered }
+import ./fields { Combination, Field, PrivateField, Schema, combinations_of_first, is_numbered }
 
 // A field's name, and its value.
 pub type Input = (Text, Text)
@@ -40,30 +40,30 @@ internal fn combination_of(schema: Schema, values: [Input]) -> Combination fails
   claim succeeds == are_valid(values, schema.fields, are_public: false)
   claim if fails problem { problem.holds_no_input(schema.fields) }
   claim if succeeds {
-    result < schema.combination_count and stands_for(result, schema.secrets, values)
+    result < schema.combination_count and stands_for(result, schema.private_fields, values)
   }
 
   check_inputs(schema, values, are_public: false)
 
   var combination: Combination = 0
-  for at, secret in schema.secrets {
-    invariant combination < combinations_of_first(schema.secrets, at)
-    invariant stands_for(combination, schema.secrets[..at], values)
+  for at, field in schema.private_fields {
+    invariant combination < combinations_of_first(schema.private_fields, at)
+    invariant stands_for(combination, schema.private_fields[..at], values)
 
-    position = secret.values.find_where(value => values.has((secret.name, value)))
+    position = field.values.find_where(value => values.has((field.name, value)))
       else panic("each private field was checked to have a listed value")
 
     prove every earlier in 0..at {
-      digit(combination + position * secret.stride, schema.secrets[earlier])
-        == digit(combination, schema.secrets[earlier])
+      digit(combination + position * field.stride, schema.private_fields[earlier])
+        == digit(combination, schema.private_fields[earlier])
     } by {
       higher_digits_are_ignored(
-        schema.secrets, schema.combination_count, earlier, at, combination, position,
+        schema.private_fields, schema.combination_count, earlier, at, combination, position,
       )
     }
 
-    prove digit(combination + position * secret.stride, secret) == position
-    combination += position * secret.stride
+    prove digit(combination + position * field.stride, field) == position
+    combination += position * field.stride
   }
 
   combination
@@ -127,13 +127,17 @@ internal spec fn InputError.holds_no_input(self, fields: [Field]) -> Bool {
 }
 
 // Whether a combination has, for each private field, the value that was given for it.
-internal spec fn stands_for(combination: Combination, secrets: [Secret], values: [Input]) -> Bool {
-  every secret in secrets {
-    values.has((secret.name, secret.values[secret.position_in(combination)]))
+internal spec fn stands_for(
+  combination: Combination,
+  fields: [PrivateField],
+  values: [Input],
+) -> Bool {
+  every field in fields {
+    values.has((field.name, field.values[field.position_in(combination)]))
   }
 }
 
-spec fn digit(number: Int, secret: Secret) -> Int { number / secret.stride % secret.values.size }
+spec fn digit(number: Int, field: PrivateField) -> Int { number / field.stride % field.values.size }
 
 // Only one combination stands for a subject's values.
 internal proof fn values_have_one_number(
@@ -143,63 +147,72 @@ internal proof fn values_have_one_number(
   other: Combination,
 ) {
   require one < schema.combination_count and other < schema.combination_count
-  require values.all_distinct(input => input.0) and stands_for(other, schema.secrets, values)
-  claim stands_for(one, schema.secrets, values) == (one == other)
+  require values.all_distinct(input => input.0) and stands_for(other, schema.private_fields, values)
+  claim stands_for(one, schema.private_fields, values) == (one == other)
 
-  if stands_for(one, schema.secrets, values) {
-    prove every secret in schema.secrets { secret.position_in(one) == secret.position_in(other) }
+  if stands_for(one, schema.private_fields, values) {
+    prove every field in schema.private_fields {
+      field.position_in(one) == field.position_in(other)
+    }
+
     digits_settle_a_number(
-      schema.secrets, schema.combination_count, schema.secrets.size, one, other,
+      schema.private_fields, schema.combination_count, schema.private_fields.size, one, other,
     )
   }
 }
 
-proof fn digits_settle_a_number(secrets: [Secret], count: Int, places: Int, one: Int, other: Int) {
-  require is_numbered(secrets, count), 0 <= places <= secrets.size
-  require 0 <= one < combinations_of_first(secrets, places)
-  require 0 <= other < combinations_of_first(secrets, places)
-  require every at in 0..places { digit(one, secrets[at]) == digit(other, secrets[at]) }
+proof fn digits_settle_a_number(
+  fields: [PrivateField],
+  count: Int,
+  places: Int,
+  one: Int,
+  other: Int,
+) {
+  require is_numbered(fields, count), 0 <= places <= fields.size
+  require 0 <= one < combinations_of_first(fields, places)
+  require 0 <= other < combinations_of_first(fields, places)
+  require every at in 0..places { digit(one, fields[at]) == digit(other, fields[at]) }
   claim one == other
   decreases places
 
   if places > 0 {
-    stride = secrets[places - 1].stride
-    top_digit_splits_off(secrets, count, places - 1, one)
-    top_digit_splits_off(secrets, count, places - 1, other)
-    digits_settle_a_number(secrets, count, places - 1, one % stride, other % stride)
+    stride = fields[places - 1].stride
+    top_digit_splits_off(fields, count, places - 1, one)
+    top_digit_splits_off(fields, count, places - 1, other)
+    digits_settle_a_number(fields, count, places - 1, one % stride, other % stride)
   }
 }
 
 // A number is its highest digit's share, plus a remainder that has all of its other digits.
-internal proof fn top_digit_splits_off(secrets: [Secret], count: Int, top: Int, number: Int) {
-  require is_numbered(secrets, count), 0 <= top < secrets.size
-  require 0 <= number < combinations_of_first(secrets, top + 1)
+internal proof fn top_digit_splits_off(fields: [PrivateField], count: Int, top: Int, number: Int) {
+  require is_numbered(fields, count), 0 <= top < fields.size
+  require 0 <= number < combinations_of_first(fields, top + 1)
 
-  spec (stride, rest) = (secrets[top].stride, number % secrets[top].stride)
-  claim number == rest + digit(number, secrets[top]) * stride
-  claim every at in 0..top { digit(rest, secrets[at]) == digit(number, secrets[at]) }
+  spec (stride, rest) = (fields[top].stride, number % fields[top].stride)
+  claim number == rest + digit(number, fields[top]) * stride
+  claim every at in 0..top { digit(rest, fields[at]) == digit(number, fields[at]) }
 
-  prove every at in 0..top { digit(rest, secrets[at]) == digit(number, secrets[at]) } by {
-    higher_digits_are_ignored(secrets, count, at, top, rest, number / stride)
+  prove every at in 0..top { digit(rest, fields[at]) == digit(number, fields[at]) } by {
+    higher_digits_are_ignored(fields, count, at, top, rest, number / stride)
   }
 }
 
 internal proof fn higher_digits_are_ignored(
-  secrets: [Secret],
+  fields: [PrivateField],
   count: Int,
   low: Int,
   high: Int,
   number: Int,
   added: Int,
 ) {
-  require is_numbered(secrets, count), 0 <= low < high < secrets.size, number >= 0, added >= 0
-  claim digit(number + added * secrets[high].stride, secrets[low]) == digit(number, secrets[low])
+  require is_numbered(fields, count), 0 <= low < high < fields.size, number >= 0, added >= 0
+  claim digit(number + added * fields[high].stride, fields[low]) == digit(number, fields[low])
   decreases high
 
-  below = secrets[high - 1]
+  below = fields[high - 1]
   carried = added * below.values.size
   if low < high - 1 {
-    higher_digits_are_ignored(secrets, count, low, high - 1, number, carried)
+    higher_digits_are_ignored(fields, count, low, high - 1, number, carried)
   } else {
     prove (number + carried * below.stride) / below.stride == number / below.stride + carried
     multiples_leave_no_remainder(number / below.stride, added, below.values.size)

@@ -11,7 +11,7 @@ fn schema() -> Schema {
 test "private values are read in any order" {
   (ill, income) = (each("yes", "no"), each("low", "middle", "high"))
   combination = combination_of(schema(), [("income", income), ("ill", ill)])
-  expect schema().secrets.map(secret => secret.value_in(combination)) == [ill, income]
+  expect schema().private_fields.map(field => field.value_in(combination)) == [ill, income]
 }
 
 test "a subject has one listed value for each private field, and nothing else" {

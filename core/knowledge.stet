@@ -4,7 +4,9 @@ import ./choice {
   Answer, choose_answers, full_answer, getting, holds_back_only_cover, is_most_detailed,
 }
 import ./facts { Fact }
-import ./fields { Combination, Schema, Secret, private_fields, secret_named, secrets_follow_fields }
+import ./fields {
+  Combination, Schema, numbering_follows_fields, private_among, private_field_named,
+}
 import ./inputs {
   Input, InputError, are_valid, check_request, combination_of, stands_for, values_have_one_number,
 }
@@ -62,13 +64,13 @@ pub fn Knowledge.combination_count(self) -> Size { @plausible.size }
 
 // Returns the values that a private field may still have, or none if there's no such field.
 pub fn Knowledge.plausible_values(self, field: Str) -> List<Text>? {
-  claim if secret_named(@schema.secrets, field) is some(secret) {
-    result is some(values) and values == values_left(secret, @plausible)
+  claim if private_field_named(@schema.private_fields, field) is some(private) {
+    result is some(values) and values == values_left(private, @plausible)
   } else {
     result is none
   }
 
-  uncertainty.plausible_values(try secret_named(@schema.secrets, field), @plausible)
+  uncertainty.plausible_values(try private_field_named(@schema.private_fields, field), @plausible)
 }
 
 // Says what the recipient knows of a fact, or returns none if there's no such fact.
@@ -97,12 +99,12 @@ pub fn Knowledge.is_plausible(self, values: [Input]) -> Bool fails InputError {
   claim succeeds == are_valid(values, @schema.fields, are_public: false)
   claim if fails problem { problem.holds_no_input(@schema.fields) }
   claim if succeeds {
-    result == any each in @plausible { stands_for(each, @schema.secrets, values) }
+    result == any each in @plausible { stands_for(each, @schema.private_fields, values) }
   }
 
   combination = combination_of(@schema, values)
   prove every each in @plausible {
-    if stands_for(each, @schema.secrets, values) { each == combination }
+    if stands_for(each, @schema.private_fields, values) { each == combination }
   } by {
     values_have_one_number(@schema, values, each, combination)
   }
@@ -139,7 +141,7 @@ pub fn Knowledge.forecast(self, table: Table, request: [Input]) -> List<Disclosu
   claim never panics
   claim terminates
   claim succeeds == can_ask(table, request, @schema)
-  claim if succeeds { table.schema.secrets == @schema.secrets }
+  claim if succeeds { table.schema.private_fields == @schema.private_fields }
 
   // Each plausible combination gets exactly one answer, and no two entries look alike.
   claim if succeeds { is_divided(@plausible, result) }
@@ -170,19 +172,14 @@ pub fn Knowledge.forecast(self, table: Table, request: [Input]) -> List<Disclosu
   claim if succeeds {
     decided = table.decide(request, @plausible)
     any chosen: List<Answer> {
-      is_most_detailed(@schema.all_secrets(), table.rules, decided, chosen)
-        and holds_back_only_cover(
-          @schema.all_secrets(),
-          decided,
-          chosen,
-          table.rules.map(full_answer),
-        )
+      is_most_detailed(@schema.secrets(), table.rules, decided, chosen)
+        and holds_back_only_cover(@schema.secrets(), decided, chosen, table.rules.map(full_answer))
         and gives_answers(result, decided, chosen)
     }
   }
 
-  proof secrets_follow_fields(table.schema, @schema)
-  if table.schema.secrets != @schema.secrets { fail DifferentPrivateFields {} }
+  proof numbering_follows_fields(table.schema, @schema)
+  if table.schema.private_fields != @schema.private_fields { fail DifferentPrivateFields {} }
   if table.schema.facts.first_where(fact => not @schema.facts.has(fact)) is some(fact) {
     fail UntrackedFact { name: fact.name }
   }
@@ -190,7 +187,7 @@ pub fn Knowledge.forecast(self, table: Table, request: [Input]) -> List<Disclosu
   check_request(table.schema, request)
 
   cases = table.decide(request, @plausible)
-  answers = choose_answers(@schema.all_secrets(), table.rules, cases)
+  answers = choose_answers(@schema.secrets(), table.rules, cases)
   disclosures = divide(@schema, cases, answers)
 
   prove every each in disclosures {
@@ -291,18 +288,18 @@ fn leading_to(answer: Answer, answers: [Answer], cases: [Case]) -> List<Combinat
 // The table has the private fields that are being tracked, and no facts but tracked ones, and the
 // request suits its public fields.
 internal spec fn can_ask(table: Table, request: [Input], tracked: Schema) -> Bool {
-  private_fields(table.schema.fields) == private_fields(tracked.fields)
+  private_among(table.schema.fields) == private_among(tracked.fields)
     and (every fact in table.schema.facts { tracked.facts.has(fact) })
     and are_valid(request, table.schema.fields, are_public: true)
 }
 
 spec fn FactStatus.describes(self, fact: Fact, knowledge: Knowledge) -> Bool {
-  (secrets, plausible) = (knowledge.schema.secrets, knowledge.plausible)
-  @true_of == plausible.count(combination => fact.is_true_of(secrets, combination))
+  (private_fields, plausible) = (knowledge.schema.private_fields, knowledge.plausible)
+  @true_of == plausible.count(combination => fact.is_true_of(private_fields, combination))
     and (@certainty is :known_true)
-      == (every combination in plausible { fact.is_true_of(secrets, combination) })
+      == (every combination in plausible { fact.is_true_of(private_fields, combination) })
     and (@certainty is :known_false)
-      == (every combination in plausible { not fact.is_true_of(secrets, combination) })
+      == (every combination in plausible { not fact.is_true_of(private_fields, combination) })
 }
 
 internal spec fn Knowledge.is_within(self, earlier: Knowledge) -> Bool {
@@ -319,8 +316,8 @@ internal spec fn Knowledge.follows(self, earlier: Knowledge) -> Bool {
 
 // These are the names of all that's exposed, so there are none just if what's plausible is safe.
 internal spec fn Knowledge.is_reported_by(self, names: [Text]) -> Bool {
-  names == exposed_names(@schema.all_secrets(), @plausible)
-    and names.is_empty() == keeps_secrets(@schema.all_secrets(), @plausible)
+  names == exposed_names(@schema.secrets(), @plausible)
+    and names.is_empty() == keeps_secrets(@schema.secrets(), @plausible)
 }
 
 internal spec fn is_divided(plausible: [Combination], disclosures: [Disclosure]) -> Bool {
@@ -356,5 +353,5 @@ internal spec fn Disclosure.is_truthful(self, table: Table, request: [Input]) ->
 }
 
 internal spec fn Disclosure.warns_if_unsafe(self) -> Bool {
-  @answer.is_warning() == not keeps_secrets(@knowledge.schema.all_secrets(), @knowledge.plausible)
+  @answer.is_warning() == not keeps_secrets(@knowledge.schema.secrets(), @knowledge.plausible)
 }

@@ -5,8 +5,8 @@ part ledger_laws
 
 import ./choice { Answer }
 import ./conditions { Condition, are_about, one_holds }
-import ./facts { Fact, FactError }
-import ./fields { Combination, Schema, private_fields }
+import ./facts { FactError }
+import ./fields { Combination, Schema, private_among }
 import ./inputs { Input, InputError, are_valid, combination_of, stands_for, values_have_one_number }
 import ./knowledge { DifferentPrivateFields, Disclosure, Knowledge, UntrackedFact, can_ask }
 import ./moves {
@@ -28,7 +28,10 @@ pub fn Ledger.new(take schema: Schema, private_values: [Input]) -> Ledger fails 
   claim terminates
   claim succeeds == are_valid(private_values, schema.fields, are_public: false)
   claim if fails problem { problem.holds_no_input(schema.fields) }
-  claim if succeeds { stands_for(result.subject, schema.secrets, private_values) }
+  claim if succeeds {
+    stands_for(result.subject, schema.private_fields, private_values)
+  }
+
   claim if succeeds { result.knowledge == Knowledge.new(schema) }
 
   Ledger { subject: combination_of(schema, private_values), knowledge: Knowledge.new(schema) }
@@ -56,7 +59,10 @@ pub fn Ledger.answer(edit self, table: Table, request: [Input]) -> Answer
   }
 
   // The answer is never false, and the table reads the subject's values as they were given.
-  claim if succeeds { table.schema.secrets == @knowledge.schema.secrets }
+  claim if succeeds {
+    table.schema.private_fields == @knowledge.schema.private_fields
+  }
+
   claim if succeeds {
     any at, rule in table.rules {
       table.is_first_match(at, request, @subject) and result.is_true_of(rule)
@@ -65,7 +71,7 @@ pub fn Ledger.answer(edit self, table: Table, request: [Input]) -> Answer
 
   // Nothing is given away without a warning, and there's no false alarm.
   claim if succeeds {
-    result.is_warning() == not keeps_secrets(@knowledge.schema.all_secrets(), @knowledge.plausible)
+    result.is_warning() == not keeps_secrets(@knowledge.schema.secrets(), @knowledge.plausible)
   }
 
   var forecast = @knowledge.forecast(table, request)
@@ -84,8 +90,8 @@ pub fn Ledger.answer(edit self, table: Table, request: [Input]) -> Answer
 // depend on which it was, so the recipient has to be taken to know.
 pub fn Ledger.record_statement(edit self, statement: Statement) -> List<Text> fails StatementError {
   spec schema = (old @knowledge).schema
-  spec is_well_formed = are_about(statement, private_fields(schema.fields))
-  spec is_so = one_holds(statement, schema.secrets, old @subject)
+  spec is_well_formed = are_about(statement, private_among(schema.fields))
+  spec is_so = one_holds(statement, schema.private_fields, old @subject)
 
   claim never panics
   claim terminates
@@ -97,7 +103,7 @@ pub fn Ledger.record_statement(edit self, statement: Statement) -> List<Text> fa
   claim @knowledge.is_within(old @knowledge)
   claim if is_well_formed {
     @knowledge.plausible == (old @knowledge).plausible.filter(
-      each => one_holds(statement, schema.secrets, each) == is_so
+      each => one_holds(statement, schema.private_fields, each) == is_so
     )
   } else {
     @knowledge == old @knowledge
@@ -116,7 +122,7 @@ pub fn Ledger.record_statement(edit self, statement: Statement) -> List<Text> fa
   is_true = truth[@subject]
   @knowledge = @knowledge.given(truth, is_true)
 
-  exposed = exposed_names(@knowledge.schema.all_secrets(), @knowledge.plausible)
+  exposed = exposed_names(@knowledge.schema.secrets(), @knowledge.plausible)
   if not is_true { fail :false_of_subject(exposed) }
   exposed
 }
@@ -141,5 +147,5 @@ pub fn Ledger.move_to(edit self, take schema: Schema) -> List<Text> fails MoveEr
 
   check_move(@knowledge.schema, schema)
   @knowledge.move_to(schema)
-  exposed_names(@knowledge.schema.all_secrets(), @knowledge.plausible)
+  exposed_names(@knowledge.schema.secrets(), @knowledge.plausible)
 }

@@ -8,8 +8,8 @@ internal type Event = asked(table: Table, request: List<Input>) | learned(Statem
 // After any events, each private field's true value is among those reported as plausible.
 internal fn truth_stays_plausible(schema: Schema, values: [Input], events: [Event]) -> Knowledge {
   claim if succeeds {
-    every secret in result.schema.secrets {
-      any value in values_left(secret, result.plausible) { values.has((secret.name, value)) }
+    every field in result.schema.private_fields {
+      any value in values_left(field, result.plausible) { values.has((field.name, value)) }
     }
   }
 
@@ -22,7 +22,7 @@ fn ledger_after(schema: Schema, values: [Input], events: [Event]) -> Ledger fail
   claim if succeeds {
     is_as_strict(result.knowledge.schema, schema)
       and are_valid(values, result.knowledge.schema.fields, are_public: false)
-      and stands_for(result.subject, result.knowledge.schema.secrets, values)
+      and stands_for(result.subject, result.knowledge.schema.private_fields, values)
   }
 
   var ledger = Ledger.new(schema, values)
@@ -75,7 +75,7 @@ internal fn known_facts_are_so(schema: Schema, values: [Input], events: [Event])
   ledger = ledger_after(schema, values, events)
   spec last = ledger.knowledge.schema
   prove every fact in last.facts {
-    fact.is_true_of(last.secrets, ledger.subject) == is_so(fact.alternatives, values)
+    fact.is_true_of(last.private_fields, ledger.subject) == is_so(fact.alternatives, values)
   } by {
     conditions_read_values(fact.alternatives, last, values, ledger.subject)
   }
@@ -99,10 +99,10 @@ proof fn conditions_read_values(
   values: [Input],
   subject: Combination,
 ) {
-  require are_about(alternatives, private_fields(schema.fields))
+  require are_about(alternatives, private_among(schema.fields))
   require are_valid(values, schema.fields, are_public: false)
-  require stands_for(subject, schema.secrets, values)
-  claim one_holds(alternatives, schema.secrets, subject) == is_so(alternatives, values)
+  require stands_for(subject, schema.private_fields, values)
+  claim one_holds(alternatives, schema.private_fields, subject) == is_so(alternatives, values)
 }
 
 // After any events, a valid statement is reported as true just if it's so of the subject.
@@ -113,13 +113,13 @@ internal fn true_statements_are_reported_so(
   statement: Statement,
 ) -> Bool {
   claim if succeeds {
-    result == (are_about(statement, private_fields(schema.fields)) and is_so(statement, values))
+    result == (are_about(statement, private_among(schema.fields)) and is_so(statement, values))
   }
 
   var ledger = ledger_after(schema, values, events)
   spec last = ledger.knowledge.schema
-  prove if are_about(statement, private_fields(last.fields)) {
-    one_holds(statement, last.secrets, ledger.subject) == is_so(statement, values)
+  prove if are_about(statement, private_among(last.fields)) {
+    one_holds(statement, last.private_fields, ledger.subject) == is_so(statement, values)
   } by {
     conditions_read_values(statement, last, values, ledger.subject)
   }
@@ -151,14 +151,14 @@ internal fn statements_commute(
 internal fn exposure_is_never_forgotten(edit ledger: Ledger, events: [Event]) -> Bool {
   spec start = (old ledger).knowledge
 
-  claim if not keeps_secrets(start.schema.all_secrets(), start.plausible) { result }
+  claim if not keeps_secrets(start.schema.secrets(), start.plausible) { result }
 
   for event in events {
     invariant ledger.knowledge.follows(start)
 
     reply = ledger.reply_to(event)
     proof stricter_is_no_safer(start.schema, ledger.knowledge.schema, ledger.knowledge.plausible)
-    proof more_is_safer(start.schema.all_secrets(), ledger.knowledge.plausible, start.plausible)
+    proof more_is_safer(start.schema.secrets(), ledger.knowledge.plausible, start.plausible)
     if not reply.is_refusal() and not reply.is_alarm() { return false }
   }
 
@@ -195,7 +195,7 @@ internal fn plausible_means_same_answers(
   spec last = my.knowledge.schema
   proof moves_keep_subjects(schema, last, their.subject, theirs)
   prove every each in my.knowledge.plausible {
-    if stands_for(each, last.secrets, theirs) { each == their.subject }
+    if stands_for(each, last.private_fields, theirs) { each == their.subject }
   } by {
     values_have_one_number(last, theirs, each, their.subject)
   }

@@ -1,7 +1,7 @@
 // Which schemas a ledger may move to.
 
 import ./conditions { Condition, one_holds }
-import ./fields { Combination, Field, Schema, private_fields }
+import ./fields { Combination, Field, Schema, private_among }
 import ./inputs { Input, are_valid, stands_for }
 import ./uncertainty { keeps_fact, keeps_secrets, same_digits_leave_as_many, values_left }
 
@@ -29,15 +29,18 @@ pub MoveError is Shown {
 internal fn check_move(current: Schema, next: Schema) fails MoveError {
   claim succeeds == is_as_strict(next, current)
 
-  if next.secrets.size != current.secrets.size { fail :different_private_fields }
-  for at, secret in current.secrets {
-    if next.secrets[at].name != secret.name or next.secrets[at].values != secret.values {
+  if next.private_fields.size != current.private_fields.size { fail :different_private_fields }
+  for at, field in current.private_fields {
+    if next.private_fields[at].name != field.name
+        or next.private_fields[at].values != field.values {
       fail :different_private_fields
     }
   }
 
-  for at, secret in current.secrets {
-    if next.secrets[at].keep_plausible < secret.keep_plausible { fail :lower_minimum(secret.name) }
+  for at, field in current.private_fields {
+    if next.private_fields[at].keep_plausible < field.keep_plausible {
+      fail :lower_minimum(field.name)
+    }
   }
 
   if current.facts.first_where(fact => not next.facts.has(fact)) is some(fact) {
@@ -47,7 +50,7 @@ internal fn check_move(current: Schema, next: Schema) fails MoveError {
 
 // The same private fields and values in the same order, no lower minimum, and all the facts.
 internal spec fn is_as_strict(next: Schema, current: Schema) -> Bool {
-  (after, before) = (private_fields(next.fields), private_fields(current.fields))
+  (after, before) = (private_among(next.fields), private_among(current.fields))
   after.size == before.size
     and (every at, field in before { keeps_as_many(after[at], field) })
     and every fact in current.facts { next.facts.has(fact) }
@@ -64,11 +67,11 @@ spec fn keeps_as_many(next: Field, current: Field) -> Bool {
 // Each combination stands for the same values in both schemas.
 internal spec fn are_numbered_alike(one: Schema, other: Schema) -> Bool {
   one.combination_count == other.combination_count
-    and one.secrets.size == other.secrets.size
-    and every at, secret in other.secrets {
-      one.secrets[at].name == secret.name
-        and one.secrets[at].values == secret.values
-        and one.secrets[at].stride == secret.stride
+    and one.private_fields.size == other.private_fields.size
+    and every at, field in other.private_fields {
+      one.private_fields[at].name == field.name
+        and one.private_fields[at].values == field.values
+        and one.private_fields[at].stride == field.stride
     }
 }
 
@@ -76,8 +79,8 @@ internal proof fn moves_keep_numbering(current: Schema, next: Schema) {
   require is_as_strict(next, current)
   claim are_numbered_alike(next, current)
 
-  prove every at in 0..current.secrets.size {
-    next.secrets[at].stride == current.secrets[at].stride
+  prove every at in 0..current.private_fields.size {
+    next.private_fields[at].stride == current.private_fields[at].stride
   }
 }
 
@@ -90,7 +93,8 @@ internal proof fn moves_keep_subjects(
 ) {
   require is_as_strict(next, current)
   claim if are_valid(values, current.fields, false) { are_valid(values, next.fields, false) }
-  claim stands_for(subject, next.secrets, values) == stands_for(subject, current.secrets, values)
+  claim stands_for(subject, next.private_fields, values)
+    == stands_for(subject, current.private_fields, values)
 
   moves_keep_numbering(current, next)
 }
@@ -99,21 +103,22 @@ internal proof fn moves_keep_subjects(
 internal proof fn stricter_is_no_safer(current: Schema, next: Schema, combinations: [Combination]) {
   require is_as_strict(next, current)
   require every combination in combinations { combination < next.combination_count }
-  claim if keeps_secrets(next.all_secrets(), combinations) {
-    keeps_secrets(current.all_secrets(), combinations)
+  claim if keeps_secrets(next.secrets(), combinations) {
+    keeps_secrets(current.secrets(), combinations)
   }
 
   moves_keep_numbering(current, next)
-  prove every at, secret in current.secrets {
-    values_left(secret, combinations).size == values_left(next.secrets[at], combinations).size
-      and next.secrets[at].keep_plausible >= secret.keep_plausible
+  prove every at, field in current.private_fields {
+    values_left(field, combinations).size == values_left(next.private_fields[at], combinations).size
+      and next.private_fields[at].keep_plausible >= field.keep_plausible
   } by {
-    same_digits_leave_as_many(secret, next.secrets[at], combinations)
+    same_digits_leave_as_many(field, next.private_fields[at], combinations)
   }
 
   prove every fact in current.facts {
     every combination in combinations {
-      fact.is_true_of(current.secrets, combination) == fact.is_true_of(next.secrets, combination)
+      fact.is_true_of(current.private_fields, combination)
+        == fact.is_true_of(next.private_fields, combination)
     }
   } by {
     moves_keep_truth(current, next, fact.alternatives, combination)
@@ -136,13 +141,13 @@ proof fn moves_keep_truth(
   combination: Combination,
 ) {
   require are_numbered_alike(next, current)
-  claim one_holds(alternatives, current.secrets, combination)
-    == one_holds(alternatives, next.secrets, combination)
+  claim one_holds(alternatives, current.private_fields, combination)
+    == one_holds(alternatives, next.private_fields, combination)
 
   prove every conditions in alternatives {
     every condition in conditions {
-      condition.holds(current.secrets, [], combination)
-        == condition.holds(next.secrets, [], combination)
+      condition.holds(current.private_fields, [], combination)
+        == condition.holds(next.private_fields, [], combination)
     }
   } by {
     moves_keep_conditions(current, next, condition, combination)
@@ -156,13 +161,13 @@ proof fn moves_keep_conditions(
   combination: Combination,
 ) {
   require are_numbered_alike(next, current)
-  claim condition.holds(current.secrets, [], combination)
-    == condition.holds(next.secrets, [], combination)
+  claim condition.holds(current.private_fields, [], combination)
+    == condition.holds(next.private_fields, [], combination)
 
-  prove every at, secret in current.secrets {
-    secret.value_in(combination) == next.secrets[at].value_in(combination)
+  prove every at, field in current.private_fields {
+    field.value_in(combination) == next.private_fields[at].value_in(combination)
   }
 
-  prove current.secrets.find_where(secret => secret.name == condition.field)
-    == next.secrets.find_where(secret => secret.name == condition.field)
+  prove current.private_fields.find_where(field => field.name == condition.field)
+    == next.private_fields.find_where(field => field.name == condition.field)
 }

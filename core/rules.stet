@@ -64,7 +64,8 @@ internal fn Table.decide(self, request: [Input], combinations: [Combination]) ->
     case.combination == combinations[at] and @is_first_match(case.rule, request, case.combination)
   }
 
-  tests = @rules.map(rule => rule.when.map(condition => condition.test(@schema.secrets, request)))
+  tests =
+    @rules.map(rule => rule.when.map(condition => condition.test(@schema.private_fields, request)))
   combinations.map(combination => {
     rule = tests.find_where(row => row.all(test => test.passes(combination)))
       else panic("the last rule has no conditions")
@@ -87,5 +88,5 @@ internal spec fn Table.is_first_match(
 }
 
 spec fn Rule.matches(self, schema: Schema, request: [Input], combination: Combination) -> Bool {
-  every condition in @when { condition.holds(schema.secrets, request, combination) }
+  every condition in @when { condition.holds(schema.private_fields, request, combination) }
 }

@@ -4,11 +4,9 @@
 part sample_proofs
 
 import ./facts { SecretFact }
-import ./fields { Secret, Secrets }
+import ./fields { PrivateField, Secrets }
 import ./rules { Case }
-import ./uncertainty {
-  keeps_secrets, more_is_safer, more_leaves_more, new_value_counts, values_left,
-}
+import ./uncertainty { keeps_secrets, more_leaves_more, new_value_counts, values_left }
 
 // Returns some cases of each rule that has any, in the order of the rules. Any set of rules is safe
 // among these cases just if it is among them all.
@@ -49,9 +47,9 @@ fn sample_of_rule(secrets: Secrets, cases: [Case]) -> List<Case> {
   claim is_sample(result, secrets, cases)
 
   var sample: List<Case> = [cases[0]]
-  for done, secret in secrets.fields {
+  for done, field in secrets.fields {
     spec before = sample
-    found = witnesses(secret, cases)
+    found = witnesses(field, cases)
     sample.extend(found)
     prove every earlier in secrets.fields[..done] {
       every case in cases { covers(sample, case, earlier) }
@@ -59,7 +57,7 @@ fn sample_of_rule(secrets: Secrets, cases: [Case]) -> List<Case> {
       more_covers_more(before, sample, earlier)
     }
 
-    proof more_covers_more(found, sample, secret)
+    proof more_covers_more(found, sample, field)
   }
 
   spec for_fields = sample
@@ -71,10 +69,10 @@ fn sample_of_rule(secrets: Secrets, cases: [Case]) -> List<Case> {
   }
 
   prove sample.filter(each => each.rule == cases[0].rule) == sample
-  prove every secret in secrets.fields {
-    every case in cases { covers(sample, case, secret) }
+  prove every field in secrets.fields {
+    every case in cases { covers(sample, case, field) }
   } by {
-    more_covers_more(for_fields, sample, secret)
+    more_covers_more(for_fields, sample, field)
   }
 
   sample
@@ -96,21 +94,21 @@ fn opposites(facts: [SecretFact], first: Case, cases: [Case]) -> List<Case> {
 }
 
 // Returns a case for each of a field's values, and stops once there are as many as it has to keep.
-fn witnesses(secret: Secret, cases: [Case]) -> List<Case> {
+fn witnesses(field: PrivateField, cases: [Case]) -> List<Case> {
   claim every case in result { cases.has(case) }
-  claim every case in cases { covers(result, case, secret) }
+  claim every case in cases { covers(result, case, field) }
 
   var found = List<Case>(), seen = Set<Size>()
   for case in cases {
-    invariant count_left(secret, found) >= found.size
-    invariant every each in found { seen.has(secret.position_in(each.combination)) }
+    invariant count_left(field, found) >= found.size
+    invariant every each in found { seen.has(field.position_in(each.combination)) }
     invariant every position in seen {
-      any each in found { secret.position_in(each.combination) == position }
+      any each in found { field.position_in(each.combination) == position }
     }
 
-    proof new_value_counts(secret, found.map(each => each.combination), case.combination)
-    if found.size >= secret.keep_plausible { break }
-    if seen.add(secret.position_in(case.combination)) { found.push(case) }
+    proof new_value_counts(field, found.map(each => each.combination), case.combination)
+    if found.size >= field.keep_plausible { break }
+    if seen.add(field.position_in(case.combination)) { found.push(case) }
   }
 
   found
@@ -128,7 +126,7 @@ internal spec fn is_sample(sample: [Case], secrets: Secrets, cases: [Case]) -> B
 spec fn is_represented(case: Case, sample: [Case], secrets: Secrets) -> Bool {
   peers = sample.filter(each => each.rule == case.rule)
   not peers.is_empty()
-    and (every secret in secrets.fields { covers(peers, case, secret) })
+    and (every field in secrets.fields { covers(peers, case, field) })
     and every fact in secrets.facts { has_same_side(peers, case, fact) }
 }
 
@@ -138,12 +136,12 @@ spec fn has_same_side(sample: [Case], case: Case, fact: SecretFact) -> Bool {
   }
 }
 
-spec fn count_left(secret: Secret, cases: [Case]) -> Int {
-  values_left(secret, cases.map(case => case.combination)).size
+spec fn count_left(field: PrivateField, cases: [Case]) -> Int {
+  values_left(field, cases.map(case => case.combination)).size
 }
 
-spec fn covers(sample: [Case], case: Case, secret: Secret) -> Bool {
-  count_left(secret, sample) >= secret.keep_plausible or any each in sample {
-    secret.position_in(each.combination) == secret.position_in(case.combination)
+spec fn covers(sample: [Case], case: Case, field: PrivateField) -> Bool {
+  count_left(field, sample) >= field.keep_plausible or any each in sample {
+    field.position_in(each.combination) == field.position_in(case.combination)
   }
 }

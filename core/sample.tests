@@ -38,15 +38,15 @@ test "some rules expose the same fields and facts in the sample as in all the ca
   cases = List.filled_by(12, at => Case { combination: at, rule: deciders[at] })
   numbers = chosen.map(rule => Int(rule))
   tracked = schema(wanted, two_facts()[..each(0, 2)])
-  secrets = tracked.all_secrets()
+  secrets = tracked.secrets()
   expect exposed_by(numbers, sample_of(secrets, cases), secrets)
     == exposed_by(numbers, cases, secrets)
 }
 
 test "a rule's sample doesn't grow with its cases" {
   cases = List.filled_by(12, at => Case { combination: at, rule: 0 })
-  expect sample_of(schema(2).all_secrets(), cases).size <= 5
-  expect sample_of(schema(2, two_facts()).all_secrets(), cases).size <= 7
+  expect sample_of(schema(2).secrets(), cases).size <= 5
+  expect sample_of(schema(2, two_facts()).secrets(), cases).size <= 7
 }
 
 test "each rule that decides something is there in order, even with no private fields" {

@@ -1,13 +1,13 @@
 part of sample
 
-proof fn more_covers_more(fewer: [Case], more: [Case], secret: Secret) {
+proof fn more_covers_more(fewer: [Case], more: [Case], field: PrivateField) {
   require every case in fewer { more.has(case) }
-  claim count_left(secret, fewer) <= count_left(secret, more)
+  claim count_left(field, fewer) <= count_left(field, more)
   claim every case: Case {
-    if covers(fewer, case, secret) { covers(more, case, secret) }
+    if covers(fewer, case, field) { covers(more, case, field) }
   }
 
-  more_leaves_more(secret, fewer.map(case => case.combination), more.map(case => case.combination))
+  more_leaves_more(field, fewer.map(case => case.combination), more.map(case => case.combination))
 }
 
 proof fn more_represents_more(case: Case, fewer: [Case], more: [Case], secrets: Secrets) {
@@ -16,10 +16,10 @@ proof fn more_represents_more(case: Case, fewer: [Case], more: [Case], secrets: 
 
   few_peers = fewer.filter(each => each.rule == case.rule)
   more_peers = more.filter(each => each.rule == case.rule)
-  prove every secret in secrets.fields {
-    if covers(few_peers, case, secret) { covers(more_peers, case, secret) }
+  prove every field in secrets.fields {
+    if covers(few_peers, case, field) { covers(more_peers, case, field) }
   } by {
-    more_covers_more(few_peers, more_peers, secret)
+    more_covers_more(few_peers, more_peers, field)
   }
 }
 
@@ -42,16 +42,16 @@ internal proof fn sample_keeps_secrets(
     keeps_secrets(secrets, sampled.map(case => case.combination))
   }
 
-  prove every secret in secrets.fields {
-    count_left(secret, sampled) >= min(secret.keep_plausible, count_left(secret, group))
+  prove every field in secrets.fields {
+    count_left(field, sampled) >= min(field.keep_plausible, count_left(field, group))
   } by {
-    prove every case in group { covers(sampled, case, secret) } by {
-      more_covers_more(sample.filter(each => each.rule == case.rule), sampled, secret)
+    prove every case in group { covers(sampled, case, field) } by {
+      more_covers_more(sample.filter(each => each.rule == case.rule), sampled, field)
     }
 
-    if count_left(secret, sampled) < secret.keep_plausible {
+    if count_left(field, sampled) < field.keep_plausible {
       more_leaves_more(
-        secret,
+        field,
         group.map(case => case.combination),
         sampled.map(case => case.combination),
       )

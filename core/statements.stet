@@ -3,7 +3,7 @@
 import ./alternatives { positions_of, truth_table }
 import ./conditions { Condition, are_about, one_holds }
 import ./facts { FactError, bad_condition }
-import ./fields { Combination, Schema, private_fields }
+import ./fields { Combination, Schema, private_among }
 
 // A list of alternatives. It's true if all the conditions of one of them hold.
 pub type Statement = List<List<Condition>>
@@ -33,17 +33,18 @@ internal fn check_statement(
   plausible: [Combination],
 ) -> List<Bool> fails StatementError {
   proved require every each in plausible { each < schema.combination_count }
-  claim succeeds == are_about(statement, private_fields(schema.fields))
+  claim succeeds == are_about(statement, private_among(schema.fields))
   claim if fails error {
     error is :bad_condition(problem) and problem.holds_no_input(schema.fields)
   }
 
   claim if succeeds {
-    result.size == schema.combination_count
-      and every each in plausible { result[each] == one_holds(statement, schema.secrets, each) }
+    result.size == schema.combination_count and every each in plausible {
+      result[each] == one_holds(statement, schema.private_fields, each)
+    }
   }
 
-  positions = positions_of(schema.secrets)
+  positions = positions_of(schema.private_fields)
   if bad_condition(statement, schema, positions) is some(problem) { fail :bad_condition(problem) }
   truth_table(statement, schema, positions, plausible)
 }

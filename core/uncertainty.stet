@@ -1,12 +1,12 @@
 // Measures how uncertain some combinations leave each private field and each fact.
 
 import ./facts { SecretFact }
-import ./fields { Combination, Secret, Secrets }
+import ./fields { Combination, PrivateField, Secrets }
 
 // The values that a private field has in at least one of the combinations.
-internal spec fn values_left(secret: Secret, combinations: [Combination]) -> [Text] {
-  secret.values.filter(
-    value => combinations.any(combination => secret.value_in(combination) == value)
+internal spec fn values_left(field: PrivateField, combinations: [Combination]) -> [Text] {
+  field.values.filter(
+    value => combinations.any(combination => field.value_in(combination) == value)
   )
 }
 
@@ -20,25 +20,25 @@ internal spec fn keeps_fact(fact: SecretFact, combinations: [Combination]) -> Bo
 
 // Whether each private field still has as many values as it asks for, and no fact is exposed.
 internal spec fn keeps_secrets(secrets: Secrets, combinations: [Combination]) -> Bool {
-  (every secret in secrets.fields {
-    values_left(secret, combinations).size >= secret.keep_plausible
+  (every field in secrets.fields {
+    values_left(field, combinations).size >= field.keep_plausible
   }) and every fact in secrets.facts { keeps_fact(fact, combinations) }
 }
 
-internal fn plausible_values(secret: Secret, combinations: [Combination]) -> List<Text> {
-  claim result == values_left(secret, combinations)
+internal fn plausible_values(field: PrivateField, combinations: [Combination]) -> List<Text> {
+  claim result == values_left(field, combinations)
 
-  var is_seen = List.filled(secret.values.size, false)
+  var is_seen = List.filled(field.values.size, false)
   for done, combination in combinations {
     invariant every at, seen in is_seen {
-      seen == combinations[..done].any(earlier => secret.position_in(earlier) == at)
+      seen == combinations[..done].any(earlier => field.position_in(earlier) == at)
     }
 
-    is_seen[secret.position_in(combination)] = true
+    is_seen[field.position_in(combination)] = true
   }
 
   var values = List<Text>()
-  for at, value in secret.values {
+  for at, value in field.values {
     if is_seen[at] { values.push(value) }
   }
 
@@ -50,15 +50,13 @@ internal fn exposed_names(secrets: Secrets, combinations: [Combination]) -> List
   claim result.is_empty() == keeps_secrets(secrets, combinations)
   claim result
     == secrets.fields
-        .filter(secret => values_left(secret, combinations).size < secret.keep_plausible)
-        .map(secret => secret.name)
+        .filter(field => values_left(field, combinations).size < field.keep_plausible)
+        .map(field => field.name)
       + secrets.facts.filter(fact => not keeps_fact(fact, combinations)).map(fact => fact.name)
 
   var names = List<Text>()
-  for secret in secrets.fields {
-    if plausible_values(secret, combinations).size < secret.keep_plausible {
-      names.push(secret.name)
-    }
+  for field in secrets.fields {
+    if plausible_values(field, combinations).size < field.keep_plausible { names.push(field.name) }
   }
 
   for fact in secrets.facts {
@@ -84,30 +82,30 @@ internal proof fn more_is_safer(secrets: Secrets, fewer: [Combination], more: [C
   require every combination in fewer { more.has(combination) }
   claim if keeps_secrets(secrets, fewer) { keeps_secrets(secrets, more) }
 
-  prove every secret in secrets.fields {
-    values_left(secret, fewer).size <= values_left(secret, more).size
+  prove every field in secrets.fields {
+    values_left(field, fewer).size <= values_left(field, more).size
   } by {
-    more_leaves_more(secret, fewer, more)
+    more_leaves_more(field, fewer, more)
   }
 }
 
-internal proof fn more_leaves_more(secret: Secret, fewer: [Combination], more: [Combination]) {
+internal proof fn more_leaves_more(field: PrivateField, fewer: [Combination], more: [Combination]) {
   require every one in fewer {
-    any other in more { secret.position_in(other) == secret.position_in(one) }
+    any other in more { field.position_in(other) == field.position_in(one) }
   }
 
-  claim values_left(secret, fewer).size <= values_left(secret, more).size
+  claim values_left(field, fewer).size <= values_left(field, more).size
 
   weaker_filter_keeps_more(
-    secret.values,
-    value => fewer.any(combination => secret.value_in(combination) == value),
-    value => more.any(combination => secret.value_in(combination) == value),
+    field.values,
+    value => fewer.any(combination => field.value_in(combination) == value),
+    value => more.any(combination => field.value_in(combination) == value),
   )
 }
 
 internal proof fn same_digits_leave_as_many(
-  one: Secret,
-  other: Secret,
+  one: PrivateField,
+  other: PrivateField,
   combinations: [Combination],
 ) {
   require one.values == other.values and one.stride == other.stride
@@ -125,15 +123,19 @@ internal proof fn same_digits_leave_as_many(
   )
 }
 
-internal proof fn new_value_counts(secret: Secret, earlier: [Combination], added: Combination) {
-  claim if every each in earlier { secret.position_in(each) != secret.position_in(added) } {
-    values_left(secret, earlier).size < values_left(secret, earlier + [added]).size
+internal proof fn new_value_counts(
+  field: PrivateField,
+  earlier: [Combination],
+  added: Combination,
+) {
+  claim if every each in earlier { field.position_in(each) != field.position_in(added) } {
+    values_left(field, earlier).size < values_left(field, earlier + [added]).size
   }
 
   weaker_filter_keeps_more(
-    secret.values,
-    value => earlier.any(combination => secret.value_in(combination) == value),
-    value => (earlier + [added]).any(combination => secret.value_in(combination) == value),
+    field.values,
+    value => earlier.any(combination => field.value_in(combination) == value),
+    value => (earlier + [added]).any(combination => field.value_in(combination) == value),
   )
 }
 

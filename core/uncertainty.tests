@@ -14,15 +14,15 @@ fn schema(facts: [Fact] = []) -> Schema {
 }
 
 test "a value is listed once, in the field's order, if any combination has it" {
-  expect plausible_values(schema().secrets[1], [5, 0, 4]) == ["low", "high"]
-  expect plausible_values(schema().secrets[1], []).is_empty()
+  expect plausible_values(schema().private_fields[1], [5, 0, 4]) == ["low", "high"]
+  expect plausible_values(schema().private_fields[1], []).is_empty()
 }
 
 test "each field is measured by its own values, and not by the number of combinations" {
-  expect exposed_names(schema().all_secrets(), [0, 2, 4]) == ["ill"]
-  expect exposed_names(schema().all_secrets(), [2, 3]) == ["income"]
-  expect exposed_names(schema().all_secrets(), [3]) == ["ill", "income"]
-  expect exposed_names(schema().all_secrets(), [0, 3]).is_empty()
+  expect exposed_names(schema().secrets(), [0, 2, 4]) == ["ill"]
+  expect exposed_names(schema().secrets(), [2, 3]) == ["income"]
+  expect exposed_names(schema().secrets(), [3]) == ["ill", "income"]
+  expect exposed_names(schema().secrets(), [0, 3]).is_empty()
 }
 
 test "a fact is exposed if it's certain, and one that's hidden both ways also if it's ruled out" {
@@ -31,7 +31,7 @@ test "a fact is exposed if it's certain, and one that's hidden both ways also if
     Fact.deniable("not rich", [[Condition("income", ["low", "middle"])]]),
   ])
 
-  secrets = with_facts.all_secrets()
+  secrets = with_facts.secrets()
   expect exposed_names(secrets, [0, 5]).is_empty()
   expect exposed_names(secrets, [0, 3]) == ["rich", "not rich"]
   expect exposed_names(secrets, [4, 5]) == ["income", "rich"]
