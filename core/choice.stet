@@ -9,8 +9,8 @@ part choice_search, choice_proofs, choice_search_proofs
 
 import ./fields { Secrets }
 import ./rules { Case, Rule }
-import ./sample { is_sample, sample_keeps_secrets, sample_of }
-import ./uncertainty { exposed_names, keeps_secrets, more_is_safer }
+import ./sample { is_sample, sample_of, sample_stays_safe }
+import ./uncertainty { combinations_are_safe, exposed_names, more_is_safer }
 
 pub type Explanation =
   | full(Text)
@@ -121,7 +121,7 @@ fn bare_outcomes(secrets: Secrets, rules: [Rule], cases: [Case]) -> List<Answer>
   for outcome, group in groups {
     invariant every _, warning in warnings { warning is :tells_too_much(_) }
     invariant every name, members in groups {
-      warnings.has(name) == (not _rest.has(name) and not are_safe(secrets, members))
+      warnings.has(name) == (not _rest.has(name) and not cases_are_safe(secrets, members))
     }
 
     exposed = exposed_names(secrets, group.map(case => case.combination))
@@ -135,7 +135,7 @@ fn bare_outcomes(secrets: Secrets, rules: [Rule], cases: [Case]) -> List<Answer>
 
   prove every case in cases {
     answers[case.rule].is_warning()
-      == not are_safe(secrets, getting(cases, answers, answers[case.rule]))
+      == not cases_are_safe(secrets, getting(cases, answers, answers[case.rule]))
   } by {
     prove groups[rules[case.rule].outcome]
       == cases.filter(each => rules[each.rule].outcome == rules[case.rule].outcome)
@@ -192,7 +192,7 @@ fn refine(secrets: Secrets, cases: [Case], vague: [Answer], detailed: [Answer]) 
 
   prove every case in cases {
     refined[case.rule].is_warning()
-      == not are_safe(secrets, getting(cases, refined, refined[case.rule]))
+      == not cases_are_safe(secrets, getting(cases, refined, refined[case.rule]))
   } by {
     if vague[case.rule].is_warning() {
       prove getting(cases, refined, refined[case.rule]) == getting(cases, vague, vague[case.rule])
@@ -223,10 +223,10 @@ fn tellable(secrets: Secrets, cases: [Case], detailed: [Answer]) -> List<Answer>
   prove every answer, group in groups { group == getting(cases, detailed, answer) }
   safe = Set.of(detailed)
     .keys()
-    .filter(answer => groups.get(answer) is some(group) and is_safe(secrets, group))
-  prove every answer in safe { are_safe(secrets, getting(cases, detailed, answer)) }
+    .filter(answer => groups.get(answer) is some(group) and compute_cases_are_safe(secrets, group))
+  prove every answer in safe { cases_are_safe(secrets, getting(cases, detailed, answer)) }
   prove every case in cases {
-    if are_safe(secrets, getting(cases, detailed, detailed[case.rule])) {
+    if cases_are_safe(secrets, getting(cases, detailed, detailed[case.rule])) {
       safe.has(detailed[case.rule])
     }
   }
@@ -235,7 +235,7 @@ fn tellable(secrets: Secrets, cases: [Case], detailed: [Answer]) -> List<Answer>
   is_told = detailed.map(answer => safe.has(answer))
   rest = cases.filter(case => not is_told[case.rule])
   prove rest == getting_none(cases, detailed, safe)
-  if rest.is_empty() or is_safe(secrets, rest) { return safe }
+  if rest.is_empty() or compute_cases_are_safe(secrets, rest) { return safe }
 
   // Any one safe group is enough to cover for them, so the smallest gives up its detail.
   cover = safe.min_by(answer => groups[answer].size) else return safe
@@ -249,8 +249,9 @@ fn tellable(secrets: Secrets, cases: [Case], detailed: [Answer]) -> List<Answer>
   told
 }
 
-fn is_safe(secrets: Secrets, cases: [Case]) -> Bool {
-  claim result == are_safe(secrets, cases)
+// Works out at run time what `cases_are_safe` defines for the claims.
+fn compute_cases_are_safe(secrets: Secrets, cases: [Case]) -> Bool {
+  claim result == cases_are_safe(secrets, cases)
 
   exposed_names(secrets, cases.map(case => case.combination)).is_empty()
 }
@@ -275,16 +276,16 @@ spec fn getting_none(cases: [Case], answers: [Answer], told: [Answer]) -> [Case]
   cases.filter(case => answers.get(case.rule) is some(answer) and not told.has(answer))
 }
 
-internal spec fn are_safe(secrets: Secrets, cases: [Case]) -> Bool {
+internal spec fn cases_are_safe(secrets: Secrets, cases: [Case]) -> Bool {
   opaque
-  keeps_secrets(secrets, cases.map(case => case.combination))
+  combinations_are_safe(secrets, cases.map(case => case.combination))
 }
 
 // Telling these details is safe for those who get each one, and for those who get none.
 spec fn can_tell(secrets: Secrets, cases: [Case], detailed: [Answer], told: [Answer]) -> Bool {
   rest = getting_none(cases, detailed, told)
-  (every answer in told { are_safe(secrets, getting(cases, detailed, answer)) })
-    and if are_safe(secrets, cases) { rest.is_empty() or are_safe(secrets, rest) }
+  (every answer in told { cases_are_safe(secrets, getting(cases, detailed, answer)) })
+    and if cases_are_safe(secrets, cases) { rest.is_empty() or cases_are_safe(secrets, rest) }
 }
 
 // A detail that's safe by itself is held back only if the rest would be exposed without it.
@@ -296,9 +297,9 @@ spec fn tells_all_but_cover(
 ) -> Bool {
   every case in cases {
     detailed.get(case.rule) is some(answer)
-      and if not told.has(answer) and are_safe(secrets, getting(cases, detailed, answer)) {
+      and if not told.has(answer) and cases_are_safe(secrets, getting(cases, detailed, answer)) {
         others = getting_none(cases, detailed, told + [answer])
-        not others.is_empty() and not are_safe(secrets, others)
+        not others.is_empty() and not cases_are_safe(secrets, others)
       }
   }
 }
@@ -307,7 +308,7 @@ spec fn tells_all_but_cover(
 internal spec fn warns_where_unsafe(secrets: Secrets, cases: [Case], answers: [Answer]) -> Bool {
   every case in cases {
     answers.get(case.rule) is some(answer)
-      and answer.is_warning() == not are_safe(secrets, getting(cases, answers, answer))
+      and answer.is_warning() == not cases_are_safe(secrets, getting(cases, answers, answer))
   }
 }
 
@@ -360,8 +361,8 @@ spec fn must_stay_vague(
   case.rule < answers.size == full.size and {
     peers = getting(cases, answers, answers[case.rule])
     rest = getting_none(peers, full, [full[case.rule]])
-    not are_safe(secrets, getting(peers, full, full[case.rule]))
-      or (not rest.is_empty() and not are_safe(secrets, rest))
+    not cases_are_safe(secrets, getting(peers, full, full[case.rule]))
+      or (not rest.is_empty() and not cases_are_safe(secrets, rest))
   }
 }
 
@@ -390,7 +391,7 @@ spec fn reaches_all(reason: Answer, rules: [Rule], cases: [Case], answers: [Answ
 spec fn exposes_nobody(secrets: Secrets, cases: [Case], answers: [Answer]) -> Bool {
   every case in cases {
     answers.get(case.rule) is some(answer)
-      and (answer.is_warning() or are_safe(secrets, getting(cases, answers, answer)))
+      and (answer.is_warning() or cases_are_safe(secrets, getting(cases, answers, answer)))
   }
 }
 

@@ -2,7 +2,7 @@ part of choice
 
 proof fn more_cases_are_safer(secrets: Secrets, fewer: [Case], more: [Case]) {
   require every case in fewer { more.has(case) }
-  claim if are_safe(secrets, fewer) { are_safe(secrets, more) }
+  claim if cases_are_safe(secrets, fewer) { cases_are_safe(secrets, more) }
 
   more_is_safer(secrets, fewer.map(case => case.combination), more.map(case => case.combination))
 }
@@ -21,7 +21,7 @@ proof fn refining_is_safe(
   require vague.size == detailed.size == refined.size,
     cases.has(case),
     every each in cases { each.rule < vague.size }
-  require are_safe(secrets, getting(cases, vague, vague[case.rule]))
+  require cases_are_safe(secrets, getting(cases, vague, vague[case.rule]))
   require can_tell(secrets, getting(cases, vague, vague[case.rule]), detailed, told)
   require every at, answer in vague {
     if answer == vague[case.rule] {
@@ -29,7 +29,7 @@ proof fn refining_is_safe(
     }
   }
 
-  claim are_safe(secrets, getting(cases, refined, refined[case.rule]))
+  claim cases_are_safe(secrets, getting(cases, refined, refined[case.rule]))
 
   before = getting(cases, vague, vague[case.rule])
   after = getting(cases, refined, refined[case.rule])

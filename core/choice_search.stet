@@ -34,7 +34,7 @@ fn tell_more(
     prove detailed.has(reason)
     proof only_a_safe_reason_can_be_added(reason, secrets, rules, cases, answers, detailed)
     is_held_back = group.any(case => answers[case.rule].could_become(reason))
-    if not is_held_back or not is_safe(secrets, group) { continue }
+    if not is_held_back or not compute_cases_are_safe(secrets, group) { continue }
 
     prove is_reason_to_add(reason, answers)
     if try_telling(secrets, rules, cases, answers, reason, ruled_out) is some(better) {
@@ -139,15 +139,15 @@ fn find_exposed(secrets: Secrets, cases: [Case], answers: [Answer], answer: Answ
   claim if result is some(case) {
     cases.has(case)
       and answers[case.rule] == answer
-      and not are_safe(secrets, getting(cases, answers, answer))
+      and not cases_are_safe(secrets, getting(cases, answers, answer))
   } else {
-    are_safe(secrets, getting(cases, answers, answer))
+    cases_are_safe(secrets, getting(cases, answers, answer))
       or every case in cases { answers[case.rule] != answer }
   }
 
   gives_it = answers.map(each => each == answer)
   group = cases.filter(case => gives_it[case.rule])
-  if group.is_empty() or is_safe(secrets, group) { none } else { group[0] }
+  if group.is_empty() or compute_cases_are_safe(secrets, group) { none } else { group[0] }
 }
 
 // The rule's answer that's one step more detailed than this one, if there is one.

@@ -79,7 +79,7 @@ spec fn is_sound_except(
 ) -> Bool {
   are_true(answers, rules) and warns_of_whole_outcomes(answers) and every case in cases {
     answers.get(case.rule) is some(answer) and {
-      is_safe_now = are_safe(secrets, getting(cases, answers, answer))
+      is_safe_now = cases_are_safe(secrets, getting(cases, answers, answer))
       (if answer.is_warning() { not is_safe_now } else { is_safe_now or doubtful.has(answer) })
         and (reaches_all(answer, rules, cases, answers) or (answer.detail() == 2 and is_safe_now))
     }
@@ -217,7 +217,7 @@ proof fn only_a_safe_reason_can_be_added(
   require are_true(answers, rules), are_reasons_of(detailed, rules), detailed.has(reason)
   require every case in cases { case.rule < rules.size }
   claim is_final(reason, secrets, rules, cases, answers)
-    or (are_safe(secrets, getting(cases, detailed, reason))
+    or (cases_are_safe(secrets, getting(cases, detailed, reason))
       and any case in getting(cases, detailed, reason) {
         not answers[case.rule].is_warning() and answers[case.rule].detail() < reason.detail()
       })
@@ -225,8 +225,8 @@ proof fn only_a_safe_reason_can_be_added(
   prove every at, rule in rules { reason.is_true_of(rule) == (detailed[at] == reason) }
   prove every rival: List<Answer> {
     if is_rival(rival, secrets, rules, cases, answers) {
-      if are_safe(secrets, getting(cases, rival, reason)) {
-        are_safe(secrets, getting(cases, detailed, reason))
+      if cases_are_safe(secrets, getting(cases, rival, reason)) {
+        cases_are_safe(secrets, getting(cases, detailed, reason))
       }
     }
   } by {
@@ -312,7 +312,7 @@ proof fn exposure_forces_more(
   require is_sound_except(doubtful, secrets, rules, cases, trial), cases.has(exposed)
   require is_forced(trial, reason, secrets, rules, cases, answers)
   require not trial[exposed.rule].is_warning()
-  require not are_safe(secrets, getting(cases, trial, trial[exposed.rule]))
+  require not cases_are_safe(secrets, getting(cases, trial, trial[exposed.rule]))
   claim if trial[exposed.rule].next(rules[exposed.rule]) is some(next) {
     is_reason_to_add(next, trial)
       and forces(reason, next, secrets, rules, cases, answers)
@@ -347,7 +347,7 @@ proof fn rival_tells_next(
   require are_true(trial, rules), warns_of_whole_outcomes(trial)
   require not trial[exposed.rule].is_warning(),
     reaches_all(trial[exposed.rule], rules, cases, trial)
-  require not are_safe(secrets, getting(cases, trial, trial[exposed.rule]))
+  require not cases_are_safe(secrets, getting(cases, trial, trial[exposed.rule]))
   claim trial[exposed.rule].next(rules[exposed.rule]) is some(next)
     and reaches_all(next, rules, cases, rival)
 
@@ -379,11 +379,11 @@ proof fn sample_warns_alike(secrets: Secrets, sample: [Case], cases: [Case], ans
   claim exposes_nobody(secrets, sample, answers) == exposes_nobody(secrets, cases, answers)
 
   prove every answer in answers {
-    are_safe(secrets, getting(sample, answers, answer))
-      == are_safe(secrets, getting(cases, answers, answer))
+    cases_are_safe(secrets, getting(sample, answers, answer))
+      == cases_are_safe(secrets, getting(cases, answers, answer))
   } by {
     more_cases_are_safer(secrets, getting(sample, answers, answer), getting(cases, answers, answer))
-    sample_keeps_secrets(
+    sample_stays_safe(
       secrets,
       sample,
       cases,

@@ -19,8 +19,9 @@ pub fn Fact.hidden_both_ways(name: Str, take alternatives: List<List<Condition>>
   Fact { name, kind: :hidden_both_ways, alternatives }
 }
 
-// What's wrong with a fact. As in an InputError, a name or a value that the schema doesn't have may
-// be a subject's own, so it's given by its position, counted from 0.
+// What's wrong with a fact, or with a statement. A statement can only have a `public_field`, an
+// `unknown_field` or an `unknown_value`. As in an InputError, a name or a value that the schema
+// doesn't have may be a subject's own, so it's given by its position, counted from 0.
 pub type FactError =
   | name_of_a_field
   | name_of_another_fact

@@ -12,7 +12,7 @@ import ./inputs {
 }
 import ./moves { are_numbered_alike, is_as_strict, moves_keep_numbering }
 import ./rules { Case, Table }
-import ./uncertainty { exposed_names, keeps_secrets, values_left }
+import ./uncertainty { combinations_are_safe, exposed_names, values_left }
 
 // The combinations of private values that a recipient can't rule out.
 pub type Knowledge {
@@ -317,7 +317,7 @@ internal spec fn Knowledge.follows(self, earlier: Knowledge) -> Bool {
 // These are the names of all that's exposed, so there are none just if what's plausible is safe.
 internal spec fn Knowledge.is_reported_by(self, names: [Text]) -> Bool {
   names == exposed_names(@schema.secrets(), @plausible)
-    and names.is_empty() == keeps_secrets(@schema.secrets(), @plausible)
+    and names.is_empty() == combinations_are_safe(@schema.secrets(), @plausible)
 }
 
 internal spec fn is_divided(plausible: [Combination], disclosures: [Disclosure]) -> Bool {
@@ -353,5 +353,6 @@ internal spec fn Disclosure.is_truthful(self, table: Table, request: [Input]) ->
 }
 
 internal spec fn Disclosure.warns_if_unsafe(self) -> Bool {
-  @answer.is_warning() == not keeps_secrets(@knowledge.schema.secrets(), @knowledge.plausible)
+  @answer.is_warning()
+    == not combinations_are_safe(@knowledge.schema.secrets(), @knowledge.plausible)
 }

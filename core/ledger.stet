@@ -15,7 +15,9 @@ import ./moves {
 }
 import ./rules { Table }
 import ./statements { Statement, StatementError, check_statement }
-import ./uncertainty { exposed_names, keeps_fact, keeps_secrets, more_is_safer, values_left }
+import ./uncertainty {
+  combinations_are_safe, exposed_names, keeps_fact, more_is_safer, values_left,
+}
 
 // One subject's private values, and what one recipient knows of them. It can't be copied, since an
 // answer from a copy would go uncounted in the original.
@@ -71,7 +73,8 @@ pub fn Ledger.answer(edit self, table: Table, request: [Input]) -> Answer
 
   // Nothing is given away without a warning, and there's no false alarm.
   claim if succeeds {
-    result.is_warning() == not keeps_secrets(@knowledge.schema.secrets(), @knowledge.plausible)
+    result.is_warning()
+      == not combinations_are_safe(@knowledge.schema.secrets(), @knowledge.plausible)
   }
 
   var forecast = @knowledge.forecast(table, request)

@@ -151,7 +151,7 @@ internal fn statements_commute(
 internal fn exposure_is_never_forgotten(edit ledger: Ledger, events: [Event]) -> Bool {
   spec start = (old ledger).knowledge
 
-  claim if not keeps_secrets(start.schema.secrets(), start.plausible) { result }
+  claim if not combinations_are_safe(start.schema.secrets(), start.plausible) { result }
 
   for event in events {
     invariant ledger.knowledge.follows(start)

@@ -3,7 +3,7 @@
 import ./conditions { Condition, one_holds }
 import ./fields { Combination, Field, Schema, private_among }
 import ./inputs { Input, are_valid, stands_for }
-import ./uncertainty { keeps_fact, keeps_secrets, same_digits_leave_as_many, values_left }
+import ./uncertainty { combinations_are_safe, keeps_fact, same_digits_leave_as_many, values_left }
 
 // Why a schema isn't a stricter one. It depends only on the two schemas.
 pub type MoveError =
@@ -103,8 +103,8 @@ internal proof fn moves_keep_subjects(
 internal proof fn stricter_is_no_safer(current: Schema, next: Schema, combinations: [Combination]) {
   require is_as_strict(next, current)
   require every combination in combinations { combination < next.combination_count }
-  claim if keeps_secrets(next.secrets(), combinations) {
-    keeps_secrets(current.secrets(), combinations)
+  claim if combinations_are_safe(next.secrets(), combinations) {
+    combinations_are_safe(current.secrets(), combinations)
   }
 
   moves_keep_numbering(current, next)

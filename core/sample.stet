@@ -6,7 +6,7 @@ part sample_proofs
 import ./facts { SecretFact }
 import ./fields { PrivateField, Secrets }
 import ./rules { Case }
-import ./uncertainty { keeps_secrets, more_leaves_more, new_value_counts, values_left }
+import ./uncertainty { combinations_are_safe, more_leaves_more, new_value_counts, values_left }
 
 // Returns some cases of each rule that has any, in the order of the rules. Any set of rules is safe
 // among these cases just if it is among them all.

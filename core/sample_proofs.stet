@@ -24,7 +24,7 @@ proof fn more_represents_more(case: Case, fewer: [Case], more: [Case], secrets: 
 }
 
 // Some rules that are safe among all their cases are also safe among their sampled ones.
-internal proof fn sample_keeps_secrets(
+internal proof fn sample_stays_safe(
   secrets: Secrets,
   sample: [Case],
   cases: [Case],
@@ -38,8 +38,8 @@ internal proof fn sample_keeps_secrets(
     }
   }
 
-  claim if keeps_secrets(secrets, group.map(case => case.combination)) {
-    keeps_secrets(secrets, sampled.map(case => case.combination))
+  claim if combinations_are_safe(secrets, group.map(case => case.combination)) {
+    combinations_are_safe(secrets, sampled.map(case => case.combination))
   }
 
   prove every field in secrets.fields {

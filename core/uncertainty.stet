@@ -19,7 +19,7 @@ internal spec fn keeps_fact(fact: SecretFact, combinations: [Combination]) -> Bo
 }
 
 // Whether each private field still has as many values as it asks for, and no fact is exposed.
-internal spec fn keeps_secrets(secrets: Secrets, combinations: [Combination]) -> Bool {
+internal spec fn combinations_are_safe(secrets: Secrets, combinations: [Combination]) -> Bool {
   (every field in secrets.fields {
     values_left(field, combinations).size >= field.keep_plausible
   }) and every fact in secrets.facts { keeps_fact(fact, combinations) }
@@ -47,7 +47,7 @@ internal fn plausible_values(field: PrivateField, combinations: [Combination]) -
 
 // Names the private fields that are left with too few values, and then the facts that are exposed.
 internal fn exposed_names(secrets: Secrets, combinations: [Combination]) -> List<Text> {
-  claim result.is_empty() == keeps_secrets(secrets, combinations)
+  claim result.is_empty() == combinations_are_safe(secrets, combinations)
   claim result
     == secrets.fields
         .filter(field => values_left(field, combinations).size < field.keep_plausible)
@@ -80,7 +80,7 @@ fn is_exposed(fact: SecretFact, combinations: [Combination]) -> Bool {
 // More combinations never leave a field or a fact less uncertain.
 internal proof fn more_is_safer(secrets: Secrets, fewer: [Combination], more: [Combination]) {
   require every combination in fewer { more.has(combination) }
-  claim if keeps_secrets(secrets, fewer) { keeps_secrets(secrets, more) }
+  claim if combinations_are_safe(secrets, fewer) { combinations_are_safe(secrets, more) }
 
   prove every field in secrets.fields {
     values_left(field, fewer).size <= values_left(field, more).size
