@@ -79,7 +79,8 @@ pub type Schema {
 }
   claim is_numbered(@private_fields, @combination_count)
   claim @fields.all_distinct(field => field.name)
-  claim every private in @private_fields { private.is_declared_in(@fields) }
+  // No private field is lost or changed, nor is its minimum, and nothing else is treated as
+  // private.
   claim are_declared_as(@private_fields, private_among(@fields))
   claim suit(@facts, @fields, @private_fields, @combination_count)
   claim are_tables_of(@secret_facts, @facts, @private_fields, @combination_count)
@@ -102,10 +103,6 @@ spec fn are_declared_as(private_fields: [PrivateField], fields: [Field]) -> Bool
 
 spec fn PrivateField.is_declared_as(self, field: Field) -> Bool {
   field.name == @name and field.values == @values and field.privacy == :private(@keep_plausible)
-}
-
-internal spec fn PrivateField.is_declared_in(self, fields: [Field]) -> Bool {
-  any field in fields { @is_declared_as(field) }
 }
 
 // Each digit's place value is the number of combinations of the fields before it.
@@ -150,30 +147,6 @@ pub fn Schema.new(
       and result.fields == fields
       and result.facts == facts
       and result.combination_count == count_combinations(fields)
-  }
-
-  // No private field is lost or changed, and nor is what it asks for.
-  claim if succeeds {
-    every field in fields {
-      if field.privacy is :private(wanted) {
-        any private in result.private_fields {
-          private.name == field.name
-            and private.values == field.values
-            and private.keep_plausible == wanted
-        }
-      }
-    }
-  }
-
-  // Nothing else is treated as private.
-  claim if succeeds {
-    every private in result.private_fields {
-      any field in fields {
-        field.name == private.name
-          and field.values == private.values
-          and field.privacy == :private(private.keep_plausible)
-      }
-    }
   }
 
   var names = Set<Text>(), private_fields = List<PrivateField>(), count: Size = 1
