@@ -7,11 +7,11 @@
 part alternatives_proofs
 
 import ./conditions { Condition, are_about, one_holds }
-import ./fields {
-  Combination, PrivateField, Schema, combinations_of_first, private_among,
-  private_names_are_distinct,
+import ./fields { Schema, private_among, private_names_are_distinct }
+import ./numbering {
+  Combination, PrivateField, are_extended, combinations_of_first, top_digit_splits_off,
+  with_each_digit,
 }
-import ./inputs { top_digit_splits_off }
 
 // Where each of a field's values is in its list.
 internal type Positions = Map<Text, Size>
@@ -208,24 +208,4 @@ fn Region.members(self, schema: Schema, limit: Size) -> List<Combination>? {
   }
 
   members
-}
-
-// Gives some combinations of the earlier fields each of these positions in one more field.
-fn with_each_digit(
-  shorter: [Combination],
-  digits: [Size],
-  field: PrivateField,
-) -> List<Combination> {
-  proved require every each in shorter { each < field.stride }
-  proved require every digit in digits { digit < field.values.size }
-  proved require field.stride * field.values.size <= 1 << 56
-  claim result.size == shorter.size * digits.size
-  claim are_extended(result, shorter, digits, field.stride)
-
-  var longer = List<Combination>()
-  for digit in digits {
-    longer.append(shorter.map(each => Combination(each + digit * field.stride)))
-  }
-
-  longer
 }

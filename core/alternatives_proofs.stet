@@ -64,17 +64,6 @@ spec fn Region.are_listed(
   }
 }
 
-spec fn are_extended(
-  longer: [Combination],
-  shorter: [Combination],
-  digits: [Size],
-  stride: Size,
-) -> Bool {
-  stride > 0 and every each: Combination {
-    longer.has(each) == (shorter.has(each % stride) and digits.has(each / stride))
-  }
-}
-
 proof fn one_more_field_is_listed(
   region: Region,
   schema: Schema,

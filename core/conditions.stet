@@ -1,7 +1,8 @@
 // Conditions on fields, and whether they hold of a combination of private values.
 
-import ./fields { Combination, Field, PrivateField, private_field_named }
+import ./fields { Field }
 import ./inputs { Input }
+import ./numbering { Combination, PrivateField, private_field_named }
 
 // Holds if the field has one of these values.
 pub data Condition { field: Text, values: List<Text> }

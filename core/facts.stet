@@ -2,7 +2,8 @@
 
 import ./alternatives { Positions, are_positions_of, positions_of, truth_table }
 import ./conditions { Condition, are_about, one_holds }
-import ./fields { Combination, Field, PrivateField, Schema, SchemaError, private_among }
+import ./fields { Field, Schema, SchemaError, private_among }
+import ./numbering { Combination, PrivateField }
 
 pub type FactKind = deniable | hidden_both_ways
 

@@ -1,6 +1,7 @@
-// The fields that rules are written over, and a numbering of the private fields' combinations.
+// The fields that rules are written over, and the schema that checks them.
 
 import ./facts { Fact, FactError, SecretFact, are_tables_of, check_facts, suit }
+import ./numbering { PrivateField, is_numbered }
 
 // How many combinations of private values a schema may have, unless its author asks for more. Each
 // subject keeps a list of them, and each answer visits that list.
@@ -20,29 +21,6 @@ pub fn Field.public(name: Str, take values: List<Text>) -> Field {
 // `keep_plausible` of 1, it's tracked but may be given away.
 pub fn Field.private(name: Str, take values: List<Text>, keep_plausible: Int) -> Field {
   Field { name, values, privacy: :private(keep_plausible) }
-}
-
-// A value for each private field, as one number that has a digit for each.
-internal type Combination = Size
-
-// A private field, with the place value of its digit in a Combination.
-internal type PrivateField {
-  internal readonly name: Text,
-  internal readonly values: List<Text>,
-  internal readonly keep_plausible: Int,
-  internal readonly stride: Size,
-} where stride >= 1 and 1 <= keep_plausible <= values.size
-  // Otherwise one value could be counted as two.
-  claim @values.all_distinct(value => value)
-
-internal fn PrivateField.position_in(self, combination: Combination) -> Size {
-  claim result < @values.size
-
-  combination / @stride % @values.size
-}
-
-internal fn PrivateField.value_in(self, combination: Combination) -> Str {
-  @values[@position_in(combination)]
 }
 
 pub type SchemaError =
@@ -79,8 +57,7 @@ pub type Schema {
 }
   claim is_numbered(@private_fields, @combination_count)
   claim @fields.all_distinct(field => field.name)
-  // No private field is lost or changed, nor is its minimum, and nothing else is treated as
-  // private.
+  // No private field or minimum is lost or changed, and nothing else is treated as private.
   claim are_declared_as(@private_fields, private_among(@fields))
   claim suit(@facts, @fields, @private_fields, @combination_count)
   claim are_tables_of(@secret_facts, @facts, @private_fields, @combination_count)
@@ -97,29 +74,10 @@ internal spec fn private_among(fields: [Field]) -> [Field] {
 }
 
 spec fn are_declared_as(private_fields: [PrivateField], fields: [Field]) -> Bool {
-  private_fields.size == fields.size
-    and every at, private in private_fields { private.is_declared_as(fields[at]) }
-}
-
-spec fn PrivateField.is_declared_as(self, field: Field) -> Bool {
-  field.name == @name and field.values == @values and field.privacy == :private(@keep_plausible)
-}
-
-// Each digit's place value is the number of combinations of the fields before it.
-internal spec fn is_numbered(private_fields: [PrivateField], count: Int) -> Bool {
-  count == combinations_of_first(private_fields, private_fields.size)
-    and every at, private in private_fields {
-      private.stride == combinations_of_first(private_fields, at)
-    }
-}
-
-internal spec fn combinations_of_first(private_fields: [PrivateField], count: Int) -> Int {
-  require 0 <= count <= private_fields.size
-
-  if count == 0 {
-    1
-  } else {
-    private_fields[count - 1].stride * private_fields[count - 1].values.size
+  private_fields.size == fields.size and every at, private in private_fields {
+    fields[at].name == private.name
+      and fields[at].values == private.values
+      and fields[at].privacy == :private(private.keep_plausible)
   }
 }
 
@@ -169,7 +127,7 @@ pub fn Schema.new(
     :private(keep_plausible) = field.privacy else continue
     if not 1 <= keep_plausible <= values.size { fail :keep_plausible_out_of_range(name) }
     if count > max_combinations / values.size { fail :too_many_combinations(max_combinations) }
-    private_fields.push(PrivateField { name, values, keep_plausible, stride: count })
+    private_fields.push(PrivateField.new(name, values, keep_plausible, stride: count))
     count *= values.size
   }
 
@@ -203,13 +161,6 @@ proof fn combinations_only_grow(fields: [Field], count: Int) {
 
 internal fn Schema.field(self, name: Str) -> read Field? {
   @fields.first_where(field => field.name == name)
-}
-
-internal fn private_field_named(private_fields: [PrivateField], name: Str) -> read PrivateField? {
-  claim (result is not none) == private_fields.any(private => private.name == name)
-  claim if result is some(private) { private.name == name and private_fields.has(private) }
-
-  private_fields.first_where(private => private.name == name)
 }
 
 // Two schemas number their combinations alike just if they have the same private fields.

@@ -1,19 +1,5 @@
 fn yes_or_no(name: Str) -> Field { Field.private(name, ["yes", "no"], keep_plausible: 2) }
 
-test "each combination of private values has one number" {
-  schema = Schema.new([
-    yes_or_no("ill"),
-    Field.public("amount", ["small", "large"]),
-    Field.private("income", ["low", "middle", "high"], keep_plausible: 2),
-  ])
-
-  combinations = List.filled_by(schema.combination_count, combination => {
-    schema.private_fields.map(field => field.value_in(combination)).join(" ")
-  })
-
-  expect combinations == ["yes low", "no low", "yes middle", "no middle", "yes high", "no high"]
-}
-
 test "with no private fields, there's one combination" {
   expect Schema.new([]).combination_count == 1
 }

@@ -4,13 +4,12 @@ import ./choice {
   Answer, choose_answers, full_answer, getting, holds_back_only_cover, is_most_detailed,
 }
 import ./facts { Fact }
-import ./fields {
-  Combination, Schema, numbering_follows_fields, private_among, private_field_named,
-}
+import ./fields { Schema, numbering_follows_fields, private_among }
 import ./inputs {
   Input, InputError, are_valid, check_request, combination_of, stands_for, values_have_one_number,
 }
 import ./moves { are_numbered_alike, is_as_strict, moves_keep_numbering }
+import ./numbering { Combination, private_field_named }
 import ./rules { Case, Table }
 import ./uncertainty { combinations_are_safe, exposed_names, values_left }
 

@@ -6,13 +6,14 @@ part ledger_laws
 import ./choice { Answer }
 import ./conditions { Condition, are_about, one_holds }
 import ./facts { FactError }
-import ./fields { Combination, Schema, private_among }
+import ./fields { Schema, private_among }
 import ./inputs { Input, InputError, are_valid, combination_of, stands_for, values_have_one_number }
 import ./knowledge { DifferentPrivateFields, Disclosure, Knowledge, UntrackedFact, can_ask }
 import ./moves {
   MoveError, are_numbered_alike, check_move, is_as_strict, moves_keep_subjects,
   stricter_is_no_safer,
 }
+import ./numbering { Combination }
 import ./rules { Table }
 import ./statements { Statement, StatementError, check_statement }
 import ./uncertainty {

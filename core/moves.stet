@@ -1,8 +1,9 @@
 // Which schemas a ledger may move to.
 
 import ./conditions { Condition, one_holds }
-import ./fields { Combination, Field, Schema, private_among }
+import ./fields { Field, Schema, private_among }
 import ./inputs { Input, are_valid, stands_for }
+import ./numbering { Combination }
 import ./uncertainty { combinations_are_safe, keeps_fact, same_digits_leave_as_many, values_left }
 
 // Why a schema isn't a stricter one. It depends only on the two schemas.

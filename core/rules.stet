@@ -1,8 +1,9 @@
 // A first-match table, and which of its rules decides each combination of private values.
 
 import ./conditions { Condition }
-import ./fields { Combination, Schema }
+import ./fields { Schema }
 import ./inputs { Input }
+import ./numbering { Combination }
 
 // A rule matches if all of its conditions hold. Rules that have the same outcome and share a reason
 // can't be told apart by it, so a general reason hides most when many rules share it.

@@ -4,7 +4,8 @@
 part sample_proofs
 
 import ./facts { SecretFact }
-import ./fields { PrivateField, Secrets }
+import ./fields { Secrets }
+import ./numbering { PrivateField }
 import ./rules { Case }
 import ./uncertainty { combinations_are_safe, more_leaves_more, new_value_counts, values_left }
 

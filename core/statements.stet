@@ -3,7 +3,8 @@
 import ./alternatives { positions_of, truth_table }
 import ./conditions { Condition, are_about, one_holds }
 import ./facts { FactError, bad_condition }
-import ./fields { Combination, Schema, private_among }
+import ./fields { Schema, private_among }
+import ./numbering { Combination }
 
 // A list of alternatives. It's true if all the conditions of one of them hold.
 pub type Statement = List<List<Condition>>

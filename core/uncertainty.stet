@@ -1,7 +1,8 @@
 // Measures how uncertain some combinations leave each private field and each fact.
 
 import ./facts { SecretFact }
-import ./fields { Combination, PrivateField, Secrets }
+import ./fields { Secrets }
+import ./numbering { Combination, PrivateField }
 
 // The values that a private field has in at least one of the combinations.
 internal spec fn values_left(field: PrivateField, combinations: [Combination]) -> [Text] {
