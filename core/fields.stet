@@ -1,5 +1,7 @@
 // The fields that rules are written over, and the schema that checks them.
 
+part fields_proofs
+
 import ./facts { Fact, FactError, SecretFact, are_tables_of, check_facts, suit }
 import ./numbering { PrivateField, is_numbered }
 
@@ -152,29 +154,6 @@ spec fn count_combinations(fields: [Field]) -> Int {
     * if last.privacy is :public { 1 } else { last.values.size }
 }
 
-proof fn combinations_only_grow(fields: [Field], count: Int) {
-  require 0 <= count <= fields.size
-  claim if every field in fields { field.values.size > 0 } {
-    count_combinations(fields[..count]) <= count_combinations(fields)
-  }
-}
-
 internal fn Schema.field(self, name: Str) -> read Field? {
   @fields.first_where(field => field.name == name)
-}
-
-// Two schemas number their combinations alike just if they have the same private fields.
-internal proof fn numbering_follows_fields(one: Schema, other: Schema) {
-  claim (one.private_fields == other.private_fields)
-    == (private_among(one.fields) == private_among(other.fields))
-
-  if private_among(one.fields) == private_among(other.fields) {
-    prove every at in 0..one.private_fields.size {
-      one.private_fields[at].stride == other.private_fields[at].stride
-    }
-  }
-}
-
-internal proof fn private_names_are_distinct(schema: Schema) {
-  claim schema.private_fields.all_distinct(private => private.name)
 }
