@@ -3,6 +3,7 @@
 
 pub module
 
+import ./core/alternatives
 import ./core/choice
 import ./core/conditions
 import ./core/facts
@@ -18,7 +19,7 @@ pub type Field = fields.Field
 pub type Privacy = fields.Privacy
 pub type Fact = facts.Fact
 pub type FactKind = facts.FactKind
-pub type FactError = facts.FactError
+pub type FactError = alternatives.FactError
 pub type Schema = fields.Schema
 pub type SchemaError = fields.SchemaError
 pub type Input = inputs.Input

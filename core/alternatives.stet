@@ -1,26 +1,58 @@
-// Works out which combinations a fact's or a statement's alternatives are true of.
-//
-// Trying each alternative on each combination is slow for many narrow ones, such as the rows of a
-// register. Listing what each one is true of is slow for many broad ones. So alternatives are
-// listed until that has cost as much as trying one would, and then one is tried.
+// Alternatives, which facts and statements are both written as: what they mean, what can be wrong
+// with them, and which combinations they're true of.
 
-part alternatives_proofs
+part alternatives_regions, alternatives_proofs
 
-import ./conditions { Condition, are_about, one_holds }
-import ./fields { Schema, private_among, private_names_are_distinct }
+import ./conditions { Condition }
+import ./fields { Field, Schema, private_among, private_names_are_distinct }
 import ./numbering {
   Combination, PrivateField, are_extended, combinations_of_first, top_digit_splits_off,
   with_each_digit,
 }
 
+// They're true if all the conditions of one of them hold.
+pub type Alternatives = List<List<Condition>>
+
+// What's wrong with a fact, or with a statement. A statement can only have a `public_field`, an
+// `unknown_field` or an `unknown_value`. As in an InputError, a name or a value that the schema
+// doesn't have may be a subject's own, so it's given by its position, counted from 0.
+pub type FactError =
+  | name_of_a_field
+  | name_of_another_fact
+  | public_field(Text)
+  | unknown_field(alternative: Size, condition: Size)
+  | unknown_value(alternative: Size, condition: Size, value: Size)
+  | always_true
+  | never_true
+
+pub FactError is Shown {
+  fn text(self) -> Text {
+    match self {
+      :name_of_a_field => "a field has the same name"
+      :name_of_another_fact => "another fact has the same name"
+      :public_field(field) => "it tests {field}, which is a public field"
+      :unknown_field(alternative, condition) =>
+        "the name in alternatives[{alternative}][{condition}] isn't a field"
+      :unknown_value(alternative, condition, value) =>
+        "alternatives[{alternative}][{condition}].values[{value}] isn't one that the field lists"
+      :always_true => "it's true of every combination"
+      :never_true => "it's true of no combination"
+    }
+  }
+}
+
 // Where each of a field's values is in its list.
-internal type Positions = Map<Text, Size>
+type Positions = Map<Text, Size>
 
-// Returns the positions for each private field.
-internal fn positions_of(fields: [PrivateField]) -> List<Positions> {
-  claim are_positions_of(result, fields)
+// Checks and evaluates alternatives for one schema. Making one lists every private value, so a
+// caller with several facts should keep it for them all.
+internal type Evaluator { internal readonly schema: read Schema, positions: List<Positions> }
+  claim are_positions_of(@positions, @schema.private_fields)
 
-  fields.map(positions_in)
+internal fn Evaluator.new(schema: Schema) -> Evaluator {
+  claim result.schema == schema
+
+  Evaluator { schema, positions: schema.private_fields.map(positions_in) }
 }
 
 fn positions_in(field: PrivateField) -> Positions {
@@ -33,179 +65,71 @@ fn positions_in(field: PrivateField) -> Positions {
 }
 
 // Returns whether the alternatives are true of each combination, by its number. Only the entries
-// for the wanted ones can be relied on.
-internal fn truth_table(
-  alternatives: [List<Condition>],
-  schema: Schema,
-  positions: [Positions],
-  wanted: [Combination],
-) -> List<Bool> {
-  proved require are_about(alternatives, private_among(schema.fields))
-  proved require are_positions_of(positions, schema.private_fields)
-  proved require every each in wanted { each < schema.combination_count }
-  claim never panics
-  claim terminates
-  claim result.size == schema.combination_count
-  claim every each in wanted {
-    result[each] == one_holds(alternatives, schema.private_fields, each)
-  }
-
-  var truth = List.filled(schema.combination_count, false)
-  var undecided = copy wanted, budget: Size = wanted.size
-  for done, conditions in alternatives {
-    invariant every each in wanted { truth[each] or undecided.has(each) }
-    invariant every each in wanted {
-      truth[each] == one_holds(alternatives[..done], schema.private_fields, each)
-    }
-
-    if undecided.is_empty() { break }
-
-    spec before = truth
-    region = region_of(conditions, schema, positions)
-    if region.members(schema, budget) is some(members) {
-      mark(members, edit truth)
-      budget -= members.size
-    } else {
-      region.try_on(edit undecided, schema.private_fields, edit truth)
-      budget = undecided.size
-    }
-
-    prove every each in wanted {
-      truth[each]
-        == (before[each]
-          or region.allows_first(schema.private_fields.size, schema.private_fields, each))
-    }
-
-    prove every each in wanted {
-      truth[each] == one_holds(alternatives[..done + 1], schema.private_fields, each)
-    } by {
-      one_more_alternative(alternatives, done, schema.private_fields, each)
-    }
-  }
-
-  truth
-}
-
-fn mark(combinations: [Combination], edit truth: List<Bool>) {
-  proved require every each in combinations { each < truth.size }
-  claim truth.size == (old truth).size
-  claim every each, is_true in truth { is_true == ((old truth)[each] or combinations.has(each)) }
-
-  for each in combinations { truth[each] = true }
-}
-
-// What one alternative is true of. For each private field, it has the positions of the values that
-// are allowed, or none if the field isn't tested.
-type Region { allowed: List<Set<Size>?> }
-
-fn region_of(conditions: [Condition], schema: Schema, positions: [Positions]) -> Region {
-  proved require every condition in conditions { condition.is_about(private_among(schema.fields)) }
-  proved require are_positions_of(positions, schema.private_fields)
-  claim result.suits(schema.private_fields)
-  claim every combination: Combination {
-    result.allows_first(schema.private_fields.size, schema.private_fields, combination)
-      == every condition in conditions { condition.holds(schema.private_fields, [], combination) }
-  }
-
-  fields = schema.private_fields
-  allowed = List.filled_by(fields.size, at => allowed_by(conditions, fields[at], positions[at]))
-  region = Region { allowed }
-  prove every combination: Combination {
-    region.allows_first(fields.size, fields, combination)
-      == every condition in conditions { condition.holds(fields, [], combination) }
-  } by {
-    conditions_go_by_field(conditions, schema, combination)
-  }
-
-  region
-}
-
-fn allowed_by(conditions: [Condition], field: PrivateField, positions: Positions) -> Set<Size>? {
-  proved require are_positions_in(positions, field)
-  claim is_allowed_by(result, conditions, field)
-
-  var allowed: Set<Size>? = none
-  for done, condition in conditions {
-    invariant is_allowed_by(allowed, conditions[..done], field)
-
-    if condition.field != field.name { continue }
-    listed = Set.of(condition.values.filter_map(value => positions.get(value)))
-    prove every at, value in field.values { listed.has(at) == condition.values.has(value) }
-    allowed = if allowed is some(earlier) { listed.intersection(earlier) } else { listed }
-  }
-
-  allowed
-}
-
-// Marks the undecided combinations that are in the region, and keeps just those that aren't marked.
-fn Region.try_on(
+// for the wanted ones can be relied on. Fails on the first bad condition.
+internal fn Evaluator.truth_table(
   self,
-  edit undecided: List<Combination>,
+  alternatives: Alternatives,
+  wanted: [Combination],
+) -> List<Bool> fails FactError {
+  proved require every each in wanted { each < @schema.combination_count }
+  claim succeeds == are_about(alternatives, private_among(@schema.fields))
+  claim if fails problem { problem.holds_no_input(@schema.fields) }
+  claim if succeeds {
+    result.size == @schema.combination_count and every each in wanted {
+      result[each] == one_holds(alternatives, @schema.private_fields, each)
+    }
+  }
+
+  if @bad_condition(alternatives) is some(problem) { fail problem }
+  truth_by_regions(alternatives, @schema, @positions, wanted)
+}
+
+// Says what's wrong with the first condition that isn't on listed values of a private field.
+fn Evaluator.bad_condition(self, alternatives: Alternatives) -> FactError? {
+  claim (result is none) == are_about(alternatives, private_among(@schema.fields))
+  claim if result is some(problem) { problem.holds_no_input(@schema.fields) }
+
+  for alternative, conditions in alternatives {
+    for at, condition in conditions {
+      if @schema.field(condition.field) is none { return :unknown_field(alternative, at) }
+      place = @schema.private_fields.find_where(field => field.name == condition.field)
+        else return :public_field(condition.field)
+
+      if condition.values.find_where(value => not @positions[place].has(value)) is some(value) {
+        return :unknown_value(alternative, at, value)
+      }
+
+      prove every value in condition.values { @schema.private_fields[place].values.has(value) }
+      prove private_among(@schema.fields)[place].name == condition.field
+      prove condition.is_about(private_among(@schema.fields))
+    }
+  }
+
+  none
+}
+
+// What alternatives mean, in terms of the names that their author wrote.
+
+internal spec fn are_about(alternatives: Alternatives, fields: [Field]) -> Bool {
+  every conditions in alternatives {
+    every condition in conditions { condition.is_about(fields) }
+  }
+}
+
+// All the conditions of some alternative hold.
+internal spec fn one_holds(
+  alternatives: Alternatives,
   fields: [PrivateField],
-  edit truth: List<Bool>,
-) {
-  proved require @suits(fields) and every each in undecided { each < truth.size }
-  claim truth.size == (old truth).size
-  claim every each, is_true in truth {
-    is_true
-      == ((old truth)[each]
-        or ((old undecided).has(each) and @allows_first(fields.size, fields, each)))
+  combination: Combination,
+) -> Bool {
+  any conditions in alternatives {
+    every condition in conditions { condition.holds(fields, [], combination) }
   }
-
-  claim undecided == (old undecided).filter(each => not truth[each])
-
-  var members = List<Combination>()
-  for done, combination in undecided {
-    invariant every each: Combination {
-      members.has(each)
-        == (undecided[..done].has(each) and @allows_first(fields.size, fields, each))
-    }
-
-    if @has(fields, combination) { members.push(combination) }
-  }
-
-  mark(members, edit truth)
-  undecided.retain(each => not truth[each])
 }
 
-fn Region.has(self, fields: [PrivateField], combination: Combination) -> Bool {
-  proved require @suits(fields)
-  claim result == @allows_first(fields.size, fields, combination)
-
-  for at, allowed in @allowed {
-    if allowed is some(set) and not set.has(fields[at].position_in(combination)) { return false }
+// Whether the only text that an error holds is the name of one of the schema's fields.
+internal spec fn FactError.holds_no_input(self, fields: [Field]) -> Bool {
+  if self is :public_field(name) {
+    any field in fields { field.name == name }
   }
-
-  true
-}
-
-// Lists a region's combinations, or returns none if there are more than the limit.
-fn Region.members(self, schema: Schema, limit: Size) -> List<Combination>? {
-  proved require @suits(schema.private_fields)
-  claim if result is some(members) {
-    members.size <= limit
-      and @are_listed(members, schema.private_fields.size, schema.private_fields)
-  }
-
-  if @allowed.any(allowed => allowed is some(set) and set.is_empty()) { return [] }
-  if limit == 0 { return none }
-
-  var members: List<Combination> = [0]
-  for at, field in schema.private_fields {
-    invariant members.size <= limit and @are_listed(members, at, schema.private_fields)
-
-    digits = if @allowed[at] is some(set) {
-      set.keys()
-    } else {
-      List.filled_by(field.values.size, position => Size(position))
-    }
-
-    if members.size > limit / digits.size { return none }
-
-    spec shorter = members
-    members = with_each_digit(members, digits, field)
-    proof one_more_field_is_listed(self, schema, at, digits, shorter, members)
-  }
-
-  members
 }

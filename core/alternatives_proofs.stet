@@ -1,8 +1,8 @@
-// The definitions that the claims in alternatives.stet use, and why those claims hold.
+// The definitions that the claims about positions and regions use, and why those claims hold.
 
 part of alternatives
 
-internal spec fn are_positions_of(positions: [Positions], fields: [PrivateField]) -> Bool {
+spec fn are_positions_of(positions: [Positions], fields: [PrivateField]) -> Bool {
   positions.size == fields.size
     and every at, field in fields { are_positions_in(positions[at], field) }
 }
@@ -97,7 +97,7 @@ proof fn one_more_field_is_listed(
 }
 
 proof fn one_more_alternative(
-  alternatives: [List<Condition>],
+  alternatives: Alternatives,
   done: Int,
   fields: [PrivateField],
   each: Combination,

@@ -11,7 +11,11 @@ pub fn Condition.new(field: Str, take values: List<Text>) -> Condition {
   Condition { field, values }
 }
 
-// A condition with its names looked up once, since it's then tried on every combination.
+// A rule's condition with its names looked up once, since it's then tried on every combination.
+//
+// It may be on a public field, which the request settles. Otherwise it has a Bool for each of the
+// field's values, which is the quickest to try. That's too much to build for each of a statement's
+// or a fact's alternatives, which may be thousands of narrow ones, so those use a `Region`.
 internal type Test = settled(Bool) | on_field(FieldTest)
 
 internal type FieldTest { field: read PrivateField, allowed: List<Bool> }
@@ -54,22 +58,5 @@ internal spec fn Condition.holds(
     @values.has(field.value_in(combination))
   } else {
     any value in @values { request.has((@field, value)) }
-  }
-}
-
-internal spec fn are_about(alternatives: [List<Condition>], fields: [Field]) -> Bool {
-  every conditions in alternatives {
-    every condition in conditions { condition.is_about(fields) }
-  }
-}
-
-// All the conditions of some alternative hold.
-internal spec fn one_holds(
-  alternatives: [List<Condition>],
-  fields: [PrivateField],
-  combination: Combination,
-) -> Bool {
-  any conditions in alternatives {
-    every condition in conditions { condition.holds(fields, [], combination) }
   }
 }

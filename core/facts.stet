@@ -1,51 +1,22 @@
 // Named facts about the private fields, and which combinations each one is true of.
 
-import ./alternatives { Positions, are_positions_of, positions_of, truth_table }
-import ./conditions { Condition, are_about, one_holds }
+import ./alternatives { Alternatives, Evaluator, are_about, one_holds }
 import ./fields { Field, Schema, SchemaError, private_among }
 import ./numbering { Combination, PrivateField }
 
 pub type FactKind = deniable | hidden_both_ways
 
 // A fact is true if all the conditions of one of its alternatives hold.
-pub data Fact { name: Text, kind: FactKind, alternatives: List<List<Condition>> }
+pub data Fact { name: Text, kind: FactKind, alternatives: Alternatives }
 
 // A fact that the recipient mustn't be sure of, though they may learn that it's false.
-pub fn Fact.deniable(name: Str, take alternatives: List<List<Condition>>) -> Fact {
+pub fn Fact.deniable(name: Str, take alternatives: Alternatives) -> Fact {
   Fact { name, kind: :deniable, alternatives }
 }
 
 // A fact that the recipient mustn't know to be true, or to be false.
-pub fn Fact.hidden_both_ways(name: Str, take alternatives: List<List<Condition>>) -> Fact {
+pub fn Fact.hidden_both_ways(name: Str, take alternatives: Alternatives) -> Fact {
   Fact { name, kind: :hidden_both_ways, alternatives }
-}
-
-// What's wrong with a fact, or with a statement. A statement can only have a `public_field`, an
-// `unknown_field` or an `unknown_value`. As in an InputError, a name or a value that the schema
-// doesn't have may be a subject's own, so it's given by its position, counted from 0.
-pub type FactError =
-  | name_of_a_field
-  | name_of_another_fact
-  | public_field(Text)
-  | unknown_field(alternative: Size, condition: Size)
-  | unknown_value(alternative: Size, condition: Size, value: Size)
-  | always_true
-  | never_true
-
-pub FactError is Shown {
-  fn text(self) -> Text {
-    match self {
-      :name_of_a_field => "a field has the same name"
-      :name_of_another_fact => "another fact has the same name"
-      :public_field(field) => "it tests {field}, which is a public field"
-      :unknown_field(alternative, condition) =>
-        "the name in alternatives[{alternative}][{condition}] isn't a field"
-      :unknown_value(alternative, condition, value) =>
-        "alternatives[{alternative}][{condition}].values[{value}] isn't one that the field lists"
-      :always_true => "it's true of every combination"
-      :never_true => "it's true of no combination"
-    }
-  }
 }
 
 // A fact that's been tried once on each combination, since an answer asks about each many times.
@@ -69,7 +40,7 @@ internal fn check_facts(schema: Schema, facts: [Fact]) -> List<SecretFact> fails
 
   // Listing a wide field's values takes a while, so a schema with no facts is spared it.
   if facts.is_empty() { return [] }
-  positions = positions_of(schema.private_fields)
+  evaluator = Evaluator.new(schema)
   everyone = List.filled_by(schema.combination_count, combination => Combination(combination))
 
   var checked = List<SecretFact>(), names = Set<Text>()
@@ -84,53 +55,17 @@ internal fn check_facts(schema: Schema, facts: [Fact]) -> List<SecretFact> fails
 
     if schema.field(fact.name) is not none { fail :bad_fact(fact.name, :name_of_a_field) }
     if not names.add(fact.name) { fail :bad_fact(fact.name, :name_of_another_fact) }
-    if bad_condition(fact.alternatives, schema, positions) is some(problem) {
+
+    truth = evaluator.truth_table(fact.alternatives, everyone) catch problem {
       fail :bad_fact(fact.name, problem)
     }
 
-    truth = truth_table(fact.alternatives, schema, positions, everyone)
     if not truth.has(false) { fail :bad_fact(fact.name, :always_true) }
     if not truth.has(true) { fail :bad_fact(fact.name, :never_true) }
     checked.push(SecretFact { name: fact.name, kind: fact.kind, truth: Frozen.of(truth) })
   }
 
   checked
-}
-
-// Says what's wrong with the first condition that isn't on listed values of a private field.
-internal fn bad_condition(
-  alternatives: [List<Condition>],
-  schema: Schema,
-  positions: [Positions],
-) -> FactError? {
-  proved require are_positions_of(positions, schema.private_fields)
-  claim (result is none) == are_about(alternatives, private_among(schema.fields))
-  claim if result is some(problem) { problem.holds_no_input(schema.fields) }
-
-  for alternative, conditions in alternatives {
-    for at, condition in conditions {
-      if schema.field(condition.field) is none { return :unknown_field(alternative, at) }
-      place = schema.private_fields.find_where(field => field.name == condition.field)
-        else return :public_field(condition.field)
-
-      if condition.values.find_where(value => not positions[place].has(value)) is some(value) {
-        return :unknown_value(alternative, at, value)
-      }
-
-      prove every value in condition.values { schema.private_fields[place].values.has(value) }
-      prove private_among(schema.fields)[place].name == condition.field
-      prove condition.is_about(private_among(schema.fields))
-    }
-  }
-
-  none
-}
-
-// Whether the only text that an error holds is the name of one of the schema's fields.
-internal spec fn FactError.holds_no_input(self, fields: [Field]) -> Bool {
-  if self is :public_field(name) {
-    any field in fields { field.name == name }
-  }
 }
 
 // What a fact means, in terms of the names that its author wrote.

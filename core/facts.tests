@@ -1,5 +1,6 @@
 import /fixtures/credit { bad_credit, record_field, record_is }
-import ./fields { Field }
+import ./alternatives { FactError }
+import ./conditions { Condition }
 
 fn three_fields_with(facts: [Fact]) -> Schema {
   Schema.new(
@@ -54,7 +55,7 @@ test "a fact can only test listed values of private fields" {
 test "a fact of either kind can't be true of everyone, or of nobody" {
   (good, bad) =
     (record_is(["excellent", "clean", "thin"]), record_is(["late", "default", "bankrupt"]))
-  constants: List<(List<List<Condition>>, FactError)> = [
+  constants: List<(Alternatives, FactError)> = [
     ([], :never_true),
     ([[record_is(["thin"]), record_is(["late"])]], :never_true),
     ([[record_is([])]], :never_true),

@@ -2,7 +2,8 @@
 
 part fields_proofs
 
-import ./facts { Fact, FactError, SecretFact, are_tables_of, check_facts, suit }
+import ./alternatives { FactError }
+import ./facts { Fact, SecretFact, are_tables_of, check_facts, suit }
 import ./numbering { PrivateField, is_numbered }
 
 // How many combinations of private values a schema may have, unless its author asks for more. Each

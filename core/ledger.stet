@@ -3,9 +3,8 @@
 
 part ledger_laws
 
+import ./alternatives { Alternatives, FactError, are_about, one_holds }
 import ./choice { Answer }
-import ./conditions { Condition, are_about, one_holds }
-import ./facts { FactError }
 import ./fields { Schema, private_among }
 import ./inputs { Input, InputError, are_valid, combination_of, stands_for, values_have_one_number }
 import ./knowledge { DifferentPrivateFields, Disclosure, Knowledge, UntrackedFact, can_ask }
@@ -15,7 +14,7 @@ import ./moves {
 }
 import ./numbering { Combination }
 import ./rules { Table }
-import ./statements { Statement, StatementError, check_statement }
+import ./statements { Statement, StatementError, truth_table_of }
 import ./uncertainty {
   combinations_are_safe, exposed_names, keeps_fact, more_is_safer, values_left,
 }
@@ -122,7 +121,7 @@ pub fn Ledger.record_statement(edit self, statement: Statement) -> List<Text> fa
     }
   }
 
-  truth = check_statement(@knowledge.schema, statement, @knowledge.plausible)
+  truth = truth_table_of(@knowledge.schema, statement, @knowledge.plausible)
   is_true = truth[@subject]
   @knowledge = @knowledge.given(truth, is_true)
 

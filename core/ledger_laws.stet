@@ -85,7 +85,7 @@ internal fn known_facts_are_so(schema: Schema, values: [Input], events: [Event])
 
 // Whether a fact or a statement is true of someone, going only by the names and values that were
 // given for them.
-spec fn is_so(alternatives: [List<Condition>], values: [Input]) -> Bool {
+spec fn is_so(alternatives: Alternatives, values: [Input]) -> Bool {
   any conditions in alternatives {
     every condition in conditions {
       any value in condition.values { values.has((condition.field, value)) }
@@ -94,7 +94,7 @@ spec fn is_so(alternatives: [List<Condition>], values: [Input]) -> Bool {
 }
 
 proof fn conditions_read_values(
-  alternatives: [List<Condition>],
+  alternatives: Alternatives,
   schema: Schema,
   values: [Input],
   subject: Combination,

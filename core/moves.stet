@@ -2,7 +2,8 @@
 
 part moves_proofs
 
-import ./conditions { Condition, one_holds }
+import ./alternatives { Alternatives, one_holds }
+import ./conditions { Condition }
 import ./fields { Field, Schema, private_among }
 import ./inputs { Input, are_valid, stands_for }
 import ./numbering { Combination }

@@ -64,7 +64,7 @@ internal proof fn stricter_is_no_safer(current: Schema, next: Schema, combinatio
 proof fn moves_keep_truth(
   current: Schema,
   next: Schema,
-  alternatives: [List<Condition>],
+  alternatives: Alternatives,
   combination: Combination,
 ) {
   require are_numbered_alike(next, current)

@@ -1,13 +1,11 @@
 // What a recipient has learned elsewhere about the private fields.
 
-import ./alternatives { positions_of, truth_table }
-import ./conditions { Condition, are_about, one_holds }
-import ./facts { FactError, bad_condition }
+import ./alternatives { Alternatives, Evaluator, FactError, are_about, one_holds }
 import ./fields { Schema, private_among }
 import ./numbering { Combination }
 
 // A list of alternatives. It's true if all the conditions of one of them hold.
-pub type Statement = List<List<Condition>>
+pub type Statement = Alternatives
 
 pub type StatementError =
   // The statement is refused, and changes nothing. The problem is a `public_field`, an
@@ -28,7 +26,7 @@ pub StatementError is Shown {
 
 // Returns whether a statement is true of each plausible combination, by its number. Fails on the
 // first condition that isn't on listed values of a private field.
-internal fn check_statement(
+internal fn truth_table_of(
   schema: Schema,
   statement: Statement,
   plausible: [Combination],
@@ -45,7 +43,7 @@ internal fn check_statement(
     }
   }
 
-  positions = positions_of(schema.private_fields)
-  if bad_condition(statement, schema, positions) is some(problem) { fail :bad_condition(problem) }
-  truth_table(statement, schema, positions, plausible)
+  Evaluator.new(schema).truth_table(statement, plausible) catch problem {
+    fail :bad_condition(problem)
+  }
 }
