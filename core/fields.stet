@@ -158,3 +158,10 @@ spec fn count_combinations(fields: [Field]) -> Int {
 internal fn Schema.field(self, name: Str) -> read Field? {
   @fields.first_where(field => field.name == name)
 }
+
+// Returns the first of this schema's facts that the other doesn't have, written the same way.
+internal fn Schema.first_fact_missing_from(self, other: Schema) -> read Fact? {
+  claim (result is none) == every fact in @facts { other.facts.has(fact) }
+
+  @facts.first_where(fact => not other.facts.has(fact))
+}

@@ -111,6 +111,13 @@ pub fn Knowledge.is_plausible(self, values: [Input]) -> Bool fails InputError {
   @plausible.has(combination)
 }
 
+// Returns the names of all that's exposed, in a warning's order.
+internal fn Knowledge.exposed(self) -> List<Text> {
+  claim @is_reported_by(result)
+
+  exposed_names(@schema.secrets(), @plausible)
+}
+
 // Returns what's known once it's known whether a statement is true. `truth` says which combinations
 // it's true of, by their numbers.
 internal fn Knowledge.given(self, truth: [Bool], is_true: Bool) -> Knowledge {
@@ -179,7 +186,7 @@ pub fn Knowledge.forecast(self, table: Table, request: [Input]) -> List<Disclosu
 
   proof numbering_follows_fields(table.schema, @schema)
   if table.schema.private_fields != @schema.private_fields { fail DifferentPrivateFields {} }
-  if table.schema.facts.first_where(fact => not @schema.facts.has(fact)) is some(fact) {
+  if table.schema.first_fact_missing_from(@schema) is some(fact) {
     fail UntrackedFact { name: fact.name }
   }
 

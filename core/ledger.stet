@@ -15,9 +15,7 @@ import ./moves {
 import ./numbering { Combination }
 import ./rules { Table }
 import ./statements { Statement, StatementError, truth_table_of }
-import ./uncertainty {
-  combinations_are_safe, exposed_names, keeps_fact, more_is_safer, values_left,
-}
+import ./uncertainty { combinations_are_safe, keeps_fact, more_is_safer, values_left }
 
 // One subject's private values, and what one recipient knows of them. It can't be copied, since an
 // answer from a copy would go uncounted in the original.
@@ -125,7 +123,7 @@ pub fn Ledger.record_statement(edit self, statement: Statement) -> List<Text> fa
   is_true = truth[@subject]
   @knowledge = @knowledge.given(truth, is_true)
 
-  exposed = exposed_names(@knowledge.schema.secrets(), @knowledge.plausible)
+  exposed = @knowledge.exposed()
   if not is_true { fail :false_of_subject(exposed) }
   exposed
 }
@@ -150,5 +148,5 @@ pub fn Ledger.move_to(edit self, take schema: Schema) -> List<Text> fails MoveEr
 
   check_move(@knowledge.schema, schema)
   @knowledge.move_to(schema)
-  exposed_names(@knowledge.schema.secrets(), @knowledge.plausible)
+  @knowledge.exposed()
 }

@@ -47,9 +47,7 @@ internal fn check_move(current: Schema, next: Schema) fails MoveError {
     }
   }
 
-  if current.facts.first_where(fact => not next.facts.has(fact)) is some(fact) {
-    fail :missing_fact(fact.name)
-  }
+  if current.first_fact_missing_from(next) is some(fact) { fail :missing_fact(fact.name) }
 }
 
 // The same private fields and values in the same order, no lower minimum, and all the facts.
