@@ -214,7 +214,7 @@ pub fn Knowledge.forecast(self, table: Table, request: [Input]) -> List<Disclosu
   disclosures
 }
 
-// Groups the cases by the answer that they get.
+// Groups the cases by the answer that they get, in the order of the first rule that gives each.
 fn divide(schema: Frozen<Schema>, cases: [Case], answers: [Answer]) -> List<Disclosure> {
   proved require every case in cases {
     case.rule < answers.size and case.combination < schema.combination_count
@@ -234,59 +234,35 @@ fn divide(schema: Frozen<Schema>, cases: [Case], answers: [Answer]) -> List<Disc
       and any case in cases { answers[case.rule] == each.answer }
   }
 
-  // Most rules of a long table may decide nothing, and each search below visits every rule.
-  given = answers_given(answers, cases)
+  var groups = combinations_by_answer(cases, answers)
   var disclosures = List<Disclosure>()
-  for done, answer in answers {
-    invariant every case in cases {
-      if case.rule < done {
-        any each in disclosures {
-          each.answer == answers[case.rule] and each.knowledge.plausible.has(case.combination)
-        }
-      }
-    }
-
-    invariant every each in disclosures {
-      each.knowledge.schema == schema
-        and each.knowledge.plausible
-          == getting(cases, answers, each.answer).map(case => case.combination)
-        and any case in cases { answers[case.rule] == each.answer }
-    }
-
-    if not given.has(answer) or disclosures.any(each => each.answer == answer) { continue }
-    plausible = leading_to(answer, answers, cases)
+  for answer in answers {
+    var plausible = groups.swap_remove(answer) else continue
+    plausible.shrink_to_fit()  // A ledger may keep this for a long time.
     disclosures.push(Disclosure { answer, knowledge: Knowledge { schema, plausible } })
   }
 
   disclosures
 }
 
-fn answers_given(answers: [Answer], cases: [Case]) -> Set<Answer> {
+// Either the cases or the rules may be far more than the other. So a rule's answer is looked up
+// only for the first case that it decides.
+fn combinations_by_answer(cases: [Case], answers: [Answer]) -> Map<Answer, List<Combination>> {
   proved require every case in cases { case.rule < answers.size }
   claim every case in cases { result.has(answers[case.rule]) }
-  claim every answer in result {
-    any case in cases { answers[case.rule] == answer }
+  claim every answer, group in result {
+    not group.is_empty() and group == getting(cases, answers, answer).map(case => case.combination)
   }
 
-  var given = Set<Answer>(), is_seen = List.filled(answers.size, false)
+  var groups = Map<Answer, List<Combination>>()
+  var places: List<Int?> = List.filled(answers.size, none)
   for case in cases {
-    invariant every rule, seen in is_seen {
-      if seen { given.has(answers[rule]) }
-    }
-
-    if not replace(edit is_seen[case.rule], true) { given.add(answers[case.rule]) }
+    place = places[case.rule] else groups.position_or_insert(answers[case.rule], [])
+    places[case.rule] = place
+    groups.value_at(place).push(case.combination)
   }
 
-  given
-}
-
-fn leading_to(answer: Answer, answers: [Answer], cases: [Case]) -> List<Combination> {
-  proved require every case in cases { case.rule < answers.size }
-  claim result == getting(cases, answers, answer).map(case => case.combination)
-
-  // There may be far fewer rules than cases, so answers are compared once for each rule.
-  gives_it = answers.map(each => each == answer)
-  cases.filter(case => gives_it[case.rule]).map(case => case.combination)
+  groups
 }
 
 // The claims above are written in terms of these definitions.
