@@ -2,7 +2,7 @@
 
 part inputs_proofs
 
-import ./fields { Field, Schema }
+import ./fields { Field, Schema, private_among }
 import ./numbering {
   Combination, PrivateField, combinations_of_first, digits_settle_a_number, with_digit,
 }
@@ -55,6 +55,7 @@ internal fn combination_of(schema: Schema, values: [Input]) -> Combination fails
     invariant combination < combinations_of_first(schema.private_fields, at)
     invariant stands_for(combination, schema.private_fields[..at], values)
 
+    prove private_among(schema.fields)[at].name == field.name
     position = field.values.find_where(value => values.has((field.name, value)))
       else panic("each private field was checked to have a listed value")
 

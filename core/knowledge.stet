@@ -235,8 +235,24 @@ fn divide(schema: Frozen<Schema>, cases: [Case], answers: [Answer]) -> List<Disc
   }
 
   var groups = combinations_by_answer(cases, answers)
+  spec all_groups = groups
   var disclosures = List<Disclosure>()
-  for answer in answers {
+  for done, answer in answers {
+    // Each group is either still waiting, or has become one of the disclosures.
+    invariant every each, group in groups {
+      all_groups.get(each) == group and not answers[..done].has(each)
+    }
+
+    invariant every each, _ in all_groups {
+      groups.has(each) or any listed in disclosures { listed.answer == each }
+    }
+
+    invariant every each in disclosures {
+      each.knowledge.schema == schema
+        and all_groups.get(each.answer) == each.knowledge.plausible
+        and not groups.has(each.answer)
+    }
+
     var plausible = groups.swap_remove(answer) else continue
     plausible.shrink_to_fit()  // A ledger may keep this for a long time.
     disclosures.push(Disclosure { answer, knowledge: Knowledge { schema, plausible } })
@@ -256,7 +272,17 @@ fn combinations_by_answer(cases: [Case], answers: [Answer]) -> Map<Answer, List<
 
   var groups = Map<Answer, List<Combination>>()
   var places: List<Int?> = List.filled(answers.size, none)
-  for case in cases {
+  for done, case in cases {
+    invariant every rule, known in places {
+      if known is some(at) { 0 <= at < groups.size and groups.key_at(at) == answers[rule] }
+    }
+
+    invariant every earlier in cases[..done] { groups.has(answers[earlier.rule]) }
+    invariant every answer, group in groups {
+      not group.is_empty()
+        and group == getting(cases[..done], answers, answer).map(each => each.combination)
+    }
+
     place = places[case.rule] else groups.position_or_insert(answers[case.rule], [])
     places[case.rule] = place
     groups.value_at(place).push(case.combination)
