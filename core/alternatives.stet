@@ -4,7 +4,7 @@
 part alternatives_regions, alternatives_proofs
 
 import ./conditions { Condition }
-import ./fields { Field, Schema, private_among, private_names_are_distinct }
+import ./fields { Field, Schema, private_among }
 import ./numbering {
   Combination, PrivateField, are_extended, combinations_of_first, top_digit_splits_off,
   with_each_digit,

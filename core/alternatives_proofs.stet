@@ -119,7 +119,5 @@ proof fn conditions_go_by_field(conditions: [Condition], schema: Schema, each: C
     every other in schema.private_fields {
       if field.name == other.name { field == other }
     }
-  } by {
-    private_names_are_distinct(schema)
   }
 }

@@ -34,7 +34,6 @@ fn truth_by_regions(
 
     if undecided.is_empty() { break }
 
-    spec before = truth
     region = region_of(conditions, schema, positions)
     if region.members(schema, budget) is some(members) {
       mark(members, edit truth)
@@ -42,12 +41,6 @@ fn truth_by_regions(
     } else {
       region.try_on(edit undecided, schema.private_fields, edit truth)
       budget = undecided.size
-    }
-
-    prove every each in wanted {
-      truth[each]
-        == (before[each]
-          or region.allows_first(schema.private_fields.size, schema.private_fields, each))
     }
 
     prove every each in wanted {

@@ -20,7 +20,3 @@ internal proof fn numbering_follows_fields(one: Schema, other: Schema) {
     }
   }
 }
-
-internal proof fn private_names_are_distinct(schema: Schema) {
-  claim schema.private_fields.all_distinct(private => private.name)
-}

@@ -52,6 +52,7 @@ internal fn combination_of(schema: Schema, values: [Input]) -> Combination fails
 
   var combination: Combination = 0
   for at, field in schema.private_fields {
+    // The combination so far has a digit for each earlier field, and it's the given value's.
     invariant combination < combinations_of_first(schema.private_fields, at)
     invariant stands_for(combination, schema.private_fields[..at], values)
 

@@ -3,7 +3,6 @@
 part moves_proofs
 
 import ./alternatives { Alternatives, one_holds }
-import ./conditions { Condition }
 import ./fields { Field, Schema, private_among }
 import ./inputs { Input, are_valid, stands_for }
 import ./numbering { Combination }

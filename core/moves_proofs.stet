@@ -76,25 +76,5 @@ proof fn moves_keep_truth(
       condition.holds(current.private_fields, [], combination)
         == condition.holds(next.private_fields, [], combination)
     }
-  } by {
-    moves_keep_conditions(current, next, condition, combination)
   }
-}
-
-proof fn moves_keep_conditions(
-  current: Schema,
-  next: Schema,
-  condition: Condition,
-  combination: Combination,
-) {
-  require are_numbered_alike(next, current)
-  claim condition.holds(current.private_fields, [], combination)
-    == condition.holds(next.private_fields, [], combination)
-
-  prove every at, field in current.private_fields {
-    field.value_in(combination) == next.private_fields[at].value_in(combination)
-  }
-
-  prove current.private_fields.find_where(field => field.name == condition.field)
-    == next.private_fields.find_where(field => field.name == condition.field)
 }

@@ -70,7 +70,6 @@ internal fn with_digit(
     higher_digits_are_ignored(fields, count, earlier, at, shorter, position)
   }
 
-  prove digit(longer, fields[at]) == position
   longer
 }
 
