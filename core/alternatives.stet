@@ -10,7 +10,7 @@ import ./numbering {
   with_each_digit,
 }
 
-// They're true if all the conditions of one of them hold.
+// True if all the conditions of one of the lists hold. Callers know this type as `Statement`.
 pub type Alternatives = List<List<Condition>>
 
 // What's wrong with a fact, or with a statement. A statement can only have a `public_field`, an

@@ -6,7 +6,7 @@ import ./numbering { Combination, PrivateField }
 
 pub type FactKind = deniable | hidden_both_ways
 
-// A fact is true if all the conditions of one of its alternatives hold.
+// Each alternative is a list of conditions, and a fact is true if all the conditions of one hold.
 pub data Fact { name: Text, kind: FactKind, alternatives: Alternatives }
 
 // A fact that the recipient mustn't be sure of, though they may learn that it's false.

@@ -4,7 +4,7 @@ import ./alternatives { Alternatives, Evaluator, FactError, are_about, one_holds
 import ./fields { Schema, private_among }
 import ./numbering { Combination }
 
-// A list of alternatives. It's true if all the conditions of one of them hold.
+// A list of alternatives, each a list of conditions. It's true if all the conditions of one hold.
 pub type Statement = Alternatives
 
 pub type StatementError =
